@@ -1,0 +1,69 @@
+// A measured log, and the file that describes it.
+import ./outlines { Outline, Point }
+import ./units { Coordinate, Position, mm, parse_mm }
+
+pub data Section { position: Position, outline: Outline }
+
+pub type MeasuredLog { pub readonly sections: List<Section> }
+  claim @sections.size >= 2
+  claim every i in 1..@sections.size { @sections[i - 1].position < @sections[i].position }
+
+// The log begins at its first section and ends at its last.
+pub fn MeasuredLog.start(self) -> Position { @sections[0].position }
+pub fn MeasuredLog.end(self) -> Position { @sections[@sections.size - 1].position }
+
+pub data LogError { message: Text }
+
+// Reads a line such as "500: 0,0 200,0 100,180" for each section. A # begins a comment.
+pub fn parse(text: Str) -> MeasuredLog {
+  var sections = List<Section>()
+  for index, line in text.trim_prefix("\u{feff}").lines() {
+    (content, _) = line.cut('#')
+    if content.is_blank() { continue }
+    section = parse_section(content) catch e {
+      fail LogError { message: "line {index + 1}: {e.message}" }
+    }
+
+    if sections.last() is some(previous) and section.position <= previous.position {
+      fail LogError { message: "line {index + 1}: each position must be greater than the last" }
+    }
+
+    sections.push(section)
+  }
+
+  if sections.size < 2 {
+    fail LogError { message: "a log needs a section at each of its two ends" }
+  }
+
+  MeasuredLog { sections }
+}
+
+fn parse_section(line: Str) -> Section {
+  (before, some(after)) = line.cut(':')
+    else fail LogError { message: "expected a position, a colon and corners, as in 0: 0,0 9,0 0,9" }
+  position = parse_position(before.trim())
+    else fail LogError { message: "a position must be 0 to 100000 mm, to one decimal place" }
+  corners = after.words().map(word => {
+    parse_corner(word) else fail LogError {
+      message: "corner '{word}' must be x,y with each -5000 to 5000 mm, to one decimal place",
+    }
+  })
+
+  outline = Outline(corners) catch e {
+    message: Text = match e {
+      :no_area => "an outline needs three corners that aren't in a line"
+      :not_convex(near) => "the outline isn't convex near {mm(near.x)},{mm(near.y)}"
+    }
+
+    fail LogError { message }
+  }
+
+  Section { position, outline }
+}
+
+fn parse_position(text: Str) -> Position? { Position.of(try parse_mm(text)) }
+
+fn parse_corner(word: Str) -> Point? {
+  (x, y) = word.cut(',')
+  Point { x: try Coordinate.of(try parse_mm(x)), y: try Coordinate.of(try parse_mm(try y)) }
+}

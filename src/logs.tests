@@ -1,0 +1,34 @@
+const triangle = "0,0 9,0 0,9"
+
+fn refusal(text: Str) -> Text {
+  _ = parse(text) catch e { return e.message }
+  "accepted"
+}
+
+test "reads sections among comments, blank lines and Windows line ends" {
+  log = parse("\u{feff}# oak\r\n\r\n 10 : -1.5,0\t9,0  0,9 # butt\r\n2400.5: {triangle}")
+  expect log.start() == 100 and log.end() == 24_005
+  expect log.sections[0].outline.edges[0].from == Point { x: -15, y: 0 }
+}
+
+test "a log needs two sections, in order" {
+  expect refusal(each("", "0: {triangle}")) == "a log needs a section at each of its two ends"
+  expect refusal("5: {triangle}\n{each(4, 5)}: {triangle}")
+    == "line 2: each position must be greater than the last"
+}
+
+test "a bad position is refused" {
+  expect refusal(triangle).starts_with("line 1: expected a position")
+  expect refusal("{each("", "x", "-1", "100000.1", "0.05")}: {triangle}")
+    == "line 1: a position must be 0 to 100000 mm, to one decimal place"
+}
+
+test "a bad corner is named" {
+  corner = each("1", "1,", "1,2,3", "5000.1,0", "0,-5000.1", "0.25,0", "1e99,0")
+  expect refusal("\n0: {triangle} {corner}").starts_with("line 2: corner '{corner}' must be x,y")
+}
+
+test "a bad outline is explained" {
+  expect refusal("0:") == "line 1: an outline needs three corners that aren't in a line"
+  expect refusal("0: 0,0 9,0 9,9 5,8.9 0,9") == "line 1: the outline isn't convex near 5,8.9"
+}

@@ -1,0 +1,83 @@
+// The board sizes that the mill sells, and what a board of each is worth.
+import csv
+import ./units { Millimeters, max_position, tenths_per_meter }
+
+// A board's thickness or width, which is at least a millimeter.
+pub type Dimension = Int where 10 <= it <= 100_000
+
+// A distance along the log, between two of its positions.
+pub type Length = Int where 0 <= it <= max_position
+
+pub type CentsPerMeter = Int where 1 <= it <= 100_000_000
+pub type Money = Decimal(2)
+
+pub data Price {
+  thickness: Dimension,
+  width: Dimension,
+  min_length: Length,
+  cents_per_meter: CentsPerMeter,
+}
+
+// A size that sells at some length, and its value in cents at that length.
+pub data Offer { thickness: Dimension, width: Dimension, value: Int }
+
+// Whether the price list pays this value for a board of this size and length.
+pub spec fn is_listed(prices: [Price], offer: Offer, length: Int) -> Bool {
+  prices.any(price => {
+    price.thickness == offer.thickness
+      and price.width == offer.width
+      and price.min_length <= length
+      and offer.value == price.cents_per_meter * length / 10_000
+  })
+}
+
+// What can be sold from a piece of this length. A size may be offered more than once. Values are
+// rounded down to a cent, so that rounding alone never makes two short boards beat a long one.
+pub fn offers(prices: [Price], length: Length) -> List<Offer> {
+  claim every offer in result { is_listed(prices, offer, length) and offer.value > 0 }
+
+  var found = List<Offer>()
+  for price in prices {
+    value = price.cents_per_meter * length / tenths_per_meter
+    if length >= price.min_length and value > 0 {
+      found.push(Offer { thickness: price.thickness, width: price.width, value })
+    }
+  }
+
+  found
+}
+
+pub fn money(cents: Int) -> Text { Money.units(cents).text() }
+
+type RowDimension = Millimeters where 1 <= it <= 10_000, "must be 1 to 10000 mm"
+type RowLength = Millimeters where 0 < it <= 100_000, "must be 0.1 to 100000 mm"
+type RowPrice = Money where 0 < it <= 1_000_000, "must be 0.01 to 1000000"
+
+data Row {
+  thickness: RowDimension,
+  width: RowDimension,
+  min_length: RowLength,
+  price_per_meter: RowPrice,
+}
+
+Row is csv.Csv
+
+pub data PriceListError { message: Text }
+
+// Reads CSV whose header names the fields of a Row, in any order.
+pub fn parse(text: Str) -> List<Price> {
+  rows = csv.decode<Row>(text, ',', csv.RecordOptions { trim_cells: true }) catch e {
+    fail PriceListError { message: "{e}" }
+  }
+
+  if rows.is_empty() {
+    fail PriceListError { message: "the price list has no boards" }
+  }
+
+  rows.map(row => Price {
+    thickness: row.thickness.units,
+    width: row.width.units,
+    min_length: row.min_length.units,
+    cents_per_meter: row.price_per_meter.units,
+  })
+}

@@ -1,0 +1,35 @@
+const header = "thickness,width,min_length,price_per_meter\n"
+
+fn refusal(text: Str) -> Text {
+  _ = parse(text) catch e { return e.message }
+  "accepted"
+}
+
+test "columns are found by name" {
+  expect parse(
+    "\u{feff}name,width,thickness,price_per_meter,min_length\r\nlath, 50,19.5,1.2,900\r\n\r\n"
+  ) == [Price { thickness: 195, width: 500, min_length: 9000, cents_per_meter: 120 }]
+}
+
+test "a board sells from its minimum length up, and its value is rounded down" {
+  prices = parse("{header}25,100,2000,1.99\n25,100,4000,3")
+  expect offers(prices, 19_999).is_empty()
+  expect offers(prices, 20_000).map(offer => offer.value) == [398]
+  expect offers(prices, 25_000).map(offer => offer.value) == [497]
+  expect offers(prices, 40_000).map(offer => offer.value) == [796, 1200]
+}
+
+test "a board that's worth less than a cent isn't offered" {
+  expect offers(parse("{header}25,100,1,0.01"), 9_999).is_empty()
+}
+
+test "a bad price list is explained" {
+  expect refusal(header) == "the price list has no boards"
+  expect refusal("thickness,width\n25,100")
+    == "min_length: there's no column with this name, on line 1"
+  expect refusal("{header}0,100,1,1") == "thickness: must be 1 to 10000 mm, on line 2"
+  expect refusal("{header}1,100,0,1") == "min_length: must be 0.1 to 100000 mm, on line 2"
+  expect refusal("{header}1,100,1,-1") == "price_per_meter: must be 0.01 to 1000000, on line 2"
+  expect refusal("{header}1,100,1,1.001").contains("at most 2 decimal places")
+  expect refusal("{header}1,100,1").contains("a different number of cells")
+}

@@ -1,0 +1,49 @@
+// Outlines for the tests of several modules. Distances are in tenths of a millimeter.
+import ./outlines { Outline, Point }
+import ./wood { Wood }
+
+pub fn polygon(corners: [(Int, Int)]) -> Outline {
+  Outline(corners.map(((x, y)) => Point { x, y })) catch _ { panic("a sample must be convex") }
+}
+
+pub fn rectangle(left: Int, bottom: Int, right: Int, top: Int) -> Outline {
+  polygon([(left, bottom), (right, bottom), (right, top), (left, top)])
+}
+
+pub fn common_wood(outlines: [Outline]) -> Wood {
+  var wood = Wood.everywhere()
+  for outline in outlines { wood.keep_inside(outline) }
+  wood
+}
+
+pub type Dent = Int where 0 <= it <= 4
+
+// A square around the origin, with each side moved in and each corner cut off by some steps. Few
+// values are used, so that generated shapes often share corners and sides.
+pub data Shape { insets: [Dent; 4], cuts: [Dent; 8] }
+
+// The outline is at most 24 steps across.
+pub fn Shape.outline(self, step: Int) -> Outline {
+  (left, bottom) = (2 * @insets[0] - 12, 2 * @insets[1] - 12)
+  (right, top) = (12 - 2 * @insets[2], 12 - 2 * @insets[3])
+  corners = [
+    (left, bottom + @cuts[0]),
+    (left + @cuts[1], bottom),
+    (right - @cuts[2], bottom),
+    (right, bottom + @cuts[3]),
+    (right, top - @cuts[4]),
+    (right - @cuts[5], top),
+    (left + @cuts[6], top),
+    (left, top - @cuts[7]),
+  ]
+
+  polygon(corners.map(((x, y)) => (x * step, y * step)))
+}
+
+// Whether the point (x / scale, y / scale) is in the outline or on its edge.
+pub fn encloses(outline: Outline, x: i128, y: i128, scale: i128) -> Bool {
+  outline.edges.all(edge => {
+    (y - scale * edge.from.y) * (edge.to.x - edge.from.x)
+      >= (x - scale * edge.from.x) * (edge.to.y - edge.from.y)
+  })
+}

@@ -1,4 +1,5 @@
 // Outlines for the tests of several modules. Distances are in tenths of a millimeter.
+import ./directions { Direction }
 import ./outlines { Outline, Point }
 import ./wood { Wood }
 
@@ -46,4 +47,11 @@ pub fn encloses(outline: Outline, x: i128, y: i128, scale: i128) -> Bool {
     (y - scale * edge.from.y) * (edge.to.x - edge.from.x)
       >= (x - scale * edge.from.x) * (edge.to.y - edge.from.y)
   })
+}
+
+// Whether a point of the turned log is in every outline.
+pub fn is_wood(outlines: [Outline], direction: Direction, across: i128, height: i128) -> Bool {
+  x = across * direction.cos - height * direction.sin
+  y = across * direction.sin + height * direction.cos
+  outlines.all(outline => encloses(outline, x, y, direction.scale))
 }

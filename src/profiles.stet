@@ -1,0 +1,54 @@
+// How far the wood reaches left and right at each height of the turned log.
+import ./directions { Direction }
+import ./wood { Corner, Wood }
+
+// Both ends are in the wood. Near a tip there may be no whole tenth in it, and then left > right.
+pub data Span { left: Int, right: Int }
+
+pub fn Span.width(self) -> Int { @right - @left }
+
+// There's a row for each tenth of a millimeter, from the height `bottom` up.
+pub type Profile { pub readonly bottom: Int, pub readonly rows: List<Span> }
+
+pub fn Profile.new(wood: Wood, direction: Direction) -> Profile {
+  heights = wood.sides.map(side => height_of(side.from, direction))
+  bottom = heights.map(height => height.ceiling).min() else return Profile { bottom: 0, rows: [] }
+  top = heights.map(height => height.floor).max() else panic("there's a corner")
+
+  // Every row meets one side on its right and one on its left, so each of these is overwritten.
+  var rows = List.filled(top - bottom + 1, Span { left: 0, right: 0 })
+  for i, side in wood.sides {
+    (from, to) = (heights[i], heights[(i + 1) % heights.size])
+
+    // In the turned log, the side's limit is a * across + b * height <= c.
+    a = i128(side.limit.a) * direction.cos + i128(side.limit.b) * direction.sin
+    b = i128(side.limit.b) * direction.cos - i128(side.limit.a) * direction.sin
+    c = i128(side.limit.c) * direction.scale
+    if a > 0 {
+      for height in from.ceiling..=to.floor {
+        rows[height - bottom].right = Int((c - b * height).floor_div(a))
+      }
+    } else if a < 0 {
+      for height in to.ceiling..=from.floor {
+        rows[height - bottom].left = -Int((c - b * height).floor_div(-a))
+      }
+    }
+  }
+
+  Profile { bottom, rows }
+}
+
+// The span that's in the wood at every height of a slab. The wood is convex, so it's narrowest at
+// one of the slab's two faces.
+pub fn Profile.room(self, row: Int, thickness: Int) -> Span {
+  (lower, upper) = (@rows[row], @rows[row + thickness])
+  Span { left: max(lower.left, upper.left), right: min(lower.right, upper.right) }
+}
+
+data Height { floor: Int, ceiling: Int }
+
+fn height_of(corner: Corner, direction: Direction) -> Height {
+  height = i128(corner.y) * direction.cos - i128(corner.x) * direction.sin
+  scale = i128(corner.scale) * direction.scale
+  Height { floor: Int(height.floor_div(scale)), ceiling: -Int((-height).floor_div(scale)) }
+}

@@ -1,0 +1,96 @@
+// Chooses the boards to edge from one slab.
+import ./prices { Dimension, Offer }
+import ./profiles { Span }
+
+// The width of the cut that the blade makes.
+pub type Kerf = Int where 0 <= it <= 1000
+
+// `left` is across the turned log, and `value` is in cents.
+pub data Board { left: Int, width: Dimension, value: Int }
+
+pub fn Board.right(self) -> Int { @left + @width }
+
+pub spec fn are_spaced(boards: [Board], kerf: Int) -> Bool {
+  every i in 0..boards.size {
+    every j in 0..i { boards[j].left + boards[j].width + kerf <= boards[i].left }
+  }
+}
+
+pub spec fn are_offered(boards: [Board], thickness: Dimension, offers: [Offer]) -> Bool {
+  every board in boards {
+    offers.has(Offer { thickness, width: board.width, value: board.value })
+  }
+}
+
+// The most that a slab of one thickness can yield, for each width of slab. This is an unbounded
+// knapsack, and it's solved once for all the slabs and directions of a piece.
+pub type Edger {
+  pub readonly thickness: Dimension,
+  pub readonly offers: List<Offer>,
+  kerf: Kerf,
+  best: List<Int>,
+}
+  claim every offer in @offers { offer.thickness == @thickness }
+
+pub fn Edger.new(thickness: Dimension, all_offers: [Offer], kerf: Kerf, max_room: Size) -> Edger {
+  claim every offer in result.offers { all_offers.has(offer) }
+
+  offers = all_offers.filter(offer => offer.thickness == thickness).sorted_by(offer => -offer.width)
+  var best = List.filled(max_room + 1, 0)
+  for room in 1..=max_room {
+    var most = best[room - 1]
+    for offer in offers {
+      if offer.width <= room {
+        rest = room - offer.width - kerf
+        most = max(most, offer.value + if rest > 0 { best[rest] } else { 0 })
+      }
+    }
+
+    best[room] = most
+  }
+
+  Edger { thickness, offers, kerf, best }
+}
+
+pub fn Edger.value(self, room: Int) -> Int {
+  if room > 0 { @best[room] } else { 0 }
+}
+
+// Boards that are worth `value(room)`, taking the widest first where there's a choice.
+pub fn Edger.choose(self, room: Int) -> List<Offer> {
+  claim every offer in result { @offers.has(offer) }
+
+  var chosen = List<Offer>(), left = room
+  while @value(left) > 0 {
+    offer = @offers.first_where(offer => {
+      offer.width <= left and offer.value + @value(left - offer.width - @kerf) == @value(left)
+    }) else panic("some board gave this room its value")
+
+    chosen.push(offer)
+    left -= offer.width + @kerf
+  }
+
+  chosen
+}
+
+// The room that the boards take side by side.
+pub fn width_needed(chosen: [Offer], kerf: Kerf) -> Int {
+  chosen.sum(offer => offer.width + kerf) - kerf
+}
+
+// Sets the boards a blade apart in the middle of the room, so that both edges have some to spare.
+pub fn lay_out(chosen: [Offer], room: Span, kerf: Kerf) -> List<Board> {
+  claim are_spaced(result, kerf)
+  claim result.size == chosen.size
+  claim every i, board in result {
+    board.width == chosen[i].width and board.value == chosen[i].value
+  }
+
+  var boards = List<Board>(), left = room.left + (room.width() - width_needed(chosen, kerf)) / 2
+  for offer in chosen {
+    boards.push(Board { left, width: offer.width, value: offer.value })
+    left += offer.width + kerf
+  }
+
+  boards
+}

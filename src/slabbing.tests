@@ -1,0 +1,101 @@
+import ./directions { Degrees, Direction }
+import ./outlines { Outline }
+import ./samples { Shape, common_wood, is_wood, polygon, rectangle }
+
+fn saw(outline: Outline, offers: [Offer], kerf: Kerf) -> List<Slab> {
+  Slabber(offers, kerf, 2000).saw(Profile(common_wood([outline]), Direction(0)))
+}
+
+const plank = Offer { thickness: 20, width: 100, value: 7 }
+
+test "slabs that fit exactly share their cuts" {
+  slabs = saw(rectangle(0, 0, 203, 66), [plank], 3)
+  expect slabs.map(slab => (slab.bottom, slab.value())) == [(46, 14), (23, 14), (0, 14)]
+  expect blade_heights(slabs, 3) == [66, 43, 20, -3]
+}
+
+test "a tenth less wood loses a slab, and the rest are centered" {
+  expect saw(rectangle(0, 0, 203, 65), [plank], 3).map(slab => slab.bottom) == [34, 11]
+}
+
+test "wood that's too small gives no slabs" {
+  expect saw(each(rectangle(0, 0, 99, 500), rectangle(0, 0, 500, 19)), [plank], 3).is_empty()
+  expect saw(rectangle(0, 0, 500, 500), [], 3).is_empty()
+}
+
+test "a tie goes to fewer cuts" {
+  beam = Offer { thickness: 43, width: 100, value: 14 }
+  expect saw(rectangle(0, 0, 100, 43), [plank, beam], 3).map(slab => slab.thickness) == [43]
+}
+
+test "slabs that are more than a blade apart each get their own cut" {
+  slabs = [
+    Slab { bottom: 25, thickness: 20, boards: [] },
+    Slab { bottom: 0, thickness: 20, boards: [] },
+  ]
+  expect blade_heights(slabs, 3) == [45, 22, 20, -3]
+}
+
+// The most that boards can be worth, found by trying one at every point of the grid. It only asks
+// the outlines what's wood.
+fn model_value(outlines: [Outline], direction: Direction, offers: [Offer], kerf: Int) -> Int {
+  reach = 36
+  size = 2 * reach
+  wood = List.filled_by(
+    size,
+    v => List.filled_by(size, u => is_wood(outlines, direction, u - reach, v - reach)),
+  )
+  var above = List.filled(2 * size, 0)
+  for v in reverse 0..size {
+    above[v] = above[v + 1]
+    for thickness in offers.map(offer => offer.thickness) {
+      if v + thickness >= size { continue }
+      var beside = List.filled(2 * size, 0)
+      for u in reverse 0..size {
+        beside[u] = beside[u + 1]
+        for offer in offers {
+          right = u + offer.width
+          if offer.thickness != thickness or right >= size { continue }
+          if wood[v][u]
+              and wood[v][right]
+              and wood[v + thickness][u]
+              and wood[v + thickness][right] {
+            beside[u] = max(beside[u], offer.value + beside[right + kerf])
+          }
+        }
+      }
+
+      above[v] = max(above[v], beside[0] + above[v + thickness + kerf])
+    }
+  }
+
+  above[0]
+}
+
+type Small = Int where 0 <= it <= 7
+
+test "no placing of boards is worth more, and each board is in the wood" (
+  shapes: [Shape; 2],
+  degrees: Degrees,
+  sizes: [(Small, Small, Small); 3],
+  kerf: Small,
+) {
+  outlines = shapes.map(shape => shape.outline(2))
+  direction = Direction(degrees)
+  offers = sizes.map(((t, w, value)) => Offer {
+    thickness: 10 + t / 2 * 3,
+    width: 10 + 2 * w,
+    value: 1 + value,
+  })
+
+  slabs = Slabber(offers, kerf, 70).saw(Profile(common_wood(outlines), direction))
+  expect slabs.sum(slab => slab.value()) == model_value(outlines, direction, offers, kerf)
+  for slab in slabs {
+    expect not slab.boards.is_empty()
+    for board in slab.boards {
+      for across in [board.left, board.right()] {
+        expect [slab.bottom, slab.top()].all(height => is_wood(outlines, direction, across, height))
+      }
+    }
+  }
+}

@@ -1,0 +1,125 @@
+// Checks boards against the measured outlines themselves. It shares no geometry with the search, so
+// a slip there can't hide here.
+import ./directions { Direction }
+import ./edging { Board }
+import ./logs { Section }
+import ./outlines { Edge, Outline }
+import ./slabbing { Slab }
+
+// Whether the point (across / parts, height / parts) of the turned log is on the wood's side of
+// the edge. With `parts`, claims cover the points between those of the grid too.
+pub spec fn is_within(
+  edge: Edge,
+  direction: Direction,
+  across: Int,
+  height: Int,
+  parts: Int,
+) -> Bool {
+  x = across * direction.cos - height * direction.sin
+  y = across * direction.sin + height * direction.cos
+  scale = direction.scale * parts
+  (edge.to.x - edge.from.x) * (y - scale * edge.from.y)
+    >= (edge.to.y - edge.from.y) * (x - scale * edge.from.x)
+}
+
+pub spec fn holds_board(outline: Outline, direction: Direction, slab: Slab, board: Board) -> Bool {
+  every edge in outline.edges {
+    is_within(edge, direction, board.left, slab.bottom, 1)
+      and is_within(edge, direction, board.left + board.width, slab.bottom, 1)
+      and is_within(edge, direction, board.left, slab.bottom + slab.thickness, 1)
+      and is_within(edge, direction, board.left + board.width, slab.bottom + slab.thickness, 1)
+  }
+}
+
+pub spec fn holds_slabs(outline: Outline, direction: Direction, slabs: [Slab]) -> Bool {
+  every slab in slabs {
+    every board in slab.boards { holds_board(outline, direction, slab, board) }
+  }
+}
+
+// An outline that holds a board's four corners holds every point of it.
+pub proof fn corners_are_enough(
+  outline: Outline,
+  direction: Direction,
+  slab: Slab,
+  board: Board,
+  across: Int,
+  height: Int,
+  parts: Int,
+) {
+  require holds_board(outline, direction, slab, board), parts > 0
+  require board.left * parts <= across <= (board.left + board.width) * parts
+  require slab.bottom * parts <= height <= (slab.bottom + slab.thickness) * parts
+  claim every edge in outline.edges { is_within(edge, direction, across, height, parts) } by {
+    // Along a line, the distance past an edge is greatest at one end, so some corner is the worst.
+    a = (edge.to.y - edge.from.y) * direction.cos - (edge.to.x - edge.from.x) * direction.sin
+    b = (edge.from.y - edge.to.y) * direction.sin - (edge.to.x - edge.from.x) * direction.cos
+    c = ((edge.to.y - edge.from.y) * edge.from.x - (edge.to.x - edge.from.x) * edge.from.y)
+      * direction.scale
+    worst_across = if a >= 0 { board.left + board.width } else { board.left }
+    worst_height = if b >= 0 { slab.bottom + slab.thickness } else { slab.bottom }
+    prove is_within(edge, direction, worst_across, worst_height, 1)
+    prove a * worst_across + b * worst_height <= c
+    prove a * across <= a * worst_across * parts
+    prove b * height <= b * worst_height * parts
+    prove a * across + b * height <= c * parts
+  }
+}
+
+// Whether boards that run between two positions are inside both ends of every stretch of log that
+// they pass through, however briefly.
+pub spec fn stay_inside(
+  sections: [Section],
+  from: Int,
+  to: Int,
+  direction: Direction,
+  slabs: [Slab],
+) -> Bool {
+  every i in 0..sections.size {
+    is_along = from <= sections[i].position <= to
+    ends_stretch = i > 0 and sections[i - 1].position < to and from < sections[i].position
+    begins_stretch =
+      i + 1 < sections.size and sections[i].position < to and from < sections[i + 1].position
+    if is_along or ends_stretch or begins_stretch {
+      holds_slabs(sections[i].outline, direction, slabs)
+    }
+  }
+}
+
+pub fn check(sections: [Section], from: Int, to: Int, direction: Direction, slabs: [Slab]) -> Bool {
+  claim if result { stay_inside(sections, from, to, direction, slabs) }
+
+  for i, section in sections {
+    is_before =
+      section.position < from and (i + 1 == sections.size or sections[i + 1].position <= from)
+    is_after = section.position > to and (i == 0 or sections[i - 1].position >= to)
+    if not is_before and not is_after and not fits(section.outline, direction, slabs) {
+      return false
+    }
+  }
+
+  true
+}
+
+fn fits(outline: Outline, direction: Direction, slabs: [Slab]) -> Bool {
+  claim result == holds_slabs(outline, direction, slabs)
+
+  slabs.all(slab => slab.boards.all(board => outline.edges.all(edge => {
+    clears(edge, direction, board.left, slab.bottom)
+      and clears(edge, direction, board.right(), slab.bottom)
+      and clears(edge, direction, board.left, slab.top())
+      and clears(edge, direction, board.right(), slab.top())
+  })))
+}
+
+fn clears(edge: Edge, direction: Direction, across: Int, height: Int) -> Bool {
+  claim result == is_within(edge, direction, across, height, 1)
+
+  x = i128(across) * direction.cos
+    - i128(height) * direction.sin
+    - i128(direction.scale) * edge.from.x
+  y = i128(across) * direction.sin
+    + i128(height) * direction.cos
+    - i128(direction.scale) * edge.from.y
+  y * (edge.to.x - edge.from.x) >= x * (edge.to.y - edge.from.y)
+}

@@ -1,0 +1,29 @@
+import ./samples { rectangle }
+
+fn one_board(left: Int, bottom: Int) -> List<Slab> {
+  [Slab { bottom, thickness: 20, boards: [Board { left, width: 100, value: 1 }] }]
+}
+
+test "a board may touch the outline, but not pass it by a tenth" {
+  outline = rectangle(0, 0, 100, 20)
+  (left, bottom) = (each(-1, 0, 1), each(-1, 0, 1))
+  expect fits(outline, Direction(0), one_board(left, bottom)) == (left == 0 and bottom == 0)
+}
+
+test "a board is placed in the turned log" {
+  upright = rectangle(0, 0, 20, 100)
+  expect fits(upright, Direction(90), one_board(0, -20))
+  expect not fits(upright, Direction(90), one_board(0, 0))
+  expect not fits(upright, Direction(89), one_board(0, -20))
+}
+
+test "a thin section counts until a board ends at or before its neighbor" {
+  (wide, thin) = (rectangle(0, 0, 100, 20), rectangle(0, 0, 99, 20))
+  sections =
+    List.filled_by(5, i => Section { position: 100 * i, outline: if i == 2 { thin } else { wide } })
+  slabs = one_board(0, 0)
+  expect check(sections, 0, 100, Direction(0), slabs)
+    and check(sections, 300, 400, Direction(0), slabs)
+  (from, to) = each((0, 101), (0, 200), (0, 400), (150, 160), (200, 400), (299, 400))
+  expect not check(sections, from, to, Direction(0), slabs)
+}

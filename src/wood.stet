@@ -69,6 +69,18 @@ fn Wood.clip(edit self, limit: Limit) {
   @sides = kept
 }
 
+// A distance that no two points of the wood are further apart than.
+pub fn Wood.max_width(self) -> Size {
+  xs = @sides.map(side => side.from.x.floor_div(side.from.scale))
+  ys = @sides.map(side => side.from.y.floor_div(side.from.scale))
+  extent(xs) + extent(ys)
+}
+
+// The values were rounded down, so what they stand for may reach almost 1 further.
+fn extent(values: [Int]) -> Int {
+  if values.min() is some(low) and values.max() is some(high) { high - low + 1 } else { 0 }
+}
+
 // The corners in tenths of a millimeter, rounded, for drawing and for reporting an area.
 pub fn Wood.corners(self) -> List<(F64, F64)> {
   @sides.map(

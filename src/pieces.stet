@@ -1,0 +1,51 @@
+// Compares the sawing directions for one length of log.
+import ./directions { Direction }
+import ./edging { Kerf }
+import ./prices { Price }
+import ./profiles { Profile }
+import ./slabbing { Slab, Slabber }
+import ./units { Position }
+import ./wood { Wood }
+
+// What the mill sells, and how it can saw.
+pub data Mill { prices: List<Price>, kerf: Kerf, directions: List<Direction> }
+  where directions.size > 0
+
+pub data Sawing { direction: Direction, slabs: List<Slab> }
+
+pub fn Sawing.value(self) -> Int { @slabs.sum(slab => slab.value()) }
+pub fn Sawing.board_count(self) -> Int { @slabs.sum(slab => slab.boards.size) }
+
+// Every board of a piece runs its whole length. `tried` has a sawing for each direction.
+pub data Piece { from: Position, to: Position, wood: Wood, best: Sawing, tried: List<Sawing> }
+  where from <= to
+
+pub fn Piece.length(self) -> Int { @to - @from }
+pub fn Piece.value(self) -> Int { @best.value() }
+
+// Whether the boards are a blade apart, and are all valued as the price list says.
+pub spec fn Piece.suits(self, mill: Mill) -> Bool {
+  slabbing.are_spaced(@best.slabs, mill.kerf) and every slab in @best.slabs {
+    every board in slab.boards {
+      offer = prices.Offer { thickness: slab.thickness, width: board.width, value: board.value }
+      prices.is_listed(mill.prices, offer, @to - @from)
+    }
+  }
+}
+
+// Saws the wood in each direction. A tie goes to the first.
+pub fn saw(mill: Mill, from: Position, to: Position, wood: Wood) -> Piece {
+  require from <= to
+  claim result.from == from and result.to == to and result.suits(mill)
+  claim result.tried.map(sawing => sawing.direction) == mill.directions
+  claim every sawing in result.tried { sawing.value() <= result.value() }
+
+  slabber = Slabber(prices.offers(mill.prices, to - from), mill.kerf, wood.max_width())
+  tried = mill.directions.map(direction => Sawing {
+    direction,
+    slabs: slabber.saw(Profile(wood, direction)),
+  })
+
+  best = tried.max_by(sawing => sawing.value()) else panic("a mill has a direction")
+  Piece { from, to, wood, best, tried }
+}

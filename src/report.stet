@@ -1,0 +1,100 @@
+// The plan as text for the sawyer.
+import unicode
+import ./edging { Kerf }
+import ./pieces { Piece, Sawing }
+import ./plans { Plan }
+import ./prices { money }
+import ./slabbing { Slab }
+import ./units { mm }
+
+pub fn write(plan: Plan, kerf: Kerf) -> Text {
+  if plan.value() == 0 {
+    return "No board on the price list can be sawn from this log.\n"
+  }
+
+  var parts: List<Text> = [summary(plan), comparison(plan.whole)]
+  for piece in plan.pieces() { parts.push(instructions(piece, kerf)) }
+  parts.join("\n")
+}
+
+fn summary(plan: Plan) -> Text {
+  "Saw the log at full length, for {yield_of(plan.whole.best)}.\n"
+}
+
+fn yield_of(sawing: Sawing) -> Text {
+  "{sawing.board_count().with_noun("board", "boards")} worth {money(sawing.value())}"
+}
+
+fn comparison(whole: Piece) -> Text {
+  rows: List<List<Text>> = whole.tried.map(sawing => [
+    "{sawing.direction.degrees}",
+    "{sawing.board_count()}",
+    money(sawing.value()),
+  ])
+
+  titled_table("Directions compared at full length", ["degrees", "boards", "value"], rows)
+}
+
+// Such as "0 to 2400 mm: 6 boards worth 41.20".
+pub fn heading(piece: Piece) -> Text {
+  "{mm(piece.from)} to {mm(piece.to)} mm: {yield_of(piece.best)}"
+}
+
+pub fn turn(sawing: Sawing) -> Text {
+  if sawing.direction.degrees == 0 {
+    "Saw it as it was measured, with level cuts."
+  } else {
+    "Turn it {Int(sawing.direction.degrees).with_noun("degree", "degrees")} clockwise, and saw with level cuts."
+  }
+}
+
+fn instructions(piece: Piece, kerf: Kerf) -> Text {
+  area = "{(piece.wood.area() / 10_000.0).to_fixed(1)} sq cm"
+  [
+    "== {heading(piece)} ==\nIts sections have {area} of wood in common.\n{turn(piece.best)}\n",
+    blade_positions(piece.best.slabs, kerf),
+    board_list(piece),
+  ].join("\n")
+}
+
+fn blade_positions(slabs: [Slab], kerf: Kerf) -> Text {
+  var rows = List<List<Text>>()
+  for index, height in slabbing.blade_heights(slabs, kerf) {
+    var row: List<Text> = ["{index + 1}", mm(height + kerf), mm(height)]
+    if slabs.find_where(slab => slab.bottom == height + kerf) is some(freed) {
+      row.push("{freed + 1}")
+    }
+
+    rows.push(row)
+  }
+
+  header: List<Text> = ["cut", "top face", "bottom face", "frees slab"]
+  titled_table("Blade positions, in mm above the axis", header, rows)
+}
+
+fn board_list(piece: Piece) -> Text {
+  var rows = List<List<Text>>()
+  for index, slab in piece.best.slabs {
+    for board in slab.boards {
+      rows.push([
+        "{rows.size + 1}",
+        "{index + 1}",
+        mm(slab.thickness),
+        mm(board.width),
+        mm(piece.length()),
+        mm(board.left),
+        mm(board.right()),
+        money(board.value),
+      ])
+    }
+  }
+
+  header: List<Text> = ["board", "slab", "thickness", "width", "length", "left", "right", "value"]
+  titled_table("Boards, with their edges in mm to the right of the axis", header, rows)
+}
+
+fn titled_table(title: Str, take header: List<Text>, take rows: List<List<Text>>) -> Text {
+  alignments = List.filled(header.size, unicode.Align.right)
+  rows.insert(0, header)
+  "{title}\n{unicode.format_table(rows, alignments)}"
+}

@@ -17,6 +17,7 @@ data Options {
   log: cli.File,               // a line for each section, as in "500: 0,0 200,0 100,180"
   prices: cli.File,            // CSV with thickness, width, min_length and price_per_meter
   kerf: BladeWidth,            // the width of the blade's cut
+  full_length: Bool,           // never cut the log in two
   step: directions.Step = 15,  // the angle between the sawing directions to try
 }
 
@@ -46,7 +47,7 @@ fn run(options: Options) {
     directions: directions.spaced_by(options.step),
   }
 
-  plan = plans.make(log, mill)
+  plan = plans.make(log, mill, not options.full_length)
   io.with_stdout(add => add(report.write(plan, mill.kerf))) catch e {
     fail Failure.write_failed("the output is incomplete: {e.text()}")
   }

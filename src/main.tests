@@ -23,6 +23,7 @@ test "prints the blade positions and the board list" with scenarios {
     expect run_command("{usual} --step 90") == CommandResult {
       stdout: """
         Saw the log at full length, for 3 boards worth 14.00.
+        Cut in two, it would be worth 13.96.
 
         Directions compared at full length
         degrees  boards  value
@@ -54,6 +55,21 @@ test "says how to turn the log" with scenarios {
   with_tool(() => {
     write_file("log", "0: 0,0 50,0 50,100 0,100\n2000: 0,0 50,0 50,100 0,100")
     expect run_command(usual).stdout.contains("Turn it 90 degrees clockwise")
+  })
+}
+
+test "cuts off a bad end, unless it's told not to" with scenarios {
+  with_tool(() => {
+    write_file("log", "{straight_log}2500: 0,0 50,0 50,25 0,25")
+    report = run_command(usual).stdout
+    expect report.lines()[..3] == [
+      "Cut the log in two, for 3 boards worth 14.00.",
+      "The blade takes from 2000 to 2003.2 mm along it.",
+      "At full length, the log would be worth 2.50.",
+    ]
+    expect report.contains("== 2003.2 to 2500 mm: 0 boards worth 0.00 ==\nThis piece is an offcut.")
+    expect run_command("{usual} --full-length").stdout
+      .starts_with("Saw the log at full length, for 1 board worth 2.50.\n\n")
   })
 }
 

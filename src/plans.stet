@@ -1,28 +1,52 @@
 // Makes the plan for a whole log.
+import ./crosscuts { Crosscut }
 import ./fit
 import ./logs { MeasuredLog }
 import ./pieces { Mill, Piece }
 import ./wood { Wood }
 
-pub data Plan { whole: Piece }
+// The best way found to saw the log whole, and the best way found to cut it in two first.
+pub data Plan { whole: Piece, crosscut: Crosscut? }
+
+// The crosscut, if it's worth making.
+pub fn Plan.chosen_crosscut(self) -> read Crosscut? {
+  if @crosscut is some(cut) and cut.value() > @whole.value() { cut } else { none }
+}
 
 // The pieces to saw, in order along the log.
-pub fn Plan.pieces(self) -> List<Piece> { [@whole] }
+pub fn Plan.pieces(self) -> List<Piece> {
+  if @chosen_crosscut() is some(cut) { [cut.first, cut.second] } else { [@whole] }
+}
 
-pub fn Plan.value(self) -> Int { @whole.value() }
+pub fn Plan.value(self) -> Int { @pieces().sum(piece => piece.value()) }
 
-pub fn make(log: MeasuredLog, mill: Mill) -> Plan {
+pub fn make(log: MeasuredLog, mill: Mill, may_crosscut: Bool) -> Plan {
+  // Every board is inside the log. Boards are a blade apart, and valued by the price list.
   claim every piece in result.pieces() {
     fit.stay_inside(log.sections, piece.from, piece.to, piece.best.direction, piece.best.slabs)
   }
 
   claim every piece in result.pieces() { piece.suits(mill) }
+
+  // Every direction is tried at full length, and the plan is never worth less than one of those.
   claim result.whole.from == log.start() and result.whole.to == log.end()
+  claim result.whole.tried.map(sawing => sawing.direction) == mill.directions
   claim every sawing in result.whole.tried { sawing.value() <= result.value() }
+
+  // The log is left whole unless one cut, a blade wide, is allowed and beats all of those.
+  claim result.pieces() == [result.whole]
+    or (result.pieces() is [first, second]
+      and may_crosscut
+      and Crosscut { first, second }.divides(log, mill.kerf)
+      and every sawing in result.whole.tried { sawing.value() < first.value() + second.value() })
 
   var wood = Wood.everywhere()
   for section in log.sections { wood.keep_inside(section.outline) }
-  plan = Plan { whole: pieces.saw(mill, log.start(), log.end(), wood) }
+  plan = Plan {
+    whole: pieces.saw(mill, log.start(), log.end(), wood),
+    crosscut: if may_crosscut { crosscuts.best(log, mill) } else { none },
+  }
+
   for piece in plan.pieces() {
     if not fit.check(log.sections, piece.from, piece.to, piece.best.direction, piece.best.slabs) {
       panic("the search put a board outside the log")

@@ -11,7 +11,7 @@ fn plan_for(log: Str, price_rows: Str) -> Plan {
     directions: directions.spaced_by(15),
   }
 
-  make(logs.parse(log), mill)
+  make(logs.parse(log), mill, true)
 }
 
 const square = "0,0 103,0 103,103 0,103"
@@ -39,4 +39,41 @@ test "a slanting log is sawn along its slant" {
 test "a log with no common wood, or one that's too short, gives no boards" {
   expect plan_for("0: {square}\n3000: 200,0 300,0 300,100", "50,50,1000,2").value() == 0
   expect plan_for("0: {square}\n999.9: {square}", "50,50,1000,2").value() == 0
+}
+
+fn spans(plan: Plan) -> List<(Int, Int)> {
+  plan.pieces().map(piece => (Int(piece.from), Int(piece.to)))
+}
+
+const tapering = "0: {square}\n2000: {square}\n4000: 0,0 50,0 50,50 0,50"
+
+test "a tapering log is cut where it narrows" {
+  plan = plan_for(tapering, "50,50,1000,2")
+  expect plan.whole.value() == 800
+  expect spans(plan) == [(0, 20_000), (20_030, 40_000)] and plan.value() == 4 * 400 + 399
+}
+
+test "a premium for length keeps the log whole, up to and including a tie" {
+  expect spans(plan_for(tapering, "50,50,1000,2\n50,50,4000,5")) == [(0, 40_000)]
+  tie = plan_for(tapering, "50,50,2000,2\n50,50,4000,4")
+  expect tie.crosscut?.value() == tie.whole.value() and spans(tie) == [(0, 40_000)]
+  expect spans(plan_for(tapering, "50,50,2000,2\n50,50,4000,3.99")).size == 2
+}
+
+test "the cut can fall between sections, to leave both pieces long enough to sell" {
+  log = "0: {square}\n2500: {square}\n4000: 0,0 50,0 50,50 0,50"
+  plan = plan_for(log, "50,50,1600,5")
+  expect spans(plan) == [(0, 23_970), (24_000, 40_000)] and plan.value() == 4 * 1198 + 800
+}
+
+test "a log with no wood in common can still give two pieces" {
+  plan = plan_for(
+    "0: 0,0 50,0 50,50 0,50\n1000: {square}\n2003: 53,53 103,53 103,103 53,103",
+    "50,50,1000,2",
+  )
+  expect plan.whole.value() == 0 and plan.value() == 400
+}
+
+test "a log that's shorter than the blade is wide can't be cut" {
+  expect plan_for("0: {square}\n2.9: {square}", "50,50,1,100").crosscut is none
 }

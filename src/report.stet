@@ -18,7 +18,22 @@ pub fn write(plan: Plan, kerf: Kerf) -> Text {
 }
 
 fn summary(plan: Plan) -> Text {
-  "Saw the log at full length, for {yield_of(plan.whole.best)}.\n"
+  if plan.chosen_crosscut() is some(cut) {
+    count = cut.first.best.board_count() + cut.second.best.board_count()
+    return """
+      Cut the log in two, for {count.with_noun("board", "boards")} worth {money(cut.value())}.
+      The blade takes from {mm(cut.first.to)} to {mm(cut.second.from)} mm along it.
+      At full length, the log would be worth {money(plan.whole.value())}.
+
+      """
+  }
+
+  var text = "Saw the log at full length, for {yield_of(plan.whole.best)}.\n"
+  if plan.crosscut is some(cut) {
+    text.add("Cut in two, it would be worth {money(cut.value())}.\n")
+  }
+
+  text
 }
 
 fn yield_of(sawing: Sawing) -> Text {
@@ -49,6 +64,7 @@ pub fn turn(sawing: Sawing) -> Text {
 }
 
 fn instructions(piece: Piece, kerf: Kerf) -> Text {
+  if piece.best.slabs.is_empty() { return "== {heading(piece)} ==\nThis piece is an offcut.\n" }
   area = "{(piece.wood.area() / 10_000.0).to_fixed(1)} sq cm"
   [
     "== {heading(piece)} ==\nIts sections have {area} of wood in common.\n{turn(piece.best)}\n",

@@ -46,6 +46,32 @@ test "prints the blade positions and the board list" with scenarios {
             2     1         25     50    2000  56.6  106.6   2.00
             3     2         50    100    2000     5    105  10.00
 
+        End view after turning, with the common wood dotted
+          +----------------------------+-----------------------------+
+         .|                            |                             |.
+         .|                            |                             |.
+         .|                            |                             |.
+         .|             1              |              2              |.
+         .|                            |                             |.
+         .|                            |                             |.
+         .|                            |                             |.
+         .++---------------------------+----------------------------++.
+         ..|                                                        |..
+         ..|                                                        |..
+         ..|                                                        |..
+         ..|                                                        |..
+         ..|                                                        |..
+         ..|                                                        |..
+         ..|                           3                            |..
+         ..|                                                        |..
+         ..|                                                        |..
+         ..|                                                        |..
+         ..|                                                        |..
+         ..|                                                        |..
+         ..|                                                        |..
+         ..|                                                        |..
+           +--------------------------------------------------------+
+
         """,
     }
   })

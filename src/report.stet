@@ -4,6 +4,7 @@ import ./edging { Kerf }
 import ./pieces { Piece, Sawing }
 import ./plans { Plan }
 import ./prices { money }
+import ./sketch
 import ./slabbing { Slab }
 import ./units { mm }
 
@@ -70,6 +71,7 @@ fn instructions(piece: Piece, kerf: Kerf) -> Text {
     "== {heading(piece)} ==\nIts sections have {area} of wood in common.\n{turn(piece.best)}\n",
     blade_positions(piece.best.slabs, kerf),
     board_list(piece),
+    "End view after turning, with the common wood dotted\n{sketch.draw(piece, kerf)}",
   ].join("\n")
 }
 

@@ -3,6 +3,7 @@ import cli
 import io
 import system
 import ./directions
+import ./drawing
 import ./logs
 import ./pieces { Mill }
 import ./plans
@@ -17,12 +18,17 @@ data Options {
   log: cli.File,               // a line for each section, as in "500: 0,0 200,0 100,180"
   prices: cli.File,            // CSV with thickness, width, min_length and price_per_meter
   kerf: BladeWidth,            // the width of the blade's cut
+  svg: cli.File?,              // also save the end view as an SVG picture
   full_length: Bool,           // never cut the log in two
   step: directions.Step = 15,  // the angle between the sawing directions to try
 }
 
 Options is cli.Cli {
-  log as "LOG", prices as "--prices FILE", kerf as "--kerf MM", step as "--step DEGREES"
+  log as "LOG",
+  prices as "--prices FILE",
+  kerf as "--kerf MM",
+  svg as "--svg FILE",
+  step as "--step DEGREES"
 }
 
 // Each case holds the message for the user.
@@ -32,7 +38,22 @@ fn read(file: cli.File) -> Text {
   io.read_text(file.path()) catch e { fail Failure.bad_input(e.unquoted()) }
 }
 
+fn refuse_to_overwrite(input: cli.File, output: cli.File) {
+  is_same = io.is_same_file(input.path(), output.path()) catch e {
+    fail Failure.bad_input(e.unquoted())
+  }
+
+  if is_same {
+    fail Failure.bad_input("--svg would overwrite {input.text()}")
+  }
+}
+
 fn run(options: Options) {
+  if options.svg is some(file) {
+    refuse_to_overwrite(options.log, file)
+    refuse_to_overwrite(options.prices, file)
+  }
+
   log = logs.parse(read(options.log)) catch logs.LogError(e) {
     fail Failure.bad_input("{options.log.text()}: {e.message}")
   }
@@ -48,6 +69,12 @@ fn run(options: Options) {
   }
 
   plan = plans.make(log, mill, not options.full_length)
+  if options.svg is some(file) {
+    io.save_or_print(file.path(), add => add(drawing.svg(log, plan, mill.kerf))) catch e {
+      fail Failure.write_failed(e.unquoted())
+    }
+  }
+
   io.with_stdout(add => add(report.write(plan, mill.kerf))) catch e {
     fail Failure.write_failed("the output is incomplete: {e.text()}")
   }

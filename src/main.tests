@@ -1,5 +1,5 @@
 // These tests run the real main on a simulated machine.
-import server/scenarios { CommandResult, run_command, start_command, write_file }
+import server/scenarios { CommandResult, read_file, run_command, start_command, write_file }
 
 const price_list = "thickness,width,min_length,price_per_meter\n25,50,1000,1\n50,100,1000,5\n"
 const straight_log = "0: 0,0 110,0 110,80 0,80\n2000: 0,0 110,0 110,80 0,80\n"
@@ -104,6 +104,30 @@ test "says so if nothing fits" with scenarios {
     write_file("log", "0: 0,0 9,0 0,9\n2000: 0,0 9,0 0,9")
     expect run_command(usual)
       == CommandResult { stdout: "No board on the price list can be sawn from this log.\n" }
+  })
+}
+
+test "saves the drawing, and prints the same report" with scenarios {
+  with_tool(() => {
+    expect run_command("{usual} --svg end.svg") == run_command(usual)
+    expect (read_file("end.svg") else "").contains("3: 50 × 100")
+  })
+}
+
+test "the drawing never replaces an input" with scenarios {
+  with_tool(() => {
+    expect run_command("{usual} --svg ./log") == refusal("--svg would overwrite log")
+    expect run_command("{usual} --svg prices") == refusal("--svg would overwrite prices")
+    expect read_file("log") == straight_log and read_file("prices") == price_list
+  })
+}
+
+test "a drawing that can't be saved is reported" with scenarios {
+  with_tool(() => {
+    expect run_command("{usual} --svg nowhere/end.svg") == CommandResult {
+      exit_code: 3,
+      stderr: "sawplan: nowhere/end.svg: no such file or folder\n",
+    }
   })
 }
 

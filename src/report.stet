@@ -56,19 +56,18 @@ pub fn heading(piece: Piece) -> Text {
   "{mm(piece.from)} to {mm(piece.to)} mm: {yield_of(piece.best)}"
 }
 
-pub fn turn(sawing: Sawing) -> Text {
-  if sawing.direction.degrees == 0 {
-    "Saw it as it was measured, with level cuts."
-  } else {
-    "Turn it {Int(sawing.direction.degrees).with_noun("degree", "degrees")} clockwise, and saw with level cuts."
-  }
+pub fn advice(piece: Piece) -> Text {
+  degrees = Int(piece.best.direction.degrees)
+  if piece.best.slabs.is_empty() { return "This piece is an offcut." }
+  if degrees == 0 { return "Saw it as it was measured, with level cuts." }
+  "Turn it {degrees.with_noun("degree", "degrees")} clockwise, and saw with level cuts."
 }
 
 fn instructions(piece: Piece, kerf: Kerf) -> Text {
-  if piece.best.slabs.is_empty() { return "== {heading(piece)} ==\nThis piece is an offcut.\n" }
+  if piece.best.slabs.is_empty() { return "== {heading(piece)} ==\n{advice(piece)}\n" }
   area = "{(piece.wood.area() / 10_000.0).to_fixed(1)} sq cm"
   [
-    "== {heading(piece)} ==\nIts sections have {area} of wood in common.\n{turn(piece.best)}\n",
+    "== {heading(piece)} ==\nIts sections have {area} of wood in common.\n{advice(piece)}\n",
     blade_positions(piece.best.slabs, kerf),
     board_list(piece),
     "End view after turning, with the common wood dotted\n{sketch.draw(piece, kerf)}",

@@ -32,3 +32,11 @@ test "a bad outline is explained" {
   expect refusal("0:") == "line 1: an outline needs three corners that aren't in a line"
   expect refusal("0: 0,0 9,0 9,9 5,8.9 0,9") == "line 1: the outline isn't convex near 5,8.9"
 }
+
+test "a damaged log is read or refused, and never crashes the program" (at: u8, new_byte: u8?) {
+  var bytes = copy "# oak\n0: -1.5,0 9,0 9,9 0,9\n25.5: {triangle}\n".bytes
+  index = Int(at) % bytes.size
+  if new_byte is some(byte) { bytes[index] = byte } else { bytes.truncate(index) }
+  message = refusal(bytes.utf8_lossy())
+  expect message == "accepted" or message.starts_with("line ") or message.starts_with("a log needs")
+}

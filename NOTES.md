@@ -17,3 +17,23 @@
 4. Every board is a size on the price list, is long enough to sell, and is valued at its price.
 5. No blade position that I'm given runs through a board.
 6. No other way to place slabs and boards, in the directions that were tried, is worth more.
+
+## Other rules
+- Cuts fall on a grid of 0.1 mm, and rule 6 is about that grid. A direction is within 0.0001 degrees
+  of the angle that's printed, and is exact at 0 and 90.
+- A board's thickness is its slab's. To allow 100 mm slabs edged into 50 mm boards, list 100 by 50.
+- A board may touch an outline. Nothing is allowed for bark, shrinkage or measuring error.
+- A board's value is rounded down to a cent, and the best price that its length earns is used. The
+  search for a crosscut ignores that rounding, so it may miss the best by up to a cent a board.
+- A crosscut takes the blade's width and costs nothing else. It may fall between sections, and may
+  leave one piece as an offcut with no boards.
+- Ties go to the full-length log, the earliest crosscut, the lowest angle, the fewest slab cuts and
+  the widest boards.
+- Spare wood is shared evenly above and below the slabs, and left and right of each slab's boards.
+- Neighboring slabs share one cut, unless a gap between them is worth more. Then each has its own.
+- An outline that isn't convex is refused and not repaired, even if the dent is only 0.1 mm. So is a
+  number with too many decimal places. Repeated corners, and corners on a straight side, are fine.
+- To keep the arithmetic exact, corners must be within 5 m of the axis in x and y, positions 0 to
+  100 m, board sizes 1 mm to 10 m, the blade 0 to 100 mm, and prices 0.01 to 1,000,000 a meter.
+- Extra columns in the price list are ignored.
+- `--svg` replaces an existing file, unless that's the log or the price list.

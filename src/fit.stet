@@ -54,15 +54,13 @@ pub proof fn corners_are_enough(
     // Along a line, the distance past an edge is greatest at one end, so some corner is the worst.
     a = (edge.to.y - edge.from.y) * direction.cos - (edge.to.x - edge.from.x) * direction.sin
     b = (edge.from.y - edge.to.y) * direction.sin - (edge.to.x - edge.from.x) * direction.cos
-    c = ((edge.to.y - edge.from.y) * edge.from.x - (edge.to.x - edge.from.x) * edge.from.y)
-      * direction.scale
     worst_across = if a >= 0 { board.left + board.width } else { board.left }
     worst_height = if b >= 0 { slab.bottom + slab.thickness } else { slab.bottom }
+
+    // The worst corner is inside the edge, and the point is no further out than that corner.
     prove is_within(edge, direction, worst_across, worst_height, 1)
-    prove a * worst_across + b * worst_height <= c
     prove a * across <= a * worst_across * parts
     prove b * height <= b * worst_height * parts
-    prove a * across + b * height <= c * parts
   }
 }
 

@@ -107,6 +107,7 @@ fn pick_slabs(profile: Profile, edgers: [Edger], kerf: Kerf) -> List<Pick> {
 
   var picks = List<Pick>(), rest = best
   while rest.top is some(top) {
+    // What's left of the stack ends at least a blade below every slab that's been picked.
     invariant if rest.top is some(next) {
       every pick in picks { next + kerf <= pick.row }
     }

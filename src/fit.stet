@@ -17,9 +17,7 @@ pub spec fn is_within(
 ) -> Bool {
   x = across * direction.cos - height * direction.sin
   y = across * direction.sin + height * direction.cos
-  scale = direction.scale * parts
-  (edge.to.x - edge.from.x) * (y - scale * edge.from.y)
-    >= (edge.to.y - edge.from.y) * (x - scale * edge.from.x)
+  outlines.is_left_of(edge, x, y, direction.scale * parts)
 }
 
 pub spec fn holds_board(outline: Outline, direction: Direction, slab: Slab, board: Board) -> Bool {

@@ -1,3 +1,5 @@
+import ./samples { Shape }
+
 const triangle = "0,0 9,0 0,9"
 
 fn refusal(text: Str) -> Text {
@@ -39,4 +41,27 @@ test "a damaged log is read or refused, and never crashes the program" (at: u8, 
   if new_byte is some(byte) { bytes[index] = byte } else { bytes.truncate(index) }
   message = refusal(bytes.utf8_lossy())
   expect message == "accepted" or message.starts_with("line ") or message.starts_with("a log needs")
+}
+
+type Gap = Int where 1 <= it <= 300_000
+type Growth = Int where 1 <= it <= 4000
+
+test "every position and corner that's written is read back" (
+  written: [(Gap, Shape, Growth, Bool); 3],
+) {
+  var text = "", sections = List<Section>(), position = -1
+  for (gap, shape, growth, is_clockwise) in written {
+    position += gap
+    outline = shape.outline(growth)
+    var corners = outline.edges.map(edge => "{mm(edge.from.x)},{mm(edge.from.y)}")
+    if is_clockwise { corners.reverse() }
+    text.add("{mm(position)}: {corners.join(" ")}\n")
+    sections.push(Section { position, outline })
+  }
+
+  log = parse(text)
+  expect log.sections.map(section => section.position) == sections.map(section => section.position)
+  for i, section in log.sections {
+    expect Set.of(section.outline.edges) == Set.of(sections[i].outline.edges)
+  }
 }

@@ -1,4 +1,6 @@
 // The convex outline of one cross section.
+part proofs/outlines
+
 import ./units { Coordinate }
 
 pub data Point { x: Coordinate, y: Coordinate }
@@ -7,20 +9,97 @@ pub data Edge { from: Point, to: Point }
 // Twice the signed area of the triangle that the edge makes with the point. It's positive if the
 // point is to the left of the edge.
 fn Edge.side_of(self, point: Point) -> Int {
+  claim result == bend(@from, @to, point)
+
   (@to.x - @from.x) * (point.y - @from.y) - (@to.y - @from.y) * (point.x - @from.x)
+}
+
+// The same for claims, which don't rely on `side_of`: positive if a path through the three points
+// turns left, negative if it turns right, and zero if they're in a line.
+pub spec fn bend(a: Point, b: Point, c: Point) -> Int {
+  (a.x * b.y - b.x * a.y) + (b.x * c.y - c.x * b.y) + (c.x * a.y - a.x * c.y)
+}
+
+// Whether the point (x / scale, y / scale) is on the edge or to its left.
+pub spec fn is_left_of(edge: Edge, x: Int, y: Int, scale: Int) -> Bool {
+  (edge.to.x - edge.from.x) * (y - scale * edge.from.y)
+    >= (edge.to.y - edge.from.y) * (x - scale * edge.from.x)
 }
 
 // The edges run counterclockwise, so the wood is what's on or to the left of them all.
 pub type Outline { pub readonly edges: List<Edge> }
+  // Each edge begins where the one before it ends, all the way round.
+  claim @edges.size > 0 and @edges[@edges.size - 1].to == @edges[0].from
+  claim every i in 1..@edges.size { @edges[i - 1].to == @edges[i].from }
+  claim every edge in @edges { edge.from != edge.to }
+
+  // It's convex and counterclockwise, and has an area.
+  claim every edge in @edges {
+    every other in @edges { bend(edge.from, edge.to, other.from) >= 0 }
+  }
+
+  claim any edge in @edges { bend(edge.from, edge.to, @edges[0].from) > 0 }
+
+// The edge from each corner to the next, and from the last to the first, unless it has no length.
+pub spec fn edges_around(corners: [Point]) -> [Edge] { first_edges(corners, corners.size) }
+
+spec fn first_edges(corners: [Point], count: Int) -> [Edge] {
+  require count <= corners.size
+
+  if count <= 0 { return [] }
+  (from, to) = (corners[count - 1], corner_at(corners, count))
+  first_edges(corners, count - 1) + if from == to { [] } else { [Edge { from, to }] }
+}
+
+// After the last corner comes the first.
+spec fn corner_at(corners: [Point], index: Int) -> Point {
+  require corners.size > 0, index >= 0
+
+  corners[if index < corners.size { index } else { 0 }]
+}
+
+// The edges take in nothing beyond the corners. If the line a * x + b * y = c has every corner on
+// one side, it has every point (x / scale, y / scale) that's inside the edges on that side too.
+pub proof fn stays_between_corners(
+  outline: Outline,
+  x: Int,
+  y: Int,
+  scale: Int,
+  a: Int,
+  b: Int,
+  c: Int,
+) {
+  require scale > 0
+  require every edge in outline.edges { is_left_of(edge, x, y, scale) }
+  require every edge in outline.edges { a * edge.from.x + b * edge.from.y <= c }
+  claim a * x + b * y <= c * scale
+
+  bound_by_furthest_corner(outline, x, y, scale, a, b, c)
+}
 
 pub type OutlineError = no_area | not_convex(near: Point)
 
 // Joins the corners in the order given, which may run either way round. Repeated corners, such as a
 // last one that closes the outline, are ignored.
 pub fn Outline.new(corners: [Point]) -> Outline {
+  // The edges are just those that were measured, and no corner is lost.
+  claim if succeeds {
+    result.edges == edges_around(corners) or result.edges == edges_around(corners.reversed())
+  }
+
+  claim if succeeds {
+    every corner in corners {
+      any edge in result.edges { edge.from == corner }
+    }
+  }
+
+  claim if succeeds {
+    every edge in result.edges { corners.has(edge.from) }
+  }
+
   var edges = join(corners)
-  if edges.all(edge => edge.side_of(corners[0]) == 0) { fail OutlineError.no_area }
   if edges.sum(edge => edge.side_of(corners[0])) < 0 { edges = join(corners.reversed()) }
+  if edges.all(edge => edge.side_of(edges[0].from) == 0) { fail OutlineError.no_area }
 
   // Testing each turn gives a message that points at the dent. Only the second test catches an
   // outline that crosses itself, as a star does.
@@ -28,16 +107,46 @@ pub fn Outline.new(corners: [Point]) -> Outline {
     if edge.side_of(edges[(i + 1) % edges.size].to) < 0 { fail OutlineError.not_convex(edge.to) }
   }
 
-  for edge in edges {
+  for i, edge in edges {
+    invariant every j in 0..i {
+      every corner in corners { bend(edges[j].from, edges[j].to, corner) >= 0 }
+    }
+
     if corners.any(corner => edge.side_of(corner) < 0) { fail OutlineError.not_convex(edge.to) }
   }
 
+  prove every corner in corners { corners.reversed().has(corner) }
+  prove every edge in edges { corners.has(edge.from) }
   Outline { edges }
 }
 
 fn join(corners: [Point]) -> List<Edge> {
+  claim result == edges_around(corners)
+  claim if result.size > 0 {
+    result[0].from == corners[0] and result[result.size - 1].to == corners[0]
+  }
+
+  claim every i in 1..result.size { result[i - 1].to == result[i].from }
+  claim every edge in result { edge.from != edge.to and corners.has(edge.from) }
+  claim if result.size > 0 {
+    every corner in corners {
+      any edge in result { edge.from == corner }
+    }
+  }
+
   var edges = List<Edge>()
   for i, from in corners {
+    invariant edges == first_edges(corners, i)
+    invariant if edges.size > 0 {
+      edges[0].from == corners[0] and edges[edges.size - 1].to == corner_at(corners, i)
+    }
+
+    invariant if edges.size == 0 and corners.size > 0 { corner_at(corners, i) == corners[0] }
+
+    invariant every j in 0..i {
+      corners[j] == corner_at(corners, i) or any edge in edges { edge.from == corners[j] }
+    }
+
     to = corners[(i + 1) % corners.size]
     if from != to { edges.push(Edge { from, to }) }
   }

@@ -16,9 +16,18 @@ pub spec fn are_spaced(boards: [Board], kerf: Int) -> Bool {
   }
 }
 
-pub spec fn are_offered(boards: [Board], thickness: Dimension, offers: [Offer]) -> Bool {
+pub spec fn have_best_offers(boards: [Board], thickness: Dimension, offers: [Offer]) -> Bool {
   every board in boards {
-    offers.has(Offer { thickness, width: board.width, value: board.value })
+    is_best_offer(Offer { thickness, width: board.width, value: board.value }, offers)
+  }
+}
+
+// Whether this is one of the offers, and no other pays more for its size.
+pub spec fn is_best_offer(offer: Offer, offers: [Offer]) -> Bool {
+  offers.has(offer) and every other in offers {
+    if other.thickness == offer.thickness and other.width == offer.width {
+      other.value <= offer.value
+    }
   }
 }
 
@@ -31,15 +40,45 @@ pub type Edger {
   best: List<Int>,
 }
   claim every offer in @offers { offer.thickness == @thickness }
+  claim is_unbeaten(@best, @best.size, @offers, @kerf)
+
+// Whether each of the first `count` rooms is worth at least as much as any board that fits in it,
+// together with the room that this leaves.
+spec fn is_unbeaten(best: [Int], count: Int, offers: [Offer], kerf: Kerf) -> Bool {
+  count <= best.size and every room in 1..count {
+    every offer in offers {
+      if offer.width <= room {
+        offer.value + entry(best, room - offer.width - kerf) <= best[room]
+      }
+    }
+  }
+}
+
+spec fn entry(best: [Int], room: Int) -> Int {
+  if 0 < room < best.size { best[room] } else { 0 }
+}
+
+// Whether the edger has just those of the offers that are for its thickness.
+pub spec fn Edger.is_made_from(self, offers: [Offer]) -> Bool {
+  (every offer in @offers { offers.has(offer) }) and every offer in offers {
+    if offer.thickness == @thickness { @offers.has(offer) }
+  }
+}
 
 pub fn Edger.new(thickness: Dimension, all_offers: [Offer], kerf: Kerf, max_room: Size) -> Edger {
-  claim every offer in result.offers { all_offers.has(offer) }
+  claim result.thickness == thickness and result.is_made_from(all_offers)
 
   offers = all_offers.filter(offer => offer.thickness == thickness).sorted_by(offer => -offer.width)
   var best = List.filled(max_room + 1, 0)
-  for room in 1..=max_room {
+  for room in 1..max_room + 1 {
+    invariant best.size == max_room + 1 and is_unbeaten(best, room, offers, kerf)
+
     var most = best[room - 1]
-    for offer in offers {
+    for i, offer in offers {
+      invariant every done in offers[..i] {
+        if done.width <= room { done.value + entry(best, room - done.width - kerf) <= most }
+      }
+
       if offer.width <= room {
         rest = room - offer.width - kerf
         most = max(most, offer.value + if rest > 0 { best[rest] } else { 0 })
@@ -58,7 +97,7 @@ pub fn Edger.value(self, room: Int) -> Int {
 
 // Boards that are worth `value(room)`, taking the widest first where there's a choice.
 pub fn Edger.choose(self, room: Int) -> List<Offer> {
-  claim every offer in result { @offers.has(offer) }
+  claim every offer in result { is_best_offer(offer, @offers) }
 
   var chosen = List<Offer>(), left = room
   while @value(left) > 0 {

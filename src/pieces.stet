@@ -23,12 +23,12 @@ pub data Piece { from: Position, to: Position, wood: Wood, best: Sawing, tried: 
 pub fn Piece.length(self) -> Int { @to - @from }
 pub fn Piece.value(self) -> Int { @best.value() }
 
-// Whether the boards are a blade apart, and are all valued as the price list says.
+// Whether the boards are a blade apart, and each has the best price that its size and length earn.
 pub spec fn Piece.suits(self, mill: Mill) -> Bool {
   slabbing.are_spaced(@best.slabs, mill.kerf) and every slab in @best.slabs {
     every board in slab.boards {
       offer = prices.Offer { thickness: slab.thickness, width: board.width, value: board.value }
-      prices.is_listed(mill.prices, offer, @to - @from)
+      prices.is_best_price(mill.prices, offer, @to - @from)
     }
   }
 }

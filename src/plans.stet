@@ -21,7 +21,7 @@ pub fn Plan.pieces(self) -> List<Piece> {
 pub fn Plan.value(self) -> Int { @pieces().sum(piece => piece.value()) }
 
 pub fn make(log: MeasuredLog, mill: Mill, may_crosscut: Bool) -> Plan {
-  // Every board is inside the log. Boards are a blade apart, and valued by the price list.
+  // Every board is inside the log. Boards are a blade apart, and get the best listed price.
   claim every piece in result.pieces() {
     fit.stay_inside(log.sections, piece.from, piece.to, piece.best.direction, piece.best.slabs)
   }

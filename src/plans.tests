@@ -77,3 +77,14 @@ test "a log with no wood in common can still give two pieces" {
 test "a log that's shorter than the blade is wide can't be cut" {
   expect plan_for("0: {square}\n2.9: {square}", "50,50,1,100").crosscut is none
 }
+
+test "a board gets the best price that it earns, wherever that's listed" {
+  rows = each(
+    "50,50,1000,3\n50,50,2000,2\n50,50,3000.1,9",
+    "50,50,3000.1,9\n50,50,2000,2\n50,50,1000,3",
+    "50,50,1000,2\n50,50,3000,3\n50,50,3000,3",
+  )
+  plan = plan_for("0: {square}\n3000: {square}", rows)
+  expect plan.whole.best.slabs.flat_map(slab => slab.boards.map(board => board.value))
+    == [900, 900, 900, 900]
+}

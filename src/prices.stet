@@ -31,10 +31,29 @@ pub spec fn is_listed(prices: [Price], offer: Offer, length: Int) -> Bool {
   })
 }
 
+// Whether that's also the most that any row pays for it.
+pub spec fn is_best_price(prices: [Price], offer: Offer, length: Int) -> Bool {
+  is_listed(prices, offer, length) and every price in prices {
+    if price.thickness == offer.thickness
+        and price.width == offer.width
+        and price.min_length <= length {
+      price.cents_per_meter * length / 10_000 <= offer.value
+    }
+  }
+}
+
 // What can be sold from a piece of this length. A size may be offered more than once. Values are
 // rounded down to a cent, so that rounding alone never makes two short boards beat a long one.
 pub fn offers(prices: [Price], length: Length) -> List<Offer> {
   claim every offer in result { is_listed(prices, offer, length) and offer.value > 0 }
+
+  // No row is left out if the length earns it, and it pays at least a cent.
+  claim every price in prices {
+    value = price.cents_per_meter * length / 10_000
+    if price.min_length <= length and value > 0 {
+      result.has(Offer { thickness: price.thickness, width: price.width, value })
+    }
+  }
 
   var found = List<Offer>()
   for price in prices {

@@ -18,15 +18,13 @@ pub spec fn are_spaced(slabs: [Slab], kerf: Int) -> Bool {
   }
 }
 
-pub spec fn are_offered(slabs: [Slab], offers: [Offer]) -> Bool {
-  every slab in slabs { edging.are_offered(slab.boards, slab.thickness, offers) }
+pub spec fn have_best_offers(slabs: [Slab], offers: [Offer]) -> Bool {
+  every slab in slabs { edging.have_best_offers(slab.boards, slab.thickness, offers) }
 }
 
 // What's worked out once for a piece of log, and then used in every direction.
 pub type Slabber { pub readonly offers: List<Offer>, pub readonly kerf: Kerf, edgers: List<Edger> }
-  claim every edger in @edgers {
-    every offer in edger.offers { @offers.has(offer) }
-  }
+  claim every edger in @edgers { edger.is_made_from(@offers) }
 
 // No slab may be wider than `max_room`.
 pub fn Slabber.new(offers: [Offer], kerf: Kerf, max_room: Size) -> Slabber {
@@ -44,7 +42,7 @@ pub fn Slabber.new(offers: [Offer], kerf: Kerf, max_room: Size) -> Slabber {
 
 // The most valuable slabs that fit. Of those, it finds the ones that take the fewest cuts.
 pub fn Slabber.saw(self, profile: Profile) -> List<Slab> {
-  claim are_spaced(result, @kerf) and are_offered(result, @offers)
+  claim are_spaced(result, @kerf) and have_best_offers(result, @offers)
 
   picks = pick_slabs(profile, @edgers, @kerf)
 
@@ -79,7 +77,8 @@ fn pick_slabs(profile: Profile, edgers: [Edger], kerf: Kerf) -> List<Pick> {
 
   claim every pick in result {
     any edger in edgers {
-      edger.thickness == pick.thickness and every offer in pick.chosen { edger.offers.has(offer) }
+      edger.thickness == pick.thickness
+        and every offer in pick.chosen { edging.is_best_offer(offer, edger.offers) }
     }
   }
 

@@ -1,0 +1,166 @@
+#!/usr/bin/env python3
+"""Checks that the plans that the built program prints are the most valuable, and that ties go the
+way NOTES.md says, against a search of its own that tries every tenth of a millimeter.
+"""
+import math
+import random
+from collections import Counter, namedtuple
+from functools import cache
+
+from audit import audit
+from jobs import Job, Price, angle_error, board_values, cents, crooked_log, edges, mill_job
+from jobs import outlines_to_fit, run, turned
+
+# The greater is the better. `minus_cuts` is the number of slab cuts, negated.
+Score = namedtuple("Score", "value minus_cuts")
+NOTHING = Score(0, 0)
+
+# A slanting direction is known only to 0.0001 degrees. These say which wood to count on.
+SURELY, POSSIBLY = -1, 1
+
+
+def spans(outline, degrees, doubt):
+    """The outline's [left, right] at each height, after turning."""
+    corners = turned(outline, degrees)
+    margin = doubt * angle_error(degrees) * max(math.hypot(*corner) for corner in corners)
+    heights = [y for _, y in corners]
+    bottom, top = math.ceil(min(heights) - margin), math.floor(max(heights) + margin)
+    found = {y: [-math.inf, math.inf] for y in range(bottom, top + 1)}
+    for (x0, y0), (x1, y1) in edges(corners):
+        dx, dy = x1 - x0, y1 - y0
+        offset = dy * x0 - dx * y0 + margin * math.hypot(dx, dy)
+        for y in range(max(bottom, int(min(y0, y1)) - 1), min(top, int(max(y0, y1)) + 1) + 1):
+            if dy > 0:
+                found[y][1] = min(found[y][1], int((offset + dx * y) // dy))
+            elif dy < 0:
+                found[y][0] = max(found[y][0], -int((offset + dx * y) // -dy))
+    return found
+
+
+class Search:
+    def __init__(self, job):
+        self.job = job
+        self.directions = range(0, 180, job.step)
+        self.start, self.end = job.log[0][0], job.log[-1][0]
+        self.spans = cache(spans)
+        self.edging = cache(self.edging)
+        self.score = cache(self.score)
+
+    def edging(self, length):
+        """For each thickness, the most that a slab of each width can yield."""
+        kerf, tables = self.job.kerf, {}
+        widest = 2 * max(math.hypot(*point) for _, outline in self.job.log for point in outline)
+        for (thickness, width), value in board_values(self.job.prices, length).items():
+            # Each board takes a blade's width with it, so the slab is given one to spare.
+            table = tables.setdefault(thickness, [0] * (int(widest) + kerf + 2))
+            for room in range(width + kerf, len(table)):
+                table[room] = max(table[room], table[room - width - kerf] + value)
+        return {thickness: table[kerf:] for thickness, table in tables.items()}
+
+    def score(self, start, end, degrees, doubt):
+        outlines = outlines_to_fit(self.job.log, start, end)
+        each = [self.spans(tuple(outline), degrees, doubt) for outline in outlines]
+        wood = {
+            y: (max(one[y][0] for one in each), min(one[y][1] for one in each))
+            for y in set(each[0]).intersection(*each)
+        }
+
+        # The best slabs whose lowest face is at a height, and those that are anywhere above it.
+        at, above = {}, {}
+        for y in sorted(wood, reverse=True):
+            options = []
+            for thickness, table in self.edging(end - start).items():
+                if y + thickness in wood:
+                    lower, upper = wood[y], wood[y + thickness]
+                    value = table[max(0, min(lower[1], upper[1]) - max(lower[0], upper[0]))]
+                    if value:
+                        rest = above.get(y + thickness + self.job.kerf, NOTHING)
+                        options.append((value + rest[0], rest[1] - 2))
+                        if rest := at.get(y + thickness + self.job.kerf):
+                            options.append((value + rest[0], rest[1] - 1))
+            at[y] = max(options, default=None)
+            above[y] = max(above.get(y + 1, NOTHING), at[y] or NOTHING)
+        return Score(*max(above.values(), default=NOTHING))
+
+    def value(self, start, end, doubt):
+        return max(self.score(start, end, degrees, doubt).value for degrees in self.directions)
+
+    def crosscuts(self, doubt):
+        """What the log is worth for each place where the first piece could end."""
+        kerf = self.job.kerf
+        return {
+            at: self.value(self.start, at, doubt) + self.value(at + kerf, self.end, doubt)
+            for at in range(self.start, self.end - kerf + 1)
+        }
+
+
+def check_pieces(search, report):
+    """Each direction's value is right, and no piece could be sawn better."""
+    for row in report.directions:
+        whole = search.start, search.end, row.degrees
+        low, high = search.score(*whole, SURELY), search.score(*whole, POSSIBLY)
+        assert low.value <= row.value <= high.value, (row, low, high)
+    for piece in report.pieces:
+        for degrees in search.directions:
+            rival = search.score(piece.start, piece.end, degrees, SURELY)
+            assert rival.value <= piece.value, (piece.heading, degrees, rival)
+            if piece.boards and degrees < piece.degrees:
+                assert rival.value < piece.value, (piece.heading, degrees)
+            if degrees == piece.degrees:
+                assert rival <= Score(piece.value, -len(piece.cuts)), (piece.heading, rival)
+
+
+def check_crosscut(search, report, is_rounded):
+    """No other place to cut is better, and an earlier one isn't as good."""
+    surely = search.crosscuts(SURELY)
+    if len(report.pieces) == 2:
+        found = sum(piece.value for piece in report.pieces)
+        cut = report.pieces[0].end
+        assert is_rounded or all(value < found for at, value in surely.items() if at < cut)
+    else:
+        found = cents(report.summary[1].removeprefix("Cut in two, it would be worth ")[:-1])
+        assert found <= report.pieces[0].value
+
+    # Rounding may cost a cent a board.
+    allowance = sum(piece.count for piece in report.pieces) if is_rounded else 0
+    assert max(surely.values()) - allowance <= found <= max(search.crosscuts(POSSIBLY).values())
+
+
+def small_job(rng, is_rounded):
+    """A log that's a few millimeters long, so that every crosscut can be tried."""
+    length = rng.randint(12, 30)
+    log = crooked_log(rng, rng.randint(2, 5), rng.randint(3, 8), rng.randint(14, 36), length)
+    prices = [
+        Price(
+            thickness=rng.choice([10, 12, 17, 23]),
+            width=rng.choice([10, 13, 20, 31]),
+            min_length=rng.randint(1, length),
+            per_meter=rng.randint(10_000, 50_000) if is_rounded else 10_000 * rng.randint(1, 4),
+        )
+        for _ in range(rng.randint(1, 5))
+    ]
+    return Job(log, prices, rng.randint(0, 6), rng.choice([50, 90, 180]))
+
+
+if __name__ == "__main__":
+    rng = random.Random(2)
+    piece_counts = Counter()
+    for index in range(150):
+        is_rounded = index % 3 == 0
+        job = small_job(rng, is_rounded)
+        search = Search(job)
+        if run(job) is None:
+            assert search.value(search.start, search.end, SURELY) == 0
+            assert not any(search.crosscuts(SURELY).values())
+            piece_counts[0] += 1
+            continue
+        report = audit(job)
+        check_pieces(search, report)
+        check_crosscut(search, report, is_rounded)
+        piece_counts[len(report.pieces)] += 1
+    assert all(piece_counts[count] >= 5 for count in (0, 1, 2)), piece_counts
+
+    # Real logs are too long to try every crosscut.
+    for index in range(6):
+        job = mill_job(rng)._replace(step=rng.choice([45, 70]), full_length=index == 0)
+        check_pieces(Search(job), audit(job))

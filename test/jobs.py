@@ -16,7 +16,7 @@ Price = namedtuple("Price", "thickness width min_length per_meter")
 # `degrees` and `area` are None for an offcut.
 Report = namedtuple("Report", "summary directions pieces")
 Compared = namedtuple("Compared", "degrees count value")
-Piece = namedtuple("Piece", "start end count value heading advice degrees area cuts boards")
+Piece = namedtuple("Piece", "start end count value heading advice degrees area cuts boards sketch")
 Cut = namedtuple("Cut", "number top bottom frees")
 Board = namedtuple("Board", "number slab thickness width length left right value bottom top")
 
@@ -160,7 +160,7 @@ def read_piece(text):
     found = re.fullmatch(r"(\S+) to (\S+) mm: ([\d,]+) boards? worth (\S+)", heading)
     totals = tenths(found[1]), tenths(found[2]), counted(found[3]), cents(found[4])
     if rest.strip() == "This piece is an offcut.":
-        return Piece(*totals, heading, rest.strip(), None, None, [], [])
+        return Piece(*totals, heading, rest.strip(), None, None, [], [], [])
     common, advice = rest.splitlines()[:2]
     area = float(re.fullmatch(r"Its sections have (\S+) sq cm of wood in common.", common)[1])
     degrees = 0
@@ -176,5 +176,7 @@ def read_piece(text):
     for number, slab, *distances, value in table(rest, "Boards, with"):
         bottom = bottoms[int(slab)]
         heights = bottom, bottom + tenths(distances[0])
-        boards.append(Board(int(number), int(slab), *map(tenths, distances), cents(value), *heights))
-    return Piece(*totals, heading, advice, degrees, area, cuts, boards)
+        columns = int(number), int(slab), *map(tenths, distances), cents(value)
+        boards.append(Board(*columns, *heights))
+    sketch = rest.split("with the common wood dotted\n")[1].rstrip().splitlines()
+    return Piece(*totals, heading, advice, degrees, area, cuts, boards, sketch)

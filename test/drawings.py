@@ -1,0 +1,180 @@
+#!/usr/bin/env python3
+"""Compares the SVG drawing and the sketch in characters with the report and the measured log."""
+import math
+import random
+import re
+import xml.etree.ElementTree as xml
+from collections import Counter
+
+from best import SURELY, spans
+from jobs import cross, edges, mill_job, mm, outlines_to_fit, run, turned
+
+# Pixels are written to 0.01, and the scale and the origin are worked out from such numbers.
+PIXEL_ERROR = 0.03
+
+
+def common_wood(outlines):
+    wood = outlines[0]
+    for a, b in (edge for outline in outlines[1:] for edge in edges(outline)):
+        kept = []
+        for p, q in edges(wood):
+            here, there = cross(a, b, p), cross(a, b, q)
+            if here >= 0:
+                kept.append(p)
+            if here * there < 0:
+                kept.append(tuple(s + (t - s) * here / (here - there) for s, t in zip(p, q)))
+        wood = kept
+    return wood
+
+
+def area(corners):
+    return sum(cross(corners[0], a, b) for a, b in edges(corners)) / 2
+
+
+def depth(corners, point):
+    """How far inside the point is. It's negative if the point is outside."""
+    return min(cross(a, b, point) / math.dist(a, b) for a, b in edges(corners))
+
+
+def bounds(points):
+    xs, ys = zip(*points)
+    return min(xs), min(ys), max(xs), max(ys)
+
+
+def assert_near(drawn, expected):
+    for a, b in zip(drawn, expected, strict=True):
+        assert abs(a - b) <= PIXEL_ERROR, (drawn, expected)
+
+
+def assert_same_polygon(drawn, expected):
+    """The corners must come in the same order, but may start anywhere."""
+    first = min(range(len(drawn)), key=lambda i: math.dist(drawn[i], expected[0]))
+    for corner, other in zip(drawn[first:] + drawn[:first], expected, strict=True):
+        assert_near(corner, other)
+
+
+def points(polygon):
+    return [tuple(map(float, pair.split(","))) for pair in polygon.get("points").split()]
+
+
+def numbers(element, *names):
+    return [float(element.get(name)) for name in names]
+
+
+def check_panel(job, piece, panel, panel_size):
+    def painted(tag, **paint):
+        return [one for one in panel.findall("{*}" + tag) if paint.items() <= one.attrib.items()]
+
+    degrees = piece.degrees or 0
+    along = [turned(corners, degrees) for at, corners in job.log if piece.start <= at <= piece.end]
+    gray = [points(polygon) for polygon in painted("polygon", stroke="#999")]
+
+    # The outlines' width gives the one scale and origin that everything else has to share.
+    left, _, right, top = bounds(sum(along, []))
+    x0, y0, x1, y1 = bounds(sum(gray, []))
+    scale = (x1 - x0) / (right - left)
+    assert 0 <= x0 and 0 <= y0 and x1 <= panel_size[0] and y1 <= panel_size[1]
+    assert_near([max(x1 - x0, y1 - y0)], [600])
+
+    def pixel(across, height):
+        return x0 + (across - left) * scale, y0 + (top - height) * scale
+
+    for drawn, corners in zip(gray, along, strict=True):
+        assert_same_polygon(drawn, [pixel(*corner) for corner in corners])
+
+    wood = common_wood(outlines_to_fit(job.log, piece.start, piece.end))
+    [brown] = painted("polygon", fill="#c99a62")
+    assert_same_polygon(points(brown), [pixel(*corner) for corner in turned(wood, degrees)])
+
+    boxes, labels = painted("rect", fill="#fbeccb"), painted("text", **{"text-anchor": "middle"})
+    for board, box, label in zip(piece.boards, boxes, labels, strict=True):
+        x, y, width, height = numbers(box, "x", "y", "width", "height")
+        assert_near((x, y), pixel(board.left, board.top))
+        assert_near((x + width, y + height), pixel(board.right, board.bottom))
+        assert label.text == f"{board.number}: {mm(board.thickness)} × {mm(board.width)}"
+        label_x, label_y = numbers(label, "x", "y")
+        assert x < label_x < x + width and y < label_y < y + height
+
+    labels = painted("text", fill="#a3231c")
+    for cut, blade, label in zip(piece.cuts, painted("rect", fill="#d0342c"), labels, strict=True):
+        x, y, width, height = numbers(blade, "x", "y", "width", "height")
+        assert_near((y, height), (pixel(0, cut.top)[1], max(job.kerf * scale, 0.5)))
+        assert x <= x0 and x1 <= x + width
+        assert label.text == f"{mm(cut.top)} to {mm(cut.bottom)}"
+        assert abs(float(label.get("y")) - (y + height / 2)) < 6
+
+    # The axis is marked if it's in the square around the outlines.
+    axis_x, axis_y = pixel(0, 0)
+    is_shown = abs(axis_x - (x0 + x1) / 2) <= 300 and abs(axis_y - (y0 + y1) / 2) <= 300
+    assert len(painted("path")) == is_shown
+    for mark in painted("path"):
+        x, y = map(float, re.fullmatch(r"M(\S+) (\S+)h12m-6 -6v12", mark.get("d")).groups())
+        assert_near((x + 6, y), (axis_x, axis_y))
+    assert [text.text for text in painted("text")[:2]] == [piece.heading, piece.advice]
+
+
+def check_svg(job, pieces):
+    picture = xml.parse("end.svg").getroot()
+    width, height = numbers(picture, "width", "height")
+    assert picture.get("viewBox") == f"0 0 {width:g} {height:g}"
+    for index, (piece, panel) in enumerate(zip(pieces, picture.findall("{*}g"), strict=True)):
+        assert panel.get("transform") == f"translate(0 {index * height / len(pieces):g})"
+        check_panel(job, piece, panel, (width, height / len(pieces)))
+
+
+def check_sketch(job, piece):
+    """Each number is in its board, and the dots are on the wood, to within about a character."""
+    wood = turned(common_wood(outlines_to_fit(job.log, piece.start, piece.end)), piece.degrees)
+    assert abs(area(wood) / 10_000 - piece.area) <= 0.0501
+
+    # A character is twice as tall as it's wide. The longer side of the wood, on the grid and with
+    # half a blade at each end, takes 64 columns.
+    rows = spans(wood, 0, SURELY)
+    left, right = min(row[0] for row in rows.values()), max(row[1] for row in rows.values())
+    step = math.ceil((max(right - left, max(rows) - min(rows)) + job.kerf + job.kerf % 2) / 64)
+    cells = {(x, y): cell for y, line in enumerate(piece.sketch) for x, cell in enumerate(line)}
+
+    # Blank lines are left out, so the highest board says where the top is.
+    first_face = min(y for (_, y), cell in cells.items() if cell == "+")
+
+    def place(column, row):
+        height = piece.boards[0].top + job.kerf / 2 - 2 * step * (row - first_face)
+        return left - job.kerf / 2 + step * column, height
+
+    def is_at(board, column, row, slack):
+        across, height = place(column, row)
+        return (
+            board.left - slack <= across <= board.right + slack
+            and board.bottom - 2 * slack <= height <= board.top + 2 * slack
+        )
+
+    for row, line in enumerate(piece.sketch):
+        for label in re.finditer(r"\d+", line):
+            assert is_at(piece.boards[int(label[0]) - 1], label.start(), row, step / 2), label
+        for column in range(66):
+            cell, inside = cells.get((column, row), " "), depth(wood, place(column, row))
+            if cell == ".":
+                assert inside > -2 * step
+                assert not any(is_at(board, column, row, -step) for board in piece.boards)
+            elif cell != " " or inside > 2 * step:
+                assert any(is_at(board, column, row, step + job.kerf) for board in piece.boards)
+    labeled = {int(label) for label in re.findall(r"\d+", " ".join(piece.sketch))}
+    assert all(b.number in labeled for b in piece.boards if min(b.thickness, b.width) >= 4 * step)
+
+
+if __name__ == "__main__":
+    rng = random.Random(3)
+    seen = Counter()
+    for _ in range(40):
+        job = mill_job(rng)
+        pieces = run(job, "--svg", "end.svg").pieces
+        check_svg(job, pieces)
+        for index, piece in enumerate(pieces):
+            if piece.boards:
+                check_sketch(job, piece)
+                seen[index, piece.degrees % 90 != 0] += 1
+        if len(pieces) == 2 and pieces[0].degrees != pieces[1].degrees:
+            seen["turned differently"] += 1
+
+    # First and second pieces were both drawn, slanting and not.
+    assert len(seen) == 5, seen

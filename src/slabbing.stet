@@ -44,19 +44,29 @@ pub fn Slabber.new(offers: [Offer], kerf: Kerf, max_room: Size) -> Slabber {
 pub fn Slabber.saw(self, profile: Profile) -> List<Slab> {
   claim are_spaced(result, @kerf) and have_best_offers(result, @offers)
 
-  picks = pick_slabs(profile, @edgers, @kerf)
-
-  // The picks are as low as they can go, so half of their headroom centers them in the wood.
-  lift = headroom(picks, profile, @kerf) / 2
+  picks = center(pick_slabs(profile, @edgers, @kerf), profile, @edgers, @kerf)
   picks.map(pick => Slab {
-    bottom: profile.bottom + pick.row + lift,
+    bottom: profile.bottom + pick.row,
     thickness: pick.thickness,
-    boards: edging.lay_out(pick.chosen, profile.room(pick.row + lift, pick.thickness), @kerf),
+    boards: edging.lay_out(pick.chosen, profile.room(pick.row, pick.thickness), @kerf),
   })
 }
 
-// A slab whose bottom is at this row of the profile, and the boards that it'll yield.
-data Pick { row: Int, thickness: Dimension, chosen: List<Offer> }
+// A slab whose bottom is at this row of the profile, and the boards that it'll yield. `edger` is
+// the index of the edger for its thickness.
+data Pick { row: Int, thickness: Dimension, edger: Int, chosen: List<Offer> }
+
+spec fn are_apart(picks: [Pick], kerf: Int) -> Bool {
+  every i in 0..picks.size {
+    every j in 0..i { picks[i].row + picks[i].thickness + kerf <= picks[j].row }
+  }
+}
+
+spec fn Pick.is_edged(self, edgers: [Edger]) -> Bool {
+  0 <= @edger < edgers.size
+    and edgers[@edger].thickness == @thickness
+    and every offer in @chosen { edging.is_best_offer(offer, edgers[@edger].offers) }
+}
 
 // Slabs for another to go on. `top` is the row where the highest of them ends. `cuts` counts the
 // cut under that next slab, which it shares with the highest one if they're just a blade apart.
@@ -71,16 +81,7 @@ fn Stack.beats(self, other: Stack) -> Bool {
 // Works up the rows, finding the best stack that ends at or below each. Then it reads the best of
 // all back from the top down.
 fn pick_slabs(profile: Profile, edgers: [Edger], kerf: Kerf) -> List<Pick> {
-  claim every i in 0..result.size {
-    every j in 0..i { result[i].row + result[i].thickness + kerf <= result[j].row }
-  }
-
-  claim every pick in result {
-    any edger in edgers {
-      edger.thickness == pick.thickness
-        and every offer in pick.chosen { edging.is_best_offer(offer, edger.offers) }
-    }
-  }
+  claim are_apart(result, kerf) and every pick in result { pick.is_edged(edgers) }
 
   var stacks = List<Stack>(), top_edgers = List<Int>(), best = no_slabs
   for top in 0..profile.rows.size {
@@ -114,7 +115,7 @@ fn pick_slabs(profile: Profile, edgers: [Edger], kerf: Kerf) -> List<Pick> {
     edger = edgers[top_edgers[top]]
     row = top - edger.thickness
     chosen = edger.choose(profile.room(row, edger.thickness).width())
-    picks.push(Pick { row, thickness: edger.thickness, chosen })
+    picks.push(Pick { row, thickness: edger.thickness, edger: top_edgers[top], chosen })
     rest = stack_below(stacks, row, kerf)
   }
 
@@ -125,19 +126,38 @@ fn stack_below(stacks: [Stack], row: Int, kerf: Kerf) -> Stack {
   if row >= kerf { stacks[row - kerf] } else { no_slabs }
 }
 
-// How many rows the slabs can rise together, with all their boards still fitting.
-fn headroom(picks: [Pick], profile: Profile, kerf: Kerf) -> Int {
-  var lift = 0
+// Moves the slabs together until they have as much room to rise as to fall. A slab that has moved
+// may hold wider boards of the same value, and those have less room, so they're centered again.
+// Boards only ever get wider, so this ends.
+fn center(take picks: List<Pick>, profile: Profile, edgers: [Edger], kerf: Kerf) -> List<Pick> {
+  proved require are_apart(picks, kerf) and every pick in picks { pick.is_edged(edgers) }
+  claim are_apart(result, kerf) and every pick in result { pick.is_edged(edgers) }
+
+  loop {
+    lift = (leeway(picks, 1, profile, kerf) - leeway(picks, -1, profile, kerf)).floor_div(2)
+    if lift == 0 { return picks }
+    picks = picks.map(pick => Pick {
+      ..pick,
+      row: pick.row + lift,
+      chosen: edgers[pick.edger].choose(profile.room(pick.row + lift, pick.thickness).width()),
+    })
+  }
+}
+
+// How many steps the slabs can move together, with all their boards still fitting.
+fn leeway(picks: [Pick], step: Int, profile: Profile, kerf: Kerf) -> Int {
+  var steps = 0
   while not picks.is_empty()
-      and picks.all(pick => pick.fits_at(pick.row + lift + 1, profile, kerf)) {
-    lift += 1
+      and picks.all(pick => pick.fits_at(pick.row + (steps + 1) * step, profile, kerf)) {
+    steps += 1
   }
 
-  lift
+  steps
 }
 
 fn Pick.fits_at(self, row: Int, profile: Profile, kerf: Kerf) -> Bool {
-  row + @thickness < profile.rows.size
+  row >= 0
+    and row + @thickness < profile.rows.size
     and edging.width_needed(@chosen, kerf) <= profile.room(row, @thickness).width()
 }
 

@@ -99,3 +99,73 @@ test "no placing of boards is worth more, and each board is in the wood" (
     }
   }
 }
+
+test "a slab that's centered gets the widest boards that then fit, if they're worth the same" {
+  diamond = polygon([(-100, 0), (0, -100), (100, 0), (0, 100)])
+  offers = [100, 110].map(width => Offer { thickness: 80, width, value: 2 })
+  expect saw(diamond, offers, 3)
+    == [Slab { bottom: -40, thickness: 80, boards: [Board { left: -55, width: 110, value: 2 }] }]
+}
+
+// The points across the log that are in the wood at both faces of a slab, from left to right.
+fn model_room(outline: Outline, direction: Direction, bottom: Int, top: Int) -> List<Int> {
+  List.filled_by(73, i => i - 36).filter(across => {
+    [bottom, top].all(height => is_wood([outline], direction, across, height))
+  })
+}
+
+// The greatest value that fits in a room, and the widest boards that give it.
+fn model_edging(offers: [Offer], room: Int, kerf: Int) -> (Int, List<Int>) {
+  var best: (Int, List<Int>) = (0, [])
+  for offer in offers {
+    if offer.width > room { continue }
+    (value, widths) = model_edging(offers, room - offer.width - kerf, kerf)
+    option = (offer.value + value, [Int(offer.width)] + widths)
+    if option > best { best = option }
+  }
+
+  best
+}
+
+type Few = Int where 0 <= it <= 2
+
+test "each slab has the widest boards of its value, and spare wood is shared evenly" (
+  shape: Shape,
+  degrees: Degrees,
+  sizes: [(Few, Small, Few); 4],
+  kerf: Small,
+) {
+  (outline, direction) = (shape.outline(2), Direction(degrees))
+  offers = sizes.map(((t, w, value)) => Offer {
+    thickness: 10 + t / 2 * 7,
+    width: 10 + 2 * w,
+    value: 1 + value,
+  })
+
+  slabs = Slabber(offers, kerf, 70).saw(Profile(common_wood([outline]), direction))
+  for slab in slabs {
+    room = model_room(outline, direction, slab.bottom, slab.top())
+    same_thickness = offers.filter(offer => offer.thickness == slab.thickness)
+    expect (slab.value(), slab.boards.map(board => Int(board.width)))
+      == model_edging(same_thickness, room.size - 1, kerf)
+    spare_left = slab.boards[0].left - room[0]
+    spare_right = room[room.size - 1] - slab.boards[slab.boards.size - 1].right()
+    expect 0 <= spare_right - spare_left <= 1
+  }
+
+  if slabs.is_empty() { return }
+  spare = [1, -1].map(sign => {
+    var steps = 0
+    while slabs.all(slab => {
+      shift = sign * (steps + 1)
+      model_room(outline, direction, slab.bottom + shift, slab.top() + shift).size
+        > slab.boards[slab.boards.size - 1].right() - slab.boards[0].left
+    }) {
+      steps += 1
+    }
+
+    steps
+  })
+
+  expect 0 <= spare[0] - spare[1] <= 1
+}

@@ -22,6 +22,24 @@ pub spec fn have_best_offers(boards: [Board], thickness: Dimension, offers: [Off
   }
 }
 
+// Whether the boards are a blade apart between `left` and `right`, each at some offer's value.
+pub spec fn could_be_edged(
+  boards: [Board],
+  left: Int,
+  right: Int,
+  thickness: Dimension,
+  offers: [Offer],
+  kerf: Int,
+) -> Bool {
+  are_spaced(boards, kerf) and every board in boards {
+    left <= board.left
+      and board.left + board.width <= right
+      and offers.has(Offer { thickness, width: board.width, value: board.value })
+  }
+}
+
+pub spec fn worth(boards: [Board]) -> Int { boards.sum(board => board.value) }
+
 // Whether this is one of the offers, and no other pays more for its size.
 pub spec fn is_best_offer(offer: Offer, offers: [Offer]) -> Bool {
   offers.has(offer) and every other in offers {
@@ -36,11 +54,11 @@ pub spec fn is_best_offer(offer: Offer, offers: [Offer]) -> Bool {
 pub type Edger {
   pub readonly thickness: Dimension,
   pub readonly offers: List<Offer>,
-  kerf: Kerf,
+  pub readonly kerf: Kerf,
   best: List<Int>,
 }
   claim every offer in @offers { offer.thickness == @thickness }
-  claim is_unbeaten(@best, @best.size, @offers, @kerf)
+  claim is_unbeaten(@best, @best.size, @offers, @kerf) and never_falls(@best, @best.size)
 
 // Whether each of the first `count` rooms is worth at least as much as any board that fits in it,
 // together with the room that this leaves.
@@ -51,6 +69,12 @@ spec fn is_unbeaten(best: [Int], count: Int, offers: [Offer], kerf: Kerf) -> Boo
         offer.value + entry(best, room - offer.width - kerf) <= best[room]
       }
     }
+  }
+}
+
+spec fn never_falls(best: [Int], count: Int) -> Bool {
+  count <= best.size and every room in 0..count {
+    best[room] >= 0 and every smaller in 0..room { best[smaller] <= best[room] }
   }
 }
 
@@ -66,15 +90,17 @@ pub spec fn Edger.is_made_from(self, offers: [Offer]) -> Bool {
 }
 
 pub fn Edger.new(thickness: Dimension, all_offers: [Offer], kerf: Kerf, max_room: Size) -> Edger {
-  claim result.thickness == thickness and result.is_made_from(all_offers)
+  claim result.thickness == thickness and result.kerf == kerf and result.is_made_from(all_offers)
 
   offers = all_offers.filter(offer => offer.thickness == thickness).sorted_by(offer => -offer.width)
   var best = List.filled(max_room + 1, 0)
   for room in 1..max_room + 1 {
     invariant best.size == max_room + 1 and is_unbeaten(best, room, offers, kerf)
+    invariant never_falls(best, room)
 
     var most = best[room - 1]
     for i, offer in offers {
+      invariant most >= best[room - 1]
       invariant every done in offers[..i] {
         if done.width <= room { done.value + entry(best, room - done.width - kerf) <= most }
       }
@@ -91,16 +117,57 @@ pub fn Edger.new(thickness: Dimension, all_offers: [Offer], kerf: Kerf, max_room
   Edger { thickness, offers, kerf, best }
 }
 
+// Whether the edger was made for a room as wide as this, and what it says that the room is worth.
+pub spec fn Edger.covers(self, room: Int) -> Bool { room <= 0 or room < @best.size }
+
+pub spec fn Edger.most(self, room: Int) -> Int {
+  claim result >= 0
+
+  entry(@best, room)
+}
+
+// No boards that can be edged from a room are worth more than that.
+pub proof fn nothing_beats(edger: Edger, boards: [Board], left: Int, right: Int) {
+  require could_be_edged(boards, left, right, edger.thickness, edger.offers, edger.kerf)
+  require edger.covers(right - left)
+  claim worth(boards) <= edger.most(right - left)
+  decreases boards.size
+
+  if boards.last() is some(last) {
+    rest = boards[..boards.size - 1]
+    nothing_beats(edger, rest, left, last.left - edger.kerf)
+    prove edger.offers.has(Offer {
+      thickness: edger.thickness,
+      width: last.width,
+      value: last.value,
+    })
+
+    prove edger.most(last.left - edger.kerf - left)
+      <= edger.most(right - left - last.width - edger.kerf)
+    prove last.value + edger.most(right - left - last.width - edger.kerf)
+      <= edger.most(right - left)
+    prove worth(boards) == worth(rest) + last.value
+  }
+}
+
 pub fn Edger.value(self, room: Int) -> Int {
+  claim @covers(room) and result == @most(room)
+
   if room > 0 { @best[room] } else { 0 }
 }
 
 // Boards that are worth `value(room)`, taking the widest first where there's a choice.
 pub fn Edger.choose(self, room: Int) -> List<Offer> {
   claim every offer in result { is_best_offer(offer, @offers) }
+  claim @covers(room) and result.sum(offer => offer.value) == @most(room)
+  claim result.size == 0 or result.sum(offer => offer.width + @kerf) - @kerf <= room
 
   var chosen = List<Offer>(), left = room
   while @value(left) > 0 {
+    invariant chosen.sum(offer => offer.value) + @most(left) == @most(room)
+    invariant chosen.sum(offer => offer.width + @kerf) + left == room
+    invariant if chosen.size == 0 { left == room } else { left + @kerf >= 0 and @covers(room) }
+
     offer = @offers.first_where(offer => {
       offer.width <= left and offer.value + @value(left - offer.width - @kerf) == @value(left)
     }) else panic("some board gave this room its value")
@@ -120,13 +187,15 @@ pub fn width_needed(chosen: [Offer], kerf: Kerf) -> Int {
 // Sets the boards a blade apart in the middle of the room, so that both edges have some to spare.
 pub fn lay_out(chosen: [Offer], room: Span, kerf: Kerf) -> List<Board> {
   claim are_spaced(result, kerf)
-  claim result.size == chosen.size
+  claim result.size == chosen.size and worth(result) == chosen.sum(offer => offer.value)
   claim every i, board in result {
     board.width == chosen[i].width and board.value == chosen[i].value
   }
 
   var boards = List<Board>(), left = room.left + (room.width() - width_needed(chosen, kerf)) / 2
-  for offer in chosen {
+  for i, offer in chosen {
+    invariant worth(boards) == chosen[..i].sum(done => done.value)
+
     boards.push(Board { left, width: offer.width, value: offer.value })
     left += offer.width + kerf
   }

@@ -150,6 +150,20 @@ pub proof fn nothing_beats(edger: Edger, boards: [Board], left: Int, right: Int)
   }
 }
 
+// The same goes for boards that have been chosen, and not yet placed.
+pub proof fn nothing_chosen_beats(edger: Edger, chosen: [Offer], room: Int) {
+  require every offer in chosen { edger.offers.has(offer) }
+  require edger.covers(room), chosen.sum(offer => offer.width + edger.kerf) - edger.kerf <= room
+  claim chosen.sum(offer => offer.value) <= edger.most(room)
+  decreases chosen.size
+
+  if chosen.last() is some(last) {
+    rest = chosen[..chosen.size - 1]
+    prove rest.sum(offer => offer.width + edger.kerf) >= 0
+    nothing_chosen_beats(edger, rest, room - last.width - edger.kerf)
+  }
+}
+
 pub fn Edger.value(self, room: Int) -> Int {
   claim @covers(room) and result == @most(room)
 

@@ -20,6 +20,14 @@ pub fn best(log: MeasuredLog, mill: Mill) -> Crosscut? {
     cut.divides(log, mill.kerf) and cut.first.suits(mill) and cut.second.suits(mill)
   }
 
+  claim if result is some(cut) {
+    every direction in mill.directions {
+      cut.first.is_unbeaten(mill, direction) and cut.second.is_unbeaten(mill, direction)
+    }
+  }
+
+  claim (result is none) == (log.end() - log.start() < mill.kerf)
+
   ends = Ends(log.sections)
   positions = candidates(log, mill)
   values = parallel.map(positions, at => cut_at(at, log, ends, mill).value())
@@ -30,12 +38,19 @@ pub fn best(log: MeasuredLog, mill: Mill) -> Crosscut? {
 // section or a price's minimum length. So each way of sawing them changes value at a steady rate,
 // and is worth most at one end, apart from the rounding of each board to a cent.
 fn candidates(log: MeasuredLog, mill: Mill) -> List<Int> {
+  claim every at in result { log.start() <= at <= log.end() - mill.kerf }
+  claim if log.start() <= log.end() - mill.kerf { result.has(log.start()) }
+
   var positions = List<Int>()
-  for section in log.sections {
+  for i, section in log.sections {
+    invariant i == 0 or positions.has(log.start())
+
     positions.extend([section.position - mill.kerf, section.position])
   }
 
   for price in mill.prices {
+    invariant positions.has(log.start())
+
     positions.extend([log.start() + price.min_length, log.end() - price.min_length - mill.kerf])
   }
 

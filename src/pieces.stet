@@ -13,7 +13,12 @@ pub data Mill { prices: List<Price>, kerf: Kerf, directions: List<Direction> }
 
 pub data Sawing { direction: Direction, slabs: List<Slab> }
 
-pub fn Sawing.value(self) -> Int { @slabs.sum(slab => slab.value()) }
+pub fn Sawing.value(self) -> Int {
+  claim result == slabbing.worth(@slabs)
+
+  @slabs.sum(slab => slab.value())
+}
+
 pub fn Sawing.board_count(self) -> Int { @slabs.sum(slab => slab.boards.size) }
 
 // Every board of a piece runs its whole length. `tried` has a sawing for each direction.
@@ -33,12 +38,25 @@ pub spec fn Piece.suits(self, mill: Mill) -> Bool {
   }
 }
 
+// Whether no slabs and boards in this direction are worth more than the piece's. It takes the
+// piece's wood as given, and how wide `Profile` finds that to be at each height.
+pub spec fn Piece.is_unbeaten(self, mill: Mill, direction: Direction) -> Bool {
+  (profile, offers) = (Profile(@wood, direction), prices.offers(mill.prices, @to - @from))
+  every rival: List<Slab> {
+    if slabbing.could_be_sawn(rival, profile, offers, mill.kerf) {
+      slabbing.worth(rival) <= slabbing.worth(@best.slabs)
+    }
+  }
+}
+
 // Saws the wood in each direction. A tie goes to the first.
 pub fn saw(mill: Mill, from: Position, to: Position, wood: Wood) -> Piece {
   require from <= to
   claim result.from == from and result.to == to and result.suits(mill)
   claim result.tried.map(sawing => sawing.direction) == mill.directions
   claim every sawing in result.tried { sawing.value() <= result.value() }
+  claim result.wood == wood
+    and every direction in mill.directions { result.is_unbeaten(mill, direction) }
 
   slabber = Slabber(prices.offers(mill.prices, to - from), mill.kerf, wood.max_width())
   tried = mill.directions.map(direction => Sawing {

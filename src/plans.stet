@@ -3,6 +3,7 @@ import ./crosscuts { Crosscut }
 import ./fit
 import ./logs { MeasuredLog }
 import ./pieces { Mill, Piece }
+import ./slabbing
 import ./wood { Wood }
 
 // The best way found to saw the log whole, and the best way found to cut it in two first.
@@ -33,12 +34,27 @@ pub fn make(log: MeasuredLog, mill: Mill, may_crosscut: Bool) -> Plan {
   claim result.whole.tried.map(sawing => sawing.direction) == mill.directions
   claim every sawing in result.whole.tried { sawing.value() <= result.value() }
 
+  // No piece could be sawn better in any of the directions, and nor could the whole log.
+  claim every direction in mill.directions {
+    result.whole.is_unbeaten(mill, direction)
+      and every piece in result.pieces() { piece.is_unbeaten(mill, direction) }
+  }
+
   // The log is left whole unless one cut, a blade wide, is allowed and beats all of those.
   claim result.pieces() == [result.whole]
     or (result.pieces() is [first, second]
       and may_crosscut
       and Crosscut { first, second }.divides(log, mill.kerf)
       and every sawing in result.whole.tried { sawing.value() < first.value() + second.value() })
+
+  // The same in terms of the boards themselves: shortening the log never loses money or breaks
+  // even.
+  claim result.value() == result.pieces().sum(piece => slabbing.worth(piece.best.slabs))
+  claim result.pieces().size == 1 or result.value() > slabbing.worth(result.whole.best.slabs)
+
+  // If a crosscut is allowed and the blade fits, one is tried, and the plan is worth at least that.
+  claim (result.crosscut is not none) == (may_crosscut and log.end() - log.start() >= mill.kerf)
+  claim if result.crosscut is some(cut) { cut.value() <= result.value() }
 
   var wood = Wood.everywhere()
   for section in log.sections { wood.keep_inside(section.outline) }

@@ -49,6 +49,19 @@ fn refuse_to_overwrite(input: cli.File, output: cli.File) {
 }
 
 fn run(options: Options) {
+  // What's printed or drawn is a plan that `plans.make` has checked, for the blade that was given.
+  claim before report.write(plan, kerf) {
+    kerf == options.kerf.units and any plans.make(_, mill, may_crosscut) returned made {
+      made == plan and mill.kerf == kerf and may_crosscut != options.full_length
+    }
+  }
+
+  claim before drawing.svg(log, plan, kerf) {
+    any plans.make(planned, mill, _) returned made {
+      planned == log and made == plan and mill.kerf == kerf
+    }
+  }
+
   if options.svg is some(file) {
     refuse_to_overwrite(options.log, file)
     refuse_to_overwrite(options.prices, file)

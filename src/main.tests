@@ -77,6 +77,12 @@ test "prints the blade positions and the board list" with scenarios {
   })
 }
 
+test "directions are 15 degrees apart unless it's told otherwise" with scenarios {
+  with_tool(() => {
+    expect run_command(usual) == run_command("{usual} --step 15")
+  })
+}
+
 test "says how to turn the log" with scenarios {
   with_tool(() => {
     write_file("log", "0: 0,0 50,0 50,100 0,100\n2000: 0,0 50,0 50,100 0,100")
@@ -145,7 +151,14 @@ test "a bad file is named" with scenarios {
 
 test "a bad option is refused" with scenarios {
   with_tool(() => {
-    options = each("", "--kerf -1", "--kerf 3.25", "--kerf 3 --step 0", "--kerf 3 --step 181")
+    options = each(
+      "",
+      "--kerf -1",
+      "--kerf 100.1",
+      "--kerf 3.25",
+      "--kerf 3 --step 0",
+      "--kerf 3 --step 181",
+    )
     result = run_command("log --prices prices {options}")
     expect result.exit_code == 2 and result.stdout == ""
   })

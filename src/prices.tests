@@ -33,3 +33,25 @@ test "a bad price list is explained" {
   expect refusal("{header}1,100,1,1.001").contains("at most 2 decimal places")
   expect refusal("{header}1,100,1").contains("a different number of cells")
 }
+
+test "each limit is accepted, and the next number isn't" {
+  expect parse("{header}1,1,0.1,0.01\n10000,10000,100000,1000000") == [
+    Price { thickness: 10, width: 10, min_length: 1, cents_per_meter: 1 },
+    Price {
+      thickness: 100_000,
+      width: 100_000,
+      min_length: 1_000_000,
+      cents_per_meter: 100_000_000,
+    },
+  ]
+  row = each(
+    "0.9,1,1,1",
+    "1,0.9,1,1",
+    "10000.1,1,1,1",
+    "1,10000.1,1,1",
+    "1,1,100000.1,1",
+    "1,1,1,0",
+    "1,1,1,1000000.01",
+  )
+  expect refusal("{header}{row}").contains(": must be ")
+}

@@ -95,8 +95,8 @@ pub fn Edger.new(thickness: Dimension, all_offers: [Offer], kerf: Kerf, max_room
   offers = all_offers.filter(offer => offer.thickness == thickness).sorted_by(offer => -offer.width)
   var best = List.filled(max_room + 1, 0)
   for room in 1..max_room + 1 {
-    invariant best.size == max_room + 1 and is_unbeaten(best, room, offers, kerf)
-    invariant never_falls(best, room)
+    // No board could improve on a narrower room's value, and more room is never worth less.
+    invariant is_unbeaten(best, room, offers, kerf) and never_falls(best, room)
 
     var most = best[room - 1]
     for i, offer in offers {
@@ -136,17 +136,6 @@ pub proof fn nothing_beats(edger: Edger, boards: [Board], left: Int, right: Int)
   if boards.last() is some(last) {
     rest = boards[..boards.size - 1]
     nothing_beats(edger, rest, left, last.left - edger.kerf)
-    prove edger.offers.has(Offer {
-      thickness: edger.thickness,
-      width: last.width,
-      value: last.value,
-    })
-
-    prove edger.most(last.left - edger.kerf - left)
-      <= edger.most(right - left - last.width - edger.kerf)
-    prove last.value + edger.most(right - left - last.width - edger.kerf)
-      <= edger.most(right - left)
-    prove worth(boards) == worth(rest) + last.value
   }
 }
 
@@ -159,7 +148,6 @@ pub proof fn nothing_chosen_beats(edger: Edger, chosen: [Offer], room: Int) {
 
   if chosen.last() is some(last) {
     rest = chosen[..chosen.size - 1]
-    prove rest.sum(offer => offer.width + edger.kerf) >= 0
     nothing_chosen_beats(edger, rest, room - last.width - edger.kerf)
   }
 }

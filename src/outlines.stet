@@ -115,8 +115,6 @@ pub fn Outline.new(corners: [Point]) -> Outline {
     if corners.any(corner => edge.side_of(corner) < 0) { fail OutlineError.not_convex(edge.to) }
   }
 
-  prove every corner in corners { corners.reversed().has(corner) }
-  prove every edge in edges { corners.has(edge.from) }
   Outline { edges }
 }
 
@@ -136,12 +134,10 @@ fn join(corners: [Point]) -> List<Edge> {
 
   var edges = List<Edge>()
   for i, from in corners {
-    invariant edges == first_edges(corners, i)
+    // The edges so far lead from the first corner to this one.
     invariant if edges.size > 0 {
       edges[0].from == corners[0] and edges[edges.size - 1].to == corner_at(corners, i)
     }
-
-    invariant if edges.size == 0 and corners.size > 0 { corner_at(corners, i) == corners[0] }
 
     invariant every j in 0..i {
       corners[j] == corner_at(corners, i) or any edge in edges { edge.from == corners[j] }

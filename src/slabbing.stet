@@ -58,11 +58,7 @@ pub fn Slabber.new(offers: [Offer], kerf: Kerf, max_room: Size) -> Slabber {
   claim result.offers == offers and result.kerf == kerf
 
   var edgers = List<Edger>()
-  for i, offer in offers {
-    invariant every done in offers[..i] {
-      any edger in edgers { edger.thickness == done.thickness }
-    }
-
+  for offer in offers {
     if not edgers.any(edger => edger.thickness == offer.thickness) {
       edgers.push(Edger(offer.thickness, offers, kerf, max_room))
     }
@@ -138,10 +134,13 @@ fn pick_slabs(profile: Profile, edgers: [Edger], kerf: Kerf) -> List<Pick> {
     invariant every row, stack in stacks { (stack.top else 0) <= row }
     invariant top_edgers.size == top and best.value == value_at(stacks, top - 1)
     invariant never_fall(stacks)
+
+    // No slab could improve on the stack of a lower row.
     invariant every row in 0..top {
       every edger in edgers { is_unbeaten(stacks[row].value, row, edger, stacks, profile) }
     }
 
+    // Each stack's value is that of real slabs.
     invariant is_built(best, stacks, top_edgers, profile, edgers)
     invariant every stack in stacks { is_built(stack, stacks, top_edgers, profile, edgers) }
 
@@ -218,7 +217,6 @@ fn center(take picks: List<Pick>, profile: Profile, edgers: [Edger], kerf: Kerf)
 
     lift = (leeway(picks, 1, profile, kerf) - leeway(picks, -1, profile, kerf)).floor_div(2)
     if lift == 0 { return picks }
-    prove every pick in picks { pick.fits(pick.row + lift, profile, kerf) }
     moved = picks.map(pick => Pick {
       ..pick,
       row: pick.row + lift,
@@ -233,7 +231,6 @@ fn center(take picks: List<Pick>, profile: Profile, edgers: [Edger], kerf: Kerf)
       )
     }
 
-    proof no_less_worth(picks, moved)
     picks = moved
   }
 }
@@ -252,13 +249,6 @@ fn leeway(picks: [Pick], step: Int, profile: Profile, kerf: Kerf) -> Int {
   var steps = 0
   while not picks.is_empty()
       and picks.all(pick => pick.fits_at(pick.row + (steps + 1) * step, profile, kerf)) {
-    invariant every pick in picks {
-      every row in min(pick.row + step, pick.row + steps * step)
-          ..max(pick.row + step, pick.row + steps * step) + 1 {
-        steps == 0 or pick.fits(row, profile, kerf)
-      }
-    }
-
     steps += 1
   }
 

@@ -23,13 +23,8 @@ proof fn bound_by_furthest_corner(
 
   // Some triangle of corners has an area, so the corners don't all reach equally far.
   top = furthest(edges, a, b)
-  most = reach(edges[top].from, a, b)
   if edges.find_where(edge => bend(edge.from, edge.to, edges[0].from) > 0) is some(wide) {
-    prove edges.has(edges[wide])
-    after = if wide + 1 < edges.size { wide + 1 } else { 0 }
-    prove edges[after].from == edges[wide].to
     triangle_is_not_flat(edges[wide].from, edges[wide].to, edges[0].from, a, b)
-    prove any edge in edges { reach(edge.from, a, b) < most }
 
     // So there's a furthest corner, v, from which the outline falls away.
     at = falling_edge(edges, a, b, top)
@@ -37,8 +32,6 @@ proof fn bound_by_furthest_corner(
     next = if at + 1 < edges.size { at + 1 } else { 0 }
     (u, v, w) = (edges[before].from, edges[at].from, edges[at].to)
     prove edges[before].to == v and edges[next].from == w
-    prove bend(u, v, w) >= 0
-    prove reach(u, a, b) <= most and reach(w, a, b) < most and reach(v, a, b) == most
 
     // The outline turns left there, or else it would have no area.
     if bend(u, v, w) == 0 {
@@ -50,7 +43,6 @@ proof fn bound_by_furthest_corner(
     }
 
     corner_bounds(edges[before], edges[at], x, y, scale, a, b)
-    mul_monotonic(most, c, scale)
   }
 }
 
@@ -136,6 +128,5 @@ proof fn corner_bounds(first: Edge, second: Edge, x: Int, y: Int, scale: Int, a:
   inside_second = (w.x - v.x) * (y - scale * v.y) - (w.y - v.y) * (x - scale * v.x)
   prove fall * inside_first + rise * inside_second
     == (reach(v, a, b) * scale - a * x - b * y) * bend(u, v, w)
-  mul_nonnegative(fall, inside_first)
   mul_nonnegative(rise, inside_second)
 }

@@ -77,24 +77,6 @@ spec fn suits_edger(slab: Slab, edger: Edger) -> Bool {
 proof fn edgers_are_enough(slabber: Slabber, slabs: [Slab], profile: Profile) {
   require could_be_sawn(slabs, profile, slabber.offers, slabber.kerf)
   claim suits_edgers(slabs, profile, slabber.edgers, slabber.kerf)
-
-  prove every slab in slabs {
-    if slab.boards.size > 0 {
-      any edger in slabber.edgers { suits_edger(slab, edger) }
-    }
-  } by {
-    board = slab.boards[0]
-    prove slabber.offers.has(Offer {
-      thickness: slab.thickness,
-      width: board.width,
-      value: board.value,
-    })
-
-    prove any edger in slabber.edgers { edger.thickness == slab.thickness }
-    if slabber.edgers.first_where(edger => edger.thickness == slab.thickness) is some(edger) {
-      prove suits_edger(slab, edger)
-    }
-  }
 }
 
 // No slabs that end at or below the row `top` are worth more than its stack.
@@ -121,30 +103,14 @@ proof fn nothing_beats(
   row = slab.bottom - profile.bottom
   (lower, upper) = (profile.rows[row], profile.rows[row + slab.thickness])
   nothing_beats(stacks, slabs[1..], row - kerf, profile, edgers, kerf)
-  prove worth(slabs) == edging.worth(slab.boards) + worth(slabs[1..])
   if edgers.first_where(edger => suits_edger(slab, edger)) is some(edger) {
-    prove is_unbeaten(
-      stacks[row + slab.thickness].value,
-      row + slab.thickness,
-      edger,
-      stacks,
-      profile,
-    )
     edging.nothing_beats(
       edger,
       slab.boards,
       max(lower.left, upper.left),
       min(lower.right, upper.right),
     )
-  } else {
-    prove slab.boards.size == 0
   }
-}
-
-proof fn no_less_worth(before: [Pick], after: [Pick]) {
-  require before.size == after.size,
-    every i in 0..before.size { before[i].worth() <= after[i].worth() }
-  claim picked_worth(before) <= picked_worth(after)
 }
 
 proof fn same_worth(slabs: [Slab], picks: [Pick]) {

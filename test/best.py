@@ -126,6 +126,12 @@ def check_crosscut(search, report, is_rounded):
     assert max(surely.values()) - allowance <= found <= max(search.crosscuts(POSSIBLY).values())
 
 
+def mirrored(job):
+    """A log that's the same from either end, so that each crosscut ties with another."""
+    end = job.log[-1][0]
+    return job._replace(log=job.log + [(2 * end - at, outline) for at, outline in job.log[-2::-1]])
+
+
 def small_job(rng, is_rounded):
     """A log that's a few millimeters long, so that every crosscut can be tried."""
     length = rng.randint(12, 30)
@@ -144,21 +150,26 @@ def small_job(rng, is_rounded):
 
 if __name__ == "__main__":
     rng = random.Random(2)
-    piece_counts = Counter()
-    for index in range(150):
+    seen = Counter()
+    for index in range(200):
         is_rounded = index % 3 == 0
         job = small_job(rng, is_rounded)
+        if index % 4 == 0:
+            job = mirrored(job)
         search = Search(job)
         if run(job) is None:
             assert search.value(search.start, search.end, SURELY) == 0
             assert not any(search.crosscuts(SURELY).values())
-            piece_counts[0] += 1
+            seen["no boards"] += 1
             continue
         report = audit(job)
         check_pieces(search, report)
         check_crosscut(search, report, is_rounded)
-        piece_counts[len(report.pieces)] += 1
-    assert all(piece_counts[count] >= 5 for count in (0, 1, 2)), piece_counts
+        seen[f"{len(report.pieces)} pieces"] += 1
+        if len(report.pieces) == 2 and not is_rounded:
+            values = list(search.crosscuts(SURELY).values())
+            seen["tied crosscuts"] += values.count(max(values)) > 1
+    assert len(seen) == 4 and min(seen.values()) >= 5, seen
 
     # Real logs are too long to try every crosscut.
     for index in range(6):

@@ -28,7 +28,8 @@
 - A crosscut takes the blade's width and costs nothing else. It may fall between sections, and may
   leave one piece as an offcut with no boards.
 - Ties go to the full-length log, the earliest crosscut, the lowest angle, the fewest slab cuts and
-  the widest boards.
+  the widest boards. Widths decide how each slab is edged where it finally lies, and not which of
+  two equally good sets of slabs is sawn.
 - Spare wood is shared evenly above and below the slabs, and left and right of each slab's boards.
 - Neighboring slabs share one cut, unless a gap between them is worth more. Then each has its own.
 - An outline that isn't convex is refused and not repaired, even if the dent is only 0.1 mm. So is a

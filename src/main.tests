@@ -149,6 +149,15 @@ test "a bad file is named" with scenarios {
   })
 }
 
+test "a length with a point between its thousands isn't taken for a few millimeters"
+    with scenarios {
+  with_tool(() => {
+    write_file("prices", "{price_list}50,100,4.200,9\n")
+    expect run_command(usual)
+      == refusal("prices: min_length: must be a number with at most 1 decimal place, on line 4")
+  })
+}
+
 test "a bad option is refused" with scenarios {
   with_tool(() => {
     options = each(

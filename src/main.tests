@@ -158,6 +158,47 @@ test "a length with a point between its thousands isn't taken for a few millimet
   })
 }
 
+// Every kind of number that a user gives.
+table Input  | number: Str | max_places: Int {
+  position   | "2000"      | 1
+  x          | "110"       | 1
+  y          | "80"        | 1
+  thickness  | "50"        | 1
+  width      | "100"       | 1
+  min_length | "1000"      | 1
+  price      | "5"         | 2
+  kerf       | "3"         | 1
+}
+
+// Runs a job in which one of the numbers has something more written after its digits.
+fn run_with_ending(changed: Input, ending: Str) -> CommandResult {
+  [position, x, y, thickness, width, min_length, price, kerf] = Input.all.map(
+    input => "{input.number}{if input == changed { ending } else { "" }}"
+  ) else panic("there are eight inputs")
+  write_file("log", "0: 0,0 110,0 110,80 0,80\n{position}: 0,0 110,0 {x},{y} 0,80\n")
+  write_file("prices", "{price_list.lines()[0]}\n{thickness},{width},{min_length},{price}\n")
+  run_command("log --prices prices --kerf {kerf} --step 90")
+}
+
+test "every number may have its decimal places, and no more, whatever their digits" with scenarios {
+  with_tool(() => {
+    (input, places, digit) = (each(Input.all), each(1..=4), each("0", "5"))
+    result = run_with_ending(input, ".{digit.repeat(places)}")
+    if places > input.max_places {
+      expect result.exit_code == 2 and result.stdout == ""
+    } else {
+      expect result.exit_code == 0 and (digit != "0" or result == run_with_ending(input, ""))
+    }
+  })
+}
+
+test "no number may have an exponent, which would move its decimal point" with scenarios {
+  with_tool(() => {
+    result = run_with_ending(each(Input.all), each("e0", "0e-1", ".0E0"))
+    expect result.exit_code == 2 and result.stdout == ""
+  })
+}
+
 test "a bad option is refused" with scenarios {
   with_tool(() => {
     options = each(

@@ -25,7 +25,8 @@ It exits with 0 after a report, even one that says that no board fits, with 2 fo
 input, and with 3 if its output can't be written.
 
 ## Input
-Distances are in millimeters, with at most one decimal place.
+Distances are in millimeters, with at most one decimal place, and prices have at most two. Zeros
+count as places, so `4.200` is refused. Write numbers with no thousands mark and no exponent.
 
 **The log** has a line for each section, in order from one end to the other. A line gives the
 position along the log, and then the corners of a convex outline, going either way round. A `#`

@@ -1,6 +1,6 @@
 // The board sizes that the mill sells, and what a board of each is worth.
 import csv
-import ./units { Millimeters, max_position, tenths_per_meter }
+import ./units { Millimeters, Money, max_position, tenths_per_meter }
 
 // A board's thickness or width, which is at least a millimeter.
 pub type Dimension = Int where 10 <= it <= 100_000
@@ -9,7 +9,6 @@ pub type Dimension = Int where 10 <= it <= 100_000
 pub type Length = Int where 0 <= it <= max_position
 
 pub type CentsPerMeter = Int where 1 <= it <= 100_000_000
-pub type Money = Decimal(2)
 
 pub data Price {
   thickness: Dimension,
@@ -66,11 +65,9 @@ pub fn offers(prices: [Price], length: Length) -> List<Offer> {
   found
 }
 
-pub fn money(cents: Int) -> Text { Money.units(cents).text() }
-
-type RowDimension = Millimeters where 1 <= it <= 10_000, "must be 1 to 10000 mm"
-type RowLength = Millimeters where 0 < it <= 100_000, "must be 0.1 to 100000 mm"
-type RowPrice = Money where 0 < it <= 1_000_000, "must be 0.01 to 1000000"
+type RowDimension = Millimeters where 10 <= it.tenths <= 100_000, "must be 1 to 10000 mm"
+type RowLength = Millimeters where 0 < it.tenths <= max_position, "must be 0.1 to 100000 mm"
+type RowPrice = Money where 0 < it.cents <= 100_000_000, "must be 0.01 to 1000000"
 
 data Row {
   thickness: RowDimension,
@@ -94,9 +91,9 @@ pub fn parse(text: Str) -> List<Price> {
   }
 
   rows.map(row => Price {
-    thickness: row.thickness.units,
-    width: row.width.units,
-    min_length: row.min_length.units,
-    cents_per_meter: row.price_per_meter.units,
+    thickness: row.thickness.tenths,
+    width: row.width.tenths,
+    min_length: row.min_length.tenths,
+    cents_per_meter: row.price_per_meter.cents,
   })
 }

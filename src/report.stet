@@ -3,10 +3,9 @@ import unicode
 import ./edging { Kerf }
 import ./pieces { Piece, Sawing }
 import ./plans { Plan }
-import ./prices { money }
 import ./sketch
 import ./slabbing { Slab }
-import ./units { mm }
+import ./units { mm, money }
 
 pub fn write(plan: Plan, kerf: Kerf) -> Text {
   if plan.value() == 0 {

@@ -13,6 +13,11 @@ test "reads sections among comments, blank lines and Windows line ends" {
   expect log.sections[0].outline.edges[0].from == Point { x: -15, y: 0 }
 }
 
+test "a comment that ends with a carriage return doesn't hide the next section" {
+  log = parse("0: {triangle} # butt\r1500: 0,0 1,0 0,1\n3000: {triangle}\n")
+  expect log.sections.map(section => Int(section.position)) == [0, 15_000, 30_000]
+}
+
 test "a log needs two sections, in order" {
   expect refusal(each("", "0: {triangle}")) == "a log needs a section at each of its two ends"
   expect refusal("5: {triangle}\n{each(4, 5)}: {triangle}")

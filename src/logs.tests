@@ -70,3 +70,27 @@ test "every position and corner that's written is read back" (
     expect Set.of(section.outline.edges) == Set.of(sections[i].outline.edges)
   }
 }
+
+table LineEnd | text: Str {
+  lf          | "\n"
+  cr_lf       | "\r\n"
+  cr          | "\r"
+}
+
+test "no section is lost, and lines are counted, whatever mix of comments and line ends there is" (
+  lines: [(Bool, Bool, LineEnd); 6],
+) {
+  var text = "0: {triangle}\n", positions: List<Int> = [0]
+  for index, (has_section, has_comment, end) in lines {
+    if has_section {
+      positions.push(index + 1)
+      text.add("{mm(index + 1)}: {triangle}")
+    }
+
+    text.add("{if has_comment { "# 5: 0,0 1,0 0,1" } else { " " }}{end.text}")
+  }
+
+  log = parse("{text}9: {triangle}")
+  expect log.sections.map(section => Int(section.position)) == positions + [90]
+  expect refusal("{text}9:").starts_with("line 8: ")
+}

@@ -30,7 +30,7 @@ count as places, so `4.200` is refused. Write numbers with no thousands mark and
 
 **The log** has a line for each section, in order from one end to the other. A line gives the
 position along the log, and then the corners of a convex outline, going either way round. A `#`
-begins a comment.
+begins a comment. Lines may end with LF, CR LF or CR.
 
     0:    -150,-140 160,-150 170,130 0,190 -160,140
     3000: -120,-110 140,-120 150,110 10,160 -130,120

@@ -17,7 +17,7 @@ pub data LogError { message: Text }
 // Reads a line such as "500: 0,0 200,0 100,180" for each section. A # begins a comment.
 pub fn parse(text: Str) -> MeasuredLog {
   var sections = List<Section>()
-  for index, line in text.trim_prefix("\u{feff}").lines() {
+  for index, line in with_line_feeds(text).lines() {
     (content, _) = line.cut('#')
     if content.is_blank() { continue }
     section = parse_section(content) catch e {
@@ -37,6 +37,9 @@ pub fn parse(text: Str) -> MeasuredLog {
 
   MeasuredLog { sections }
 }
+
+// A carriage return ends a line even by itself, so a comment can't run on over the next section.
+fn with_line_feeds(text: Str) -> Text { text.replace("\r\n", "\n").replace("\r", "\n") }
 
 fn parse_section(line: Str) -> Section {
   (before, some(after)) = line.cut(':')

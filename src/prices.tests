@@ -11,6 +11,11 @@ test "columns are found by name" {
   ) == [Price { thickness: 195, width: 500, min_length: 9000, cents_per_meter: 120 }]
 }
 
+test "extra columns may share a name" {
+  expect parse("thickness,unit,width,unit,min_length,price_per_meter\n50,mm,150,mm,1800,4.50")
+    == parse("{header}50,150,1800,4.50")
+}
+
 test "a board sells from its minimum length up, and its value is rounded down" {
   prices = parse("{header}25,100,2000,1.99\n25,100,4000,3")
   expect offers(prices, 19_999).is_empty()

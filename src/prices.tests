@@ -60,3 +60,31 @@ test "each limit is accepted, and the next number isn't" {
   )
   expect refusal("{header}{row}").contains(": must be ")
 }
+
+table Extra | heading: Str | cell: Str {
+  note      | "note"       | `"planed, dry"`
+  unit      | "unit"       | "mm"
+  spaced    | " unit"      | ""
+  similar   | "width_2"    | "7"
+  unnamed   | ""           | "9"
+}
+
+type Column = Int where 0 <= it <= 4
+
+test "no extra columns change the prices, wherever they are" (extras: [(Extra, Column); 4]) {
+  var headings = header.trim().split(',').list(), cells: List<Str> = ["50", "150", "1800", "4.50"]
+  for (extra, at) in extras {
+    headings.insert(at, extra.heading)
+    cells.insert(at, extra.cell)
+  }
+
+  expect parse("{headings.join(",")}\n{cells.join(",")}")
+    == [Price { thickness: 500, width: 1500, min_length: 18_000, cents_per_meter: 450 }]
+}
+
+test "a column that's used may not be repeated, since either could be the right one" {
+  name = each("thickness", "width", "min_length", "price_per_meter")
+  repeat = each(name, " {name}", "\"{name}\"")
+  text = each("{repeat},{header}", "{header.trim()},{repeat}\n")
+  expect refusal("{text}1,2,3,4,5") != "accepted"
+}

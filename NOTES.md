@@ -36,5 +36,6 @@
   number with too many decimal places. Repeated corners, and corners on a straight side, are fine.
 - To keep the arithmetic exact, corners must be within 5 m of the axis in x and y, positions 0 to
   100 m, board sizes 1 mm to 10 m, the blade 0 to 100 mm, and prices 0.01 to 1,000,000 a meter.
-- Extra columns in the price list are ignored.
+- Extra columns in the price list are ignored, whatever their names. A column that's used is refused
+  if it appears twice.
 - `--svg` replaces an existing file, unless that's the log or the price list.

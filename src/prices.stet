@@ -80,9 +80,16 @@ Row is csv.Csv
 
 pub data PriceListError { message: Text }
 
-// Reads CSV whose header names the fields of a Row, in any order.
+// Reads CSV whose header names each field of a Row once, in any order. Other columns are ignored.
 pub fn parse(text: Str) -> List<Price> {
-  rows = csv.decode<Row>(text, ',', csv.RecordOptions { trim_cells: true }) catch e {
+  repeated = find_repeated_column(text) catch e { fail PriceListError { message: "{e}" } }
+  if repeated is some(name) {
+    fail PriceListError { message: "{name}: two columns have this name" }
+  }
+
+  options = csv.Options { header_rules: csv.HeaderRules { duplicate_names: :first } }
+  records = csv.RecordOptions { trim_cells: true }
+  rows = csv.decode_with<Row>(text, options, records: records) catch e {
     fail PriceListError { message: "{e}" }
   }
 
@@ -96,4 +103,11 @@ pub fn parse(text: Str) -> List<Price> {
     min_length: row.min_length.tenths,
     cents_per_meter: row.price_per_meter.cents,
   })
+}
+
+// A field of a Row that the header names more than once.
+fn find_repeated_column(text: Str) -> Text? {
+  var header = csv.reader(text, ',')
+  if not header.next() { return none }
+  csv.column_names<Row>().first_where(name => header.row.count(cell => cell.trim() == name) > 1)
 }

@@ -86,5 +86,5 @@ test "a column that's used may not be repeated, since either could be the right 
   name = each("thickness", "width", "min_length", "price_per_meter")
   repeat = each(name, " {name}", "\"{name}\"")
   text = each("{repeat},{header}", "{header.trim()},{repeat}\n")
-  expect refusal("{text}1,2,3,4,5") != "accepted"
+  expect refusal("{text}1,2,3,4,5") == "{name}: two columns have this name"
 }

@@ -53,6 +53,8 @@ axis, or left of it.
 
 ## How sure it is
 **Proved** of every plan that's made:
+- It's made from the log and the whole price list that were read, and the blade that was given. The
+  directions that are tried are every multiple of `--step` below 180 degrees.
 - An outline's edges join the corners that were read, in order, and no corner is lost. It's convex
   and counterclockwise, and a point that's inside its edges is never beyond its corners.
 - Boards are at least the blade's width apart: side by side, slab to slab, and across a crosscut.

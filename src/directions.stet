@@ -32,6 +32,9 @@ pub fn Direction.new(degrees: Degrees) -> Direction {
 
 // The directions from 0 degrees, a step apart.
 pub fn spaced_by(step: Step) -> List<Direction> {
+  claim every i, direction in result { direction.degrees == i * step }
+  claim result.size * step >= 180
+
   List.filled_by(Int(180).ceil_div(step), i => Direction(i * step))
 }
 

@@ -62,6 +62,13 @@ fn run(options: Options) {
     }
   }
 
+  // That plan is made from the log and the whole price list that were read, at the step given.
+  claim before plans.make(log, mill, _) {
+    (any logs.parse(_) returned measured { measured == log })
+      and (any prices.parse(_) returned listed { listed == mill.prices })
+      and mill.directions == directions.spaced_by(options.step)
+  }
+
   if options.svg is some(file) {
     refuse_to_overwrite(options.log, file)
     refuse_to_overwrite(options.prices, file)

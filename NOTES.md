@@ -8,6 +8,12 @@
   so that it doesn't count on wood that nobody measured.
 - **What is a board worth?** The spec doesn't say. The mill gives a price per meter for each
   thickness and width, and the shortest length that sells at that price.
+- **Will the outlines come from a scanner?** A smooth oval of 360 points gets tiny dents when it's
+  rounded to 0.1 mm, and is then refused as not convex. One of 180 points passes. The alternative is
+  to saw from a convex outline just inside the measured one.
+- **Should the drawing show the section beyond a piece's end?** That section limits the piece's
+  "common wood", in the report's area and in the drawing, but its outline isn't drawn. So the wood
+  often looks smaller than what the drawn sections share.
 
 ## Rules that must always hold
 1. Every board lies inside every measured section along its length.
@@ -35,7 +41,9 @@
 - An outline that isn't convex is refused and not repaired, even if the dent is only 0.1 mm. So is a
   number with too many decimal places. Repeated corners, and corners on a straight side, are fine.
 - To keep the arithmetic exact, corners must be within 5 m of the axis in x and y, positions 0 to
-  100 m, board sizes 1 mm to 10 m, the blade 0 to 100 mm, and prices 0.01 to 1,000,000 a meter.
+  100 m, board sizes 1 mm to 10 m, minimum lengths 0.1 mm to 100 m, the blade 0 to 100 mm, and
+  prices 0.01 to 1,000,000 a meter.
 - Extra columns in the price list are ignored, whatever their names. A column that's used is refused
   if it appears twice.
-- `--svg` replaces an existing file, unless that's the log or the price list.
+- `--svg` replaces an existing file, unless that's the log or the price list. If the report is
+  redirected to that same file, the drawing replaces it.

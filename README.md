@@ -22,9 +22,11 @@ The report begins:
 | `--svg FILE` | Save a drawing to scale. The report always has a sketch in characters. |
 
 It exits with 0 after a report, even one that says that no board fits, with 2 for a bad option or
-input, and with 3 if its output can't be written.
+input, and with 3 if its output can't be written. A closed pipe, as with `| head`, ends it with 141.
 
 ## Input
+Both files are UTF-8 text.
+
 Distances are in millimeters, with at most one decimal place, and prices have at most two. Zeros
 count as places, so `4.200` is refused. Write numbers with no thousands mark and no exponent.
 
@@ -77,7 +79,8 @@ stop if one weren't. It's proved that the check is made, and that it covers ever
 
 **Only tested:**
 - The measure of the wood, the place of the crosscut, how ties are settled, and that spare wood is
-  shared evenly. Each is compared with a slow model, on small logs.
+  shared evenly. Each is compared with a slow model, on small logs. The crosscut may miss the best
+  place by up to a cent a board.
 - Reading the files, that every convex outline is accepted, and that each direction is within
   0.0001 degrees of its printed angle.
 - That `--svg` never replaces an input, and the exit codes.
@@ -90,3 +93,4 @@ stop if one weren't. It's proved that the check is made, and that it covers ever
     0.03 pixels, and the sketch to within about two characters.
 
 On four cores, a log of 20 sections takes about 0.1 s, and one of 600 detailed sections about 3 s.
+`--step 1` takes about 15 times as long.

@@ -153,8 +153,23 @@ test "a length with a point between its thousands isn't taken for a few millimet
     with scenarios {
   with_tool(() => {
     write_file("prices", "{price_list}50,100,4.200,9\n")
-    expect run_command(usual)
-      == refusal("prices: min_length: must be a number with at most 1 decimal place, on line 4")
+    expect run_command(usual) == refusal(
+      "prices: min_length: has three decimal places, so the point may be a thousands mark, on line 4"
+    )
+  })
+}
+
+test "numbers may end with zeros, as a spreadsheet saves them" with scenarios {
+  with_tool(() => {
+    (header, far_end) = (price_list.lines()[0], "0,0 150,0 150,103.2 0,103.2")
+    write_file("log", "0: {far_end}\n3000: {far_end}")
+    write_file("prices", "{header}\n50,150,1800,4.5")
+    plain = run_command("{usual} --step 90")
+    expect plain.stdout.starts_with("Saw the log at full length, for 2 boards worth 27.00.")
+
+    write_file("log", "0.00: 0.00,0.00 150.00,0.00 150.00,103.20 0.00,103.20\n3000.0000: {far_end}")
+    write_file("prices", "{header}\n50.00,150.00,1800.00,4.5000")
+    expect run_command("log --prices prices --kerf 3.20 --step 90") == plain
   })
 }
 

@@ -195,22 +195,27 @@ fn run_with_ending(changed: Input, ending: Str) -> CommandResult {
   run_command("log --prices prices --kerf {kerf} --step 90")
 }
 
-test "every number may have its decimal places, and no more, whatever their digits" with scenarios {
+test "zeros at the end never change or spoil a number, unless they make three places"
+    with scenarios {
   with_tool(() => {
-    (input, places, digit) = (each(Input.all), each(1..=4), each("0", "5"))
-    result = run_with_ending(input, ".{digit.repeat(places)}")
-    if places > input.max_places {
+    (input, digits, zeros) =
+      (each(Input.all), each("", "5", "05", "25", "125"), each(0, 1, 2, 3, 4, 30))
+    result = run_with_ending(input, ".{digits}{"0".repeat(zeros)}")
+    has_three_places = digits.size + zeros == 3
+    if has_three_places or digits.size > input.max_places {
       expect result.exit_code == 2 and result.stdout == ""
+      expect result.stderr.contains("thousands") == has_three_places
     } else {
-      expect result.exit_code == 0 and (digit != "0" or result == run_with_ending(input, ""))
+      expect result.exit_code == 0
+        and result == run_with_ending(input, ".{digits}".trim_suffix("."))
     }
   })
 }
 
 test "no number may have an exponent, which would move its decimal point" with scenarios {
   with_tool(() => {
-    result = run_with_ending(each(Input.all), each("e0", "0e-1", ".0E0"))
-    expect result.exit_code == 2 and result.stdout == ""
+    result = run_with_ending(each(Input.all), each("e0", "0e-1", ".0E0", ".00e0", ".5e00"))
+    expect result.exit_code == 2 and result.stdout == "" and not result.stderr.contains("thousands")
   })
 }
 

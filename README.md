@@ -27,8 +27,10 @@ input, and with 3 if its output can't be written. A closed pipe, as with `| head
 ## Input
 Both files are UTF-8 text.
 
-Distances are in millimeters, with at most one decimal place, and prices have at most two. Zeros
-count as places, so `4.200` is refused. Write numbers with no thousands mark and no exponent.
+Distances are in millimeters, with at most one decimal place, and prices have at most two. Zeros at
+the end don't count as places, so `50.00` is fine. But a number that's written with exactly three
+places is always refused, since `4.200` may mean 4200. Write numbers with no thousands mark and no
+exponent.
 
 **The log** has a line for each section, in order from one end to the other. A line gives the
 position along the log, and then the corners of a convex outline, going either way round. A `#`

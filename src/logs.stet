@@ -1,6 +1,6 @@
 // A measured log, and the file that describes it.
 import ./outlines { Outline, Point }
-import ./units { Coordinate, Position, mm, parse_mm }
+import ./units { Coordinate, Position, may_have_thousands_mark, mm, parse_mm }
 
 pub data Section { position: Position, outline: Outline }
 
@@ -44,9 +44,11 @@ fn with_line_feeds(text: Str) -> Text { text.replace("\r\n", "\n").replace("\r",
 fn parse_section(line: Str) -> Section {
   (before, some(after)) = line.cut(':')
     else fail LogError { message: "expected a position, a colon and corners, as in 0: 0,0 9,0 0,9" }
+  refuse_thousands_mark(before.trim())
   position = parse_position(before.trim())
     else fail LogError { message: "a position must be 0 to 100000 mm, to one decimal place" }
   corners = after.words().map(word => {
+    refuse_thousands_mark(word)
     parse_corner(word) else fail LogError {
       message: "corner '{word}' must be x,y with each -5000 to 5000 mm, to one decimal place",
     }
@@ -62,6 +64,15 @@ fn parse_section(line: Str) -> Section {
   }
 
   Section { position, outline }
+}
+
+// The word is a position or a corner.
+fn refuse_thousands_mark(word: Str) {
+  if word.split(',').first_where(number => may_have_thousands_mark(number)) is some(number) {
+    fail LogError {
+      message: "{number} has three decimal places, so the point may be a thousands mark",
+    }
+  }
 }
 
 fn parse_position(text: Str) -> Position? { Position.of(try parse_mm(text)) }

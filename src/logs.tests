@@ -35,6 +35,12 @@ test "a bad corner is named" {
   expect refusal("\n0: {triangle} {corner}").starts_with("line 2: corner '{corner}' must be x,y")
 }
 
+test "a number with three decimal places is named" {
+  line = each("-4.200: {triangle}", "0: {triangle} -4.200,1", "0: {triangle} 1,-4.200")
+  expect refusal(line)
+    == "line 1: -4.200 has three decimal places, so the point may be a thousands mark"
+}
+
 test "a bad outline is explained" {
   expect refusal("0:") == "line 1: an outline needs three corners that aren't in a line"
   expect refusal("0: 0,0 9,0 9,9 5,8.9 0,9") == "line 1: the outline isn't convex near 5,8.9"

@@ -9,9 +9,9 @@ import ./pieces { Mill }
 import ./plans
 import ./prices
 import ./report
-import ./units { Millimeters }
+import ./units { Millimeters, tenths }
 
-type BladeWidth = Millimeters where 0 <= it.tenths <= 1000, "must be 0 to 100 mm"
+type BladeWidth = Millimeters where 0 <= tenths(it) <= 1000, "must be 0 to 100 mm"
 
 // Plans the saw cuts that get the most valuable boards from a crooked log.
 data Options {
@@ -51,7 +51,7 @@ fn refuse_to_overwrite(input: cli.File, output: cli.File) {
 fn run(options: Options) {
   // What's printed or drawn is a plan that `plans.make` has checked, for the blade that was given.
   claim before report.write(plan, kerf) {
-    kerf == options.kerf.tenths and any plans.make(_, mill, may_crosscut) returned made {
+    kerf == tenths(options.kerf) and any plans.make(_, mill, may_crosscut) returned made {
       made == plan and mill.kerf == kerf and may_crosscut != options.full_length
     }
   }
@@ -84,7 +84,7 @@ fn run(options: Options) {
 
   mill = Mill {
     prices: price_list,
-    kerf: options.kerf.tenths,
+    kerf: tenths(options.kerf),
     directions: directions.spaced_by(options.step),
   }
 

@@ -1,6 +1,6 @@
 // The board sizes that the mill sells, and what a board of each is worth.
 import csv
-import ./units { Millimeters, Money, max_position, tenths_per_meter }
+import ./units { Millimeters, Money, cents, max_position, tenths, tenths_per_meter }
 
 // A board's thickness or width, which is at least a millimeter.
 pub type Dimension = Int where 10 <= it <= 100_000
@@ -65,9 +65,9 @@ pub fn offers(prices: [Price], length: Length) -> List<Offer> {
   found
 }
 
-type RowDimension = Millimeters where 10 <= it.tenths <= 100_000, "must be 1 to 10000 mm"
-type RowLength = Millimeters where 0 < it.tenths <= max_position, "must be 0.1 to 100000 mm"
-type RowPrice = Money where 0 < it.cents <= 100_000_000, "must be 0.01 to 1000000"
+type RowDimension = Millimeters where 10 <= tenths(it) <= 100_000, "must be 1 to 10000 mm"
+type RowLength = Millimeters where 0 < tenths(it) <= max_position, "must be 0.1 to 100000 mm"
+type RowPrice = Money where 0 < cents(it) <= 100_000_000, "must be 0.01 to 1000000"
 
 data Row {
   thickness: RowDimension,
@@ -98,10 +98,10 @@ pub fn parse(text: Str) -> List<Price> {
   }
 
   rows.map(row => Price {
-    thickness: row.thickness.tenths,
-    width: row.width.tenths,
-    min_length: row.min_length.tenths,
-    cents_per_meter: row.price_per_meter.cents,
+    thickness: tenths(row.thickness),
+    width: tenths(row.width),
+    min_length: tenths(row.min_length),
+    cents_per_meter: cents(row.price_per_meter),
   })
 }
 

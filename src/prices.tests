@@ -35,7 +35,8 @@ test "a bad price list is explained" {
   expect refusal("{header}0,100,1,1") == "thickness: must be 1 to 10000 mm, on line 2"
   expect refusal("{header}1,100,0,1") == "min_length: must be 0.1 to 100000 mm, on line 2"
   expect refusal("{header}1,100,1,-1") == "price_per_meter: must be 0.01 to 1000000, on line 2"
-  expect refusal("{header}1,100,1,1.001").contains("at most 2 decimal places")
+  expect refusal("{header}1,100,1,1.001").contains("thousands")
+  expect refusal("{header}1,100,1,1.0001").contains("at most 2 decimal places")
   expect refusal("{header}1,100,1").contains("a different number of cells")
 }
 

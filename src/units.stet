@@ -17,15 +17,23 @@ pub type Position = Int where 0 <= it <= max_position
 type OnePlace = Decimal(1)
 type TwoPlaces = Decimal(2)
 
+// Whether this is a number with exactly three decimal places. 4.200 may mean 4200.
+pub fn may_have_thousands_mark(text: Str) -> Bool {
+  (whole, some(fraction)) = text.cut('.') else return false
+  fraction.size == 3 and "{whole.trim_chars(signs)}{fraction}".bytes.all(byte => byte.is_digit())
+}
+
+const signs = ascii_set("+-")
+
 // Returns a number's count of tenths or hundredths. A Decimal alone would allow an exponent, and
-// any number of zeros at the end, so it would take 4.200 for 4.2 where 4200 was meant.
+// would take 4.200 for 4.2.
 fn parse_units<D: Decimal>(text: Str) -> Int? {
-  (_, fraction) = text.cut('.')
-  if (fraction else "").size > D.places or text.has('e') or text.has('E') { return none }
+  if may_have_thousands_mark(text) or text.has('e') or text.has('E') { return none }
   (try D.read(text)).units
 }
 
-// Returns none unless the text is a number of millimeters with at most one decimal place.
+// Returns none unless the text is a number of millimeters with at most one decimal place, apart
+// from any zeros at its end.
 pub fn parse_mm(text: Str) -> Int? { parse_units<OnePlace>(text) }
 
 // Writes a distance in millimeters, with a decimal place only if it needs one.
@@ -33,29 +41,20 @@ pub fn mm(tenths: Int) -> Text { OnePlace.units(tenths).text().without_trailing_
 
 pub fn money(cents: Int) -> Text { TwoPlaces.units(cents).text() }
 
-// A distance in an option or a cell of the price list.
-pub data Millimeters { tenths: Int }
+// A number in an option or a cell of the price list. It's kept as it was written, since FromText
+// has only one message for all that it refuses.
+type Numeral = Text
+  where not may_have_thousands_mark(it),
+    "has three decimal places, so the point may be a thousands mark"
 
-pub Millimeters is Shown {
-  fn text(self) -> Text { mm(@tenths) }
-}
+pub type Millimeters = Numeral
+  where parse_mm(it) is not none, "must be a number with at most 1 decimal place"
 
-pub Millimeters is FromText {
-  misfit = "must be a number with at most 1 decimal place"
-  fn read(text: Str) -> Millimeters? { Millimeters { tenths: try parse_mm(text) } }
-}
+pub type Money = Numeral
+  where parse_units<TwoPlaces>(it) is not none, "must be a number with at most 2 decimal places"
 
-// An amount in a cell of the price list.
-pub data Money { cents: Int }
-
-pub Money is Shown {
-  fn text(self) -> Text { money(@cents) }
-}
-
-pub Money is FromText {
-  misfit = "must be a number with at most 2 decimal places"
-  fn read(text: Str) -> Money? { Money { cents: try parse_units<TwoPlaces>(text) } }
-}
+pub fn tenths(distance: Millimeters) -> Int { parse_mm(distance) else panic("it's a distance") }
+pub fn cents(amount: Money) -> Int { parse_units<TwoPlaces>(amount) else panic("it's an amount") }
 
 expect parse_mm("-12.5") == -125
 expect parse_mm("12.55") is none

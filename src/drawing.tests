@@ -26,6 +26,27 @@ test "each piece has a panel, with its own sections" {
   expect picture.contains("This piece is an offcut.")
 }
 
+test "the section beyond a piece's end is dashed, and named in the caption" {
+  log = logs.parse("""
+    0: -90,-70 90,-70 90,70 -90,70
+    2000: -80,-55 80,-55 80,55 -80,55
+    4000: -80,-27 80,-27 80,27 -80,27
+    """)
+  price = Price { thickness: 500, width: 1500, min_length: 18_000, cents_per_meter: 450 }
+  mill = Mill { prices: [price], kerf: 30, directions: directions.spaced_by(90) }
+  picture = svg(log, plans.make(log, mill, true), mill.kerf)
+  [_, first, second] = picture.split_text("<g ").list() else panic("there are two pieces")
+  expect first.contains("0 to 2000 mm") and not first.lower_ascii().contains("dash")
+  expect second.contains("2003 to 4000 mm") and second.count("stroke='#999'") == 2
+  expect second.contains(
+    "points='30,586.25 630,586.25 630,173.75 30,173.75' fill='none' stroke='#999' stroke-dasharray="
+  )
+  expect second.contains(
+    "points='30,481.25 630,481.25 630,278.75 30,278.75' fill='none' stroke='#999'/>"
+  )
+  expect second.contains("Dashed: the section at 2000 mm")
+}
+
 test "a log with no common wood is still drawn" {
   picture = drawing_of("0: {upright}\n1000: 200,0 209,0 200,9")
   expect picture.count("stroke='#999'") == 2 and not picture.contains("NaN")

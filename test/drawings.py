@@ -7,7 +7,7 @@ import xml.etree.ElementTree as xml
 from collections import Counter
 
 from best import SURELY, spans
-from jobs import cross, edges, mill_job, mm, outlines_to_fit, run, turned
+from jobs import cross, edges, mill_job, mm, outlines_to_fit, run, sections_to_fit, turned
 
 # Pixels are written to 0.01, and the scale and the origin are worked out from such numbers.
 PIXEL_ERROR = 0.03
@@ -66,11 +66,21 @@ def check_panel(job, piece, panel, panel_size):
         return [one for one in panel.findall("{*}" + tag) if paint.items() <= one.attrib.items()]
 
     degrees = piece.degrees or 0
-    along = [turned(corners, degrees) for at, corners in job.log if piece.start <= at <= piece.end]
+    sections = sections_to_fit(job.log, piece.start, piece.end)
+    outlines = [turned(corners, degrees) for _, corners in sections]
     gray = [points(polygon) for polygon in painted("polygon", stroke="#999")]
+    assert len(gray) == len(outlines), f"{len(outlines)} sections limit {piece.heading}"
+
+    # Just the one beyond the piece's end is dashed, and the caption says where it is.
+    beyond = [at for at, _ in sections if not piece.start <= at <= piece.end]
+    is_dashed = ["stroke-dasharray" in one.attrib for one in painted("polygon", stroke="#999")]
+    assert is_dashed == [at in beyond for at, _ in sections]
+    captions = [text for text in painted("text") if "dashed" in text.text.lower()]
+    for caption, at in zip(captions, beyond, strict=True):
+        assert f" {mm(at)} mm" in caption.text and float(caption.get("y")) < panel_size[1]
 
     # The outlines' width gives the one scale and origin that everything else has to share.
-    left, _, right, top = bounds(sum(along, []))
+    left, _, right, top = bounds(sum(outlines, []))
     x0, y0, x1, y1 = bounds(sum(gray, []))
     scale = (x1 - x0) / (right - left)
     assert 0 <= x0 and 0 <= y0 and x1 <= panel_size[0] and y1 <= panel_size[1]
@@ -79,10 +89,11 @@ def check_panel(job, piece, panel, panel_size):
     def pixel(across, height):
         return x0 + (across - left) * scale, y0 + (top - height) * scale
 
-    for drawn, corners in zip(gray, along, strict=True):
+    for drawn, corners in zip(gray, outlines, strict=True):
         assert_same_polygon(drawn, [pixel(*corner) for corner in corners])
 
-    wood = common_wood(outlines_to_fit(job.log, piece.start, piece.end))
+    # The brown wood is what the outlines that are drawn share.
+    wood = common_wood([corners for _, corners in sections])
     [brown] = painted("polygon", fill="#c99a62")
     assert_same_polygon(points(brown), [pixel(*corner) for corner in turned(wood, degrees)])
 
@@ -170,11 +181,13 @@ if __name__ == "__main__":
         pieces = run(job, "--svg", "end.svg").pieces
         check_svg(job, pieces)
         for index, piece in enumerate(pieces):
+            if {piece.start, piece.end} - {at for at, _ in job.log}:
+                seen[index, "dashed"] += 1
             if piece.boards:
                 check_sketch(job, piece)
                 seen[index, piece.degrees % 90 != 0] += 1
         if len(pieces) == 2 and pieces[0].degrees != pieces[1].degrees:
             seen["turned differently"] += 1
 
-    # First and second pieces were both drawn, slanting and not.
-    assert len(seen) == 5, seen
+    # First and second pieces were both drawn, slanting and not, and with a dashed section.
+    assert len(seen) == 7, seen

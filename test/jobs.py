@@ -61,11 +61,15 @@ def angle_error(degrees):
     return 0 if degrees % 90 == 0 else math.radians(0.0001)
 
 
-def outlines_to_fit(log, start, end):
+def sections_to_fit(log, start, end):
     """The sections along a piece, and the one beyond each end that falls between two."""
     first = max(position for position, _ in log if position <= start)
     last = min(position for position, _ in log if position >= end)
-    return [corners for position, corners in log if first <= position <= last]
+    return [(position, corners) for position, corners in log if first <= position <= last]
+
+
+def outlines_to_fit(log, start, end):
+    return [corners for _, corners in sections_to_fit(log, start, end)]
 
 
 def board_values(prices, length):

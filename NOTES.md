@@ -11,9 +11,6 @@
 - **Will the outlines come from a scanner?** A smooth oval of 360 points gets tiny dents when it's
   rounded to 0.1 mm, and is then refused as not convex. One of 180 points passes. The alternative is
   to saw from a convex outline just inside the measured one.
-- **Should the drawing show the section beyond a piece's end?** That section limits the piece's
-  "common wood", in the report's area and in the drawing, but its outline isn't drawn. So the wood
-  often looks smaller than what the drawn sections share.
 
 ## Rules that must always hold
 1. Every board lies inside every measured section along its length.

@@ -55,6 +55,9 @@ says. Blade positions are then heights above the axis, for both faces of each cu
 down. Each board's edges are distances to the right of the axis. Negative numbers are below the
 axis, or left of it.
 
+A piece that ends between two sections has to fit the one beyond its end too. The SVG draws that
+section dashed, and gives its position in the caption.
+
 ## How sure it is
 **Proved** of every plan that's made:
 - It's made from the log and the whole price list that were read, and the blade that was given. The

@@ -77,13 +77,10 @@ fn running_wood(sections: [Section]) -> List<Wood> {
   found
 }
 
-// A piece that ends between two sections has to fit the one beyond its end too.
 fn cut_at(at: Position, log: MeasuredLog, ends: Ends, mill: Mill) -> Crosscut {
   resume = at + mill.kerf
-  last_of_first = log.sections.partition_point(section => section.position < at)
-  first_of_second = log.sections.partition_point(section => section.position <= resume) - 1
   Crosscut {
-    first: pieces.saw(mill, log.start(), at, ends.up_to[last_of_first]),
-    second: pieces.saw(mill, resume, log.end(), ends.onward[first_of_second]),
+    first: pieces.saw(mill, log.start(), at, ends.up_to[log.last_limiting(at)]),
+    second: pieces.saw(mill, resume, log.end(), ends.onward[log.first_limiting(resume)]),
   }
 }

@@ -41,16 +41,12 @@ pub fn svg(log: MeasuredLog, plan: Plan, kerf: Kerf) -> Text {
 fn panel(log: MeasuredLog, piece: Piece, kerf: Kerf) -> List<Html> {
   direction = piece.best.direction
   wood = piece.wood.corners().map(((x, y)) => direction.turn(x, y))
-  sections = log.sections
-    .filter(section => piece.from <= section.position <= piece.to)
-    .map(
-      section => section.outline.edges.map(
-        edge => direction.turn(F64(edge.from.x), F64(edge.from.y))
-      )
-    )
+  sections = log.sections[log.first_limiting(piece.from)..log.last_limiting(piece.to) + 1]
+  outlines = sections.map(
+    section => section.outline.edges.map(edge => direction.turn(F64(edge.from.x), F64(edge.from.y)))
+  )
 
-  // The start or the end of the log is always among the sections, so there's something to show.
-  view = View.around(sections.join([]))
+  view = View.around(outlines.join([]))
   var parts: List<Html> = [
     """
       <text x="{view_left}" y="32" font-size="19" font-weight="bold">{report.heading(piece)}</text>
@@ -61,8 +57,19 @@ fn panel(log: MeasuredLog, piece: Piece, kerf: Kerf) -> List<Html> {
       """,
   ]
 
-  for section in sections {
-    parts.push("<polygon points='{view.points(section)}' fill='none' stroke='#999'/>\n")
+  for i, section in sections {
+    points = view.points(outlines[i])
+    if piece.from <= section.position <= piece.to {
+      parts.push("<polygon points='{points}' fill='none' stroke='#999'/>\n")
+    } else {
+      // It's thicker, so that it shows where a solid outline runs along it. Only one end of a piece
+      // is cut, so there's at most one of these captions.
+      parts.push("""
+        <polygon points='{points}' fill='none' stroke='#999' stroke-dasharray='8 5' stroke-width='2'/>
+        <text x="{view_left}" y="{panel_height - 8}" fill="#555">Dashed: the section at {mm(section.position)} mm, which is beyond this piece's end but limits its wood too.</text>
+
+        """)
+    }
   }
 
   var number = 0

@@ -22,7 +22,8 @@ test "a board is drawn to scale in the turned log, between its cuts" {
 
 test "each piece has a panel, with its own sections" {
   picture = drawing_of("0: {upright}\n1000: {upright}\n1500: 0,0 9,0 0,9")
-  expect picture.count("<g ") == 2 and picture.count("stroke='#999'") == 3
+  expect picture.count("<g ") == 2 and picture.count("stroke='#999'/>") == 3
+  expect picture.count("stroke='#999' stroke-dasharray") == 1
   expect picture.contains("This piece is an offcut.")
 }
 

@@ -12,6 +12,16 @@ pub type MeasuredLog { pub readonly sections: List<Section> }
 pub fn MeasuredLog.start(self) -> Position { @sections[0].position }
 pub fn MeasuredLog.end(self) -> Position { @sections[@sections.size - 1].position }
 
+// A piece that ends between two sections has to fit the one beyond its end too. These return the
+// indexes of the first and the last section that limit a piece.
+pub fn MeasuredLog.first_limiting(self, from: Int) -> Int {
+  @sections.partition_point(section => section.position <= from) - 1
+}
+
+pub fn MeasuredLog.last_limiting(self, to: Int) -> Int {
+  @sections.partition_point(section => section.position < to)
+}
+
 pub data LogError { message: Text }
 
 // Reads a line such as "500: 0,0 200,0 100,180" for each section. A # begins a comment.

@@ -113,6 +113,51 @@ test "says so if nothing fits" with scenarios {
   })
 }
 
+// Saws boards of 50 by 150 mm from a 3 m log with these two ends.
+fn run_between(near_end: Str, far_end: Str) -> CommandResult {
+  write_file("log", "0: {near_end}\n3000: {far_end}\n")
+  write_file("prices", "{price_list.lines()[0]}\n50,150,1800,4.50\n")
+  run_command("log --prices prices --kerf 3 --step 90")
+}
+
+test "a round section may be rounded to whole millimeters" with scenarios {
+  with_tool(() => {
+    corners = List.filled_by(120, i => {
+      angle = F64(3 * i).to_radians()
+      "{(150.0 * angle.cos()).round()},{(150.0 * angle.sin()).round()}"
+    })
+
+    (circle, plank) = (corners.join(" "), "-80,-55 80,-55 80,55 -80,55")
+    expect run_between(circle, circle).stdout
+      .starts_with("Saw the log at full length, for 4 boards")
+    result = run_between(plank, circle)
+    expect result.stdout.starts_with("Saw the log at full length, for 2 boards worth 27.00.")
+    expect result == run_between(plank, plank)
+  })
+}
+
+test "a dent may be 2 mm deep, and no board reaches into it" with scenarios {
+  with_tool(() => {
+    plank = "0,0 150,0 150,51.9 0,51.9"
+    expect run_between(plank, "0,0 150,0 150,51.9 80,51.9 75,49.9 70,51.9 0,51.9")
+      == CommandResult { stdout: "No board on the price list can be sawn from this log.\n" }
+    expect run_between(plank, "0,0 150,0 150,51.9 80,51.9 75,49.8 70,51.9 0,51.9")
+      == refusal("log: line 2: the outline isn't convex near 75,49.8")
+  })
+}
+
+test "a hollow outline is refused however thin its walls are, and so is a star" with scenarios {
+  with_tool(() => {
+    outline = each(
+      "0,0 200,0 200,100 199,100 199,1 1,1 1,100 0,100",
+      "0,150 -88,-121 143,46 -143,46 88,-121",
+    )
+    result = run_between(outline, outline)
+    expect result.exit_code == 2 and result.stdout == ""
+    expect result.stderr.starts_with("sawplan: log: line 1: the outline isn't convex near ")
+  })
+}
+
 test "saves the drawing, and prints the same report" with scenarios {
   with_tool(() => {
     expect run_command("{usual} --svg end.svg") == run_command(usual)

@@ -43,7 +43,7 @@ test "a number with three decimal places is named" {
 
 test "a bad outline is explained" {
   expect refusal("0:") == "line 1: an outline needs three corners that aren't in a line"
-  expect refusal("0: 0,0 9,0 9,9 5,8.9 0,9") == "line 1: the outline isn't convex near 5,8.9"
+  expect refusal("0: 0,0 9,0 9,9 5,6.9 0,9") == "line 1: the outline isn't convex near 5,6.9"
 }
 
 test "a damaged log is read or refused, and never crashes the program" (at: u8, new_byte: u8?) {

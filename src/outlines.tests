@@ -17,8 +17,9 @@ test "an outline needs an area" {
   expect outline([(0, 0), (2, 2), (5, 5)]) fails :no_area
 }
 
-test "a dent is reported at its corner" {
-  expect outline([(0, 0), (9, 0), (9, 9), (5, 8), (0, 9)]) fails :not_convex(Point { x: 5, y: 8 })
+test "a dent that's too deep is reported at its deepest corner" {
+  corners = [(0, 0), (40, 1), (90, 0), (90, 90), (70, 69), (60, 80), (50, 60), (0, 90)]
+  expect outline(corners) fails :not_convex(Point { x: 50, y: 60 })
 }
 
 test "an outline may not cross itself or double back" {
@@ -40,12 +41,55 @@ fn is_convex(corners: [(Int, Int)]) -> Bool {
   signs.has(1) != signs.has(-1)
 }
 
+// Whether the path goes round without passing any point twice. On a grid of 3 by 3, edges can only
+// meet at a multiple of a fifth, a sixth, a seventh or an eighth of the way along them.
+fn is_simple(corners: [(Int, Int)]) -> Bool {
+  [5, 6, 7, 8].all(parts => {
+    var seen = Set<(Int, Int)>()
+    for i, (x, y) in corners {
+      (next_x, next_y) = corners[(i + 1) % corners.size]
+      if (next_x, next_y) == (x, y) { continue }
+      for part in 0..parts {
+        point = (x * parts + (next_x - x) * part, y * parts + (next_y - y) * part)
+        if seen.has(point) { return false }
+        seen.add(point)
+      }
+    }
+
+    not seen.is_empty()
+  })
+}
+
+// Lays a straightedge on each pair of corners that has the whole outline to its left, and looks at
+// the corners between them. That finds every dent if the outline is counterclockwise. If it isn't,
+// this measures right across it.
+fn is_shallow(corners: [(Int, Int)], tenths_per_step: Int) -> Bool {
+  for i, (x, y) in corners {
+    for count in 1..corners.size {
+      (end_x, end_y) = corners[(i + count) % corners.size]
+      (dx, dy) = (end_x - x, end_y - y)
+      depths = List.filled_by(corners.size, k => {
+        (other_x, other_y) = corners[(i + k) % corners.size]
+        tenths_per_step * (dx * (other_y - y) - dy * (other_x - x))
+      })
+
+      if depths.all(depth => depth >= 0)
+          and depths[..count].any(depth => depth * depth > 20 * 20 * (dx * dx + dy * dy)) {
+        return false
+      }
+    }
+  }
+
+  true
+}
+
 fn is_accepted(corners: [(Int, Int)]) -> Bool {
   _ = outline(corners) catch _ { return false }
   true
 }
 
-test "of all paths through up to five points of a small grid, just the convex ones are accepted" {
+test "of all paths through up to five points of a small grid, just the right ones are accepted" {
+  set_time_limit(120s)
   for count in 1..=5 {
     for path in 0..Int(9).pow(count) {
       corners = List.filled_by(count, i => {
@@ -53,7 +97,15 @@ test "of all paths through up to five points of a small grid, just the convex on
         (point % 3, point / 3)
       })
 
-      expect is_accepted(corners) == is_convex(corners)
+      // Every dent is too deep on a grid of 10 mm.
+      expect is_accepted(corners.map(((x, y)) => (100 * x, 100 * y))) == is_convex(corners)
+      is_one_loop = is_simple(corners)
+      for step in [1, 20, 21, 28, 29] {
+        has_shallow_dents =
+          is_one_loop and (is_shallow(corners, step) or is_shallow(corners.reversed(), step))
+        expect is_accepted(corners.map(((x, y)) => (step * x, step * y)))
+          == (is_convex(corners) or has_shallow_dents)
+      }
     }
   }
 }

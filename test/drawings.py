@@ -7,28 +7,15 @@ import xml.etree.ElementTree as xml
 from collections import Counter
 
 from best import SURELY, spans
-from jobs import cross, edges, mill_job, mm, outlines_to_fit, run, sections_to_fit, turned
+from jobs import area, clipped, cross, edges, mill_job, mm, outlines_to_fit, run, sections_to_fit
+from jobs import turned
 
 # Pixels are written to 0.01, and the scale and the origin are worked out from such numbers.
 PIXEL_ERROR = 0.03
 
 
 def common_wood(outlines):
-    wood = outlines[0]
-    for a, b in (edge for outline in outlines[1:] for edge in edges(outline)):
-        kept = []
-        for p, q in edges(wood):
-            here, there = cross(a, b, p), cross(a, b, q)
-            if here >= 0:
-                kept.append(p)
-            if here * there < 0:
-                kept.append(tuple(s + (t - s) * here / (here - there) for s, t in zip(p, q)))
-        wood = kept
-    return wood
-
-
-def area(corners):
-    return sum(cross(corners[0], a, b) for a, b in edges(corners)) / 2
+    return clipped(outlines[0], [edge for outline in outlines[1:] for edge in edges(outline)])
 
 
 def depth(corners, point):

@@ -48,6 +48,24 @@ def hull(points):
     return half(sorted(points)) + half(sorted(points, reverse=True))
 
 
+def area(corners):
+    return sum(cross(corners[0], a, b) for a, b in edges(corners)) / 2
+
+
+def clipped(corners, sides):
+    """The part of a polygon that's to the left of every side."""
+    for a, b in sides:
+        kept = []
+        for p, q in edges(corners):
+            here, there = cross(a, b, p), cross(a, b, q)
+            if here >= 0:
+                kept.append(p)
+            if here * there < 0:
+                kept.append(tuple(s + (t - s) * here / (here - there) for s, t in zip(p, q)))
+        corners = kept
+    return corners
+
+
 def turned(corners, degrees):
     """The corners after the sawyer turns the log clockwise. It's exact at 0 and 90 degrees."""
     cos, sin = math.cos(math.radians(degrees)), math.sin(math.radians(degrees))
@@ -132,6 +150,10 @@ def counted(text):
     return int(text.replace(",", ""))
 
 
+class Refused(Exception):
+    """The program ended with exit code 2 and this message."""
+
+
 def run(job, *options):
     """Returns the report, or None if it says that no board can be sawn."""
     with open("log", "w") as file:
@@ -144,7 +166,11 @@ def run(job, *options):
             file.write(f"{','.join(map(mm, sizes))},{Decimal(per_meter) / 100}\n")
     command = [os.environ["PROGRAM"], "log", "--prices", "prices", "--kerf", mm(job.kerf)]
     command += ["--step", str(job.step), *["--full-length"] * job.full_length, *options]
-    text = subprocess.run(command, check=True, stdout=subprocess.PIPE, text=True).stdout
+    done = subprocess.run(command, capture_output=True, text=True)
+    if done.returncode == 2 and not done.stdout:
+        raise Refused(done.stderr)
+    assert done.returncode == 0, done.stderr
+    text = done.stdout
     if text == "No board on the price list can be sawn from this log.\n":
         return None
     directions = [

@@ -1,0 +1,191 @@
+#!/usr/bin/env python3
+"""Runs the built program on outlines with dents, as a scanner or a careless hand would give them.
+
+An outline has to be accepted just if it's one loop whose dents are at most 2 mm deep. Then no board
+may reach into a dent, and no more wood may be given up than the rim that's allowed.
+"""
+import math
+import random
+import re
+import xml.etree.ElementTree as xml
+from collections import Counter
+from fractions import Fraction
+from itertools import combinations
+
+from best import POSSIBLY, SURELY, Search
+from drawings import assert_same_polygon, bounds, common_wood, points
+from jobs import PRICES, Job, Price, Refused, angle_error, area, clipped, crooked_log, cross, edges
+from jobs import hull, outlines_to_fit, run, tenths, turned
+
+MAX_DENT, SPARE_RIM = 20, 5
+
+
+def distinct(corners):
+    return [a for a, b in edges(corners) if a != b]
+
+
+def crossing_corners(outline):
+    """The corners of every two edges that meet, other than where one ends and the next begins."""
+    found, sides = set(), list(edges(distinct(outline)))
+    for (i, (a, b)), (j, (c, d)) in combinations(enumerate(sides), 2):
+        turn = cross(c, d, a) - cross(c, d, b)
+        if turn:
+            along = Fraction(cross(c, d, a), turn), Fraction(-cross(a, b, c), turn)
+            meets = j - i not in (1, len(sides) - 1) and all(0 <= part <= 1 for part in along)
+        else:
+            meets = cross(a, b, c) == 0 and max(min(a, b), min(c, d)) < min(max(a, b), max(c, d))
+        if meets:
+            found |= {a, b, c, d}
+    return found
+
+
+def dents(outline):
+    """For each side of a band round the outline: its ends, and the depth of each corner under it."""
+    corners = distinct(outline if area(outline) > 0 else outline[::-1])
+    for a, b in edges(hull(corners)):
+        onward = corners[corners.index(a) :] + corners
+        yield a, b, {p: cross(a, b, p) / math.dist(a, b) for p in onward[: onward.index(b)]}
+
+
+def faults(outline):
+    """The corners that a refusal may name. There are none if the outline has to be accepted."""
+    return crossing_corners(outline) or {
+        corner
+        for _, _, depths in dents(outline)
+        for corner, depth in depths.items()
+        if depth == max(depths.values()) > MAX_DENT
+    }
+
+
+def deepest(outline):
+    return max(max(depths.values()) for _, _, depths in dents(outline))
+
+
+def inset(outline, rim):
+    """What's inside the band, with each side moved in by `rim` of the depth of its own dent."""
+    sides = []
+    for a, b, depths in dents(outline):
+        part = rim(max(depths.values())) / math.dist(a, b)
+        sides.append([(x - (b[1] - a[1]) * part, y + (b[0] - a[0]) * part) for x, y in (a, b)])
+    far = 100_000
+    return clipped([(-far, -far), (far, -far), (far, far), (-far, far)], sides)
+
+
+def inset_job(job, rim):
+    return job._replace(log=[(at, inset(outline, rim)) for at, outline in job.log])
+
+
+def check_inside(job, piece):
+    """Each measured outline covers the whole area of each board."""
+    for outline in outlines_to_fit(job.log, piece.start, piece.end):
+        corners = turned(outline, piece.degrees)
+        doubt = angle_error(piece.degrees) * max(math.hypot(*corner) for corner in corners)
+        for board in piece.boards:
+            left, right = board.left + doubt, board.right - doubt
+            bottom, top = board.bottom + doubt, board.top - doubt
+            box = [(left, bottom), (right, bottom), (right, top), (left, top)]
+            assert abs(area(clipped(corners, edges(box)))) > area(box) - 1e-6, board
+
+
+def check_drawn(job, piece, panel):
+    """The outlines are drawn as they were measured."""
+    measured = outlines_to_fit(job.log, piece.start, piece.end)
+    outlines = [turned(distinct(outline), piece.degrees or 0) for outline in measured]
+    gray = [points(one) for one in panel.findall("{*}polygon") if one.get("stroke") == "#999"]
+    left, _, right, top = bounds(sum(outlines, []))
+    x0, y0, x1, _ = bounds(sum(gray, []))
+    scale = (x1 - x0) / (right - left)
+    for drawn, corners in zip(gray, outlines, strict=True):
+        pixels = [(x0 + (x - left) * scale, y0 + (top - y) * scale) for x, y in corners]
+        assert_same_polygon(drawn, pixels if area(corners) > 0 else pixels[::-1])
+
+
+def check_plan(job):
+    report = run(job, "--svg", "end.svg")
+
+    # NOTES.md says what wood is left. These are just within that and just around it.
+    least, most = inset_job(job, lambda dent: dent + 1e-6), inset_job(job, lambda dent: dent - 1e-6)
+    for (_, outline), (_, left) in zip(job.log, least.log):
+        rim = deepest(outline) + SPARE_RIM
+        core = inset(outline, lambda _: rim)
+        assert all(cross(a, b, corner) >= 0 for a, b in edges(left) for corner in core)
+
+    low, high = Search(least), Search(most)
+    if report is None:
+        assert low.value(low.start, low.end, SURELY) == 0
+        return
+    for piece, panel in zip(report.pieces, xml.parse("end.svg").findall("{*}g"), strict=True):
+        span = piece.start, piece.end
+        assert low.value(*span, SURELY) <= piece.value <= high.value(*span, POSSIBLY), piece.heading
+        check_drawn(job, piece, panel)
+        if piece.boards:
+            check_inside(job, piece)
+            wood = common_wood(outlines_to_fit(most.log, *span))
+            assert abs(area(wood) / 10_000 - piece.area) <= 0.0501
+
+
+def check(job):
+    """Returns what came of the job."""
+    for line, (_, outline) in enumerate(job.log, 1):
+        if corners := faults(outline):
+            try:
+                run(job)
+            except Refused as refusal:
+                message = rf"sawplan: log: line {line}: the outline isn't convex near (\S+),(\S+)\n"
+                assert tuple(map(tenths, re.fullmatch(message, str(refusal)).groups())) in corners
+                return "crossed" if crossing_corners(outline) else "too deep"
+            raise AssertionError(f"accepted {outline}")
+    check_plan(job)
+    return f"dents of up to {math.ceil(max(deepest(outline) for _, outline in job.log) / 10)} mm"
+
+
+def oval(count, radius, ratio=1, twist=0, grid=1):
+    angles = [twist + math.tau * k / count for k in range(count)]
+    exact = [(radius * math.cos(angle), radius * ratio * math.sin(angle)) for angle in angles]
+    return [(grid * round(x / grid), grid * round(y / grid)) for x, y in exact]
+
+
+def scanned_job(rng, count, grid):
+    def section():
+        return oval(count, rng.randint(1200, 1800), rng.uniform(0.7, 1), rng.random(), grid)
+
+    return Job([(0, section()), (30_000, section())], rng.sample(PRICES, 12), 32, 70)
+
+
+def notched(rng, outline):
+    """Adds corners near some sides. They may be out of order, and then overhang or cross."""
+    corners = []
+    for a, b in edges(outline):
+        corners.append(a)
+        count, length = rng.choice([0, 0, 0, 1, 2, 4]), math.dist(a, b)
+        parts = [rng.random() for _ in range(count)]
+        for part in parts if rng.random() < 0.2 else sorted(parts):
+            inward = rng.choice([0, rng.randint(0, 12), rng.randint(0, 22)]) / length
+            dx, dy = b[0] - a[0], b[1] - a[1]
+            x, y = a[0] + dx * part - dy * inward, a[1] + dy * part + dx * inward
+            corners.append((round(x), round(y)))
+    start = rng.randrange(len(corners))
+    return corners[start:] + corners[:start]
+
+
+def notched_job(rng):
+    """A thin log, and boards that are small enough to fit in its dents."""
+    log = crooked_log(rng, rng.randint(2, 3), rng.randint(3, 7), rng.randint(80, 160), 10_000)
+    prices = [
+        Price(rng.randint(10, 30), rng.randint(10, 50), rng.randint(1, 9000), rng.randint(100, 900))
+        for _ in range(3)
+    ]
+    log = [(at, notched(rng, outline)) for at, outline in log]
+    return Job(log, prices, rng.randint(0, 4), rng.choice([50, 90]))
+
+
+if __name__ == "__main__":
+    rng = random.Random(4)
+    circle = oval(120, 1500, grid=10)
+    check_plan(Job([(0, circle), (30_000, circle)], PRICES, 30, 90))
+    for count, grid in [(360, 1), (120, 10), (720, 10)] * 2:
+        check_plan(scanned_job(rng, count, grid))
+
+    seen = Counter(check(notched_job(rng)) for _ in range(400))
+    kinds = "crossed", "too deep", "dents of up to 1 mm", "dents of up to 2 mm"
+    assert all(seen[kind] >= 10 for kind in kinds), seen

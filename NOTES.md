@@ -1,27 +1,24 @@
 # Notes
 
 ## Open questions
-- **Is "cutting the log in two" a cut across it, or along it?** It's taken as one cut across, since
-  the spec goes on to say that the log is "shortened". Each piece gets its own sawing direction.
-- **What wood is there between two measured sections?** The spec only speaks of the sections along
-  a board's length. A board that ends between two sections also has to fit the one beyond its end,
-  so that it doesn't count on wood that nobody measured.
-- **What is a board worth?** The spec doesn't say. The mill gives a price per meter for each
-  thickness and width, and the shortest length that sells at that price.
-- **Will the outlines come from a scanner?** A smooth oval of 360 points gets tiny dents when it's
-  rounded to 0.1 mm, and is then refused as not convex. One of 180 points passes. The alternative is
-  to saw from a convex outline just inside the measured one.
+- **Should an outline that touches itself, but doesn't cross, be accepted?** One that comes back to a
+  point that it has passed, or doubles back along itself, is refused as not convex. Rounding can do
+  that to a smooth outline, but it's rare, and takes corners that are much closer together than the
+  step that they're rounded to. The alternative is to ignore a spike that has no width.
 
 ## Rules that must always hold
-1. Every board lies inside every measured section along its length.
+1. Every board lies inside every measured section along its length, as it was measured, dents and
+   all.
 2. Neighboring boards are at least the blade's width apart: side by side, slab to slab, and end to
    end.
 3. The log is shortened only when that's worth more than the best full-length plan found.
 4. Every board is a size on the price list, is long enough to sell, and is valued at its price.
 5. No blade position that I'm given runs through a board.
-6. No other way to place slabs and boards, in the directions that were tried, is worth more.
+6. No other way to place slabs and boards, in the directions that were tried, is worth more in the
+   wood that's left once dents are allowed for.
 
 ## Other rules
+- "In two" is one cut across the log, and each piece gets its own sawing direction.
 - Cuts fall on a grid of 0.1 mm, and rule 6 is about that grid. A direction is within 0.0001 degrees
   of the angle that's printed, and is exact at 0 and 90.
 - A board's thickness is its slab's. To allow 100 mm slabs edged into 50 mm boards, list 100 by 50.
@@ -35,8 +32,13 @@
   two equally good sets of slabs is sawn.
 - Spare wood is shared evenly above and below the slabs, and left and right of each slab's boards.
 - Neighboring slabs share one cut, unless a gap between them is worth more. Then each has its own.
-- An outline that isn't convex is refused and not repaired, even if the dent is only 0.1 mm. So is a
-  number with too many decimal places. Repeated corners, and corners on a straight side, are fine.
+- Each side of a band round an outline moves in to the deepest corner of the dents that it spans,
+  and the wood is what's inside them all. So a side with no dent gives up nothing.
+- The straightedge is as long as it needs to be, so a dent that runs on under the surface is measured
+  square to the straightedge's line.
+- A refusal names the deepest corner of a dent that's too deep, or the corner nearest to where two
+  edges cross. Repeated corners, and corners on a straight side, are fine. So is going round twice,
+  if there's no dent.
 - To keep the arithmetic exact, corners must be within 5 m of the axis in x and y, positions 0 to
   100 m, board sizes 1 mm to 10 m, minimum lengths 0.1 mm to 100 m, the blade 0 to 100 mm, and
   prices 0.01 to 1,000,000 a meter.

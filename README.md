@@ -33,7 +33,7 @@ places is always refused, since `4.200` may mean 4200. Write numbers with no tho
 exponent.
 
 **The log** has a line for each section, in order from one end to the other. A line gives the
-position along the log, and then the corners of a convex outline, going either way round. A `#`
+position along the log, and then the corners of its outline, going either way round. A `#`
 begins a comment. Lines may end with LF, CR LF or CR.
 
     0:    -150,-140 160,-150 170,130 0,190 -160,140
@@ -41,6 +41,15 @@ begins a comment. Lines may end with LF, CR LF or CR.
 
 Measure every section as seen from the same end, with x to the right and y up from one straight
 line, the *axis*, which needn't be the log's center.
+
+An outline has to be convex, apart from dents that are **at most 2 mm deep**, such as rounding
+leaves. To measure a dent, lay a straightedge across it, resting on the outline at both sides, and
+take the distance to its deepest corner. A deeper dent is refused, and so is an outline that crosses
+or touches itself.
+
+No board reaches into a dent. To stay clear, the plan gives up a strip along that side of the
+section, as deep as the dent. The report's area and the drawing's brown wood are what's left, and
+the drawing shows each outline as it was measured.
 
 **The price list** is CSV. A board sells at a row's price if it's at least `min_length` long. List a
 size again to pay more for long boards.

@@ -2,8 +2,9 @@
 // a slip there can't hide here.
 import ./directions { Direction }
 import ./edging { Board }
+import ./enclosure { Rectangle, Segment, Spot }
 import ./logs { Section }
-import ./outlines { Edge, Outline }
+import ./outlines { Edge, Outline, Point }
 import ./slabbing { Slab }
 
 // Whether the point (across / parts, height / parts) of the turned log is on the wood's side of
@@ -100,6 +101,7 @@ pub fn check(sections: [Section], from: Int, to: Int, direction: Direction, slab
 fn fits(outline: Outline, direction: Direction, slabs: [Slab]) -> Bool {
   claim result == holds_slabs(outline, direction, slabs)
 
+  if not outline.is_convex { return fits_dented(outline, direction, slabs) }
   slabs.all(slab => slab.boards.all(board => outline.edges.all(edge => {
     clears(edge, direction, board.left, slab.bottom)
       and clears(edge, direction, board.right(), slab.bottom)
@@ -118,4 +120,30 @@ fn clears(edge: Edge, direction: Direction, across: Int, height: Int) -> Bool {
     + i128(height) * direction.cos
     - i128(direction.scale) * edge.from.y
   y * (edge.to.x - edge.from.x) >= x * (edge.to.y - edge.from.y)
+}
+
+// A board may be to the right of a dent's edge, far from the dent, and still be inside the outline.
+fn fits_dented(outline: Outline, direction: Direction, slabs: [Slab]) -> Bool {
+  path = turned_edges(outline, direction)
+  slabs.all(slab => slab.boards.all(board => enclosure.surrounds(path, Rectangle {
+    left: board.left * direction.scale,
+    bottom: slab.bottom * direction.scale,
+    right: board.right() * direction.scale,
+    top: slab.top() * direction.scale,
+  })))
+}
+
+fn turned_edges(outline: Outline, direction: Direction) -> List<Segment> {
+  outline.edges.map(edge => Segment {
+    from: turned(edge.from, direction),
+    to: turned(edge.to, direction),
+  })
+}
+
+// The point's `across` and `height`, each times the direction's scale.
+fn turned(point: Point, direction: Direction) -> Spot {
+  Spot {
+    x: point.x * direction.cos + point.y * direction.sin,
+    y: point.y * direction.cos - point.x * direction.sin,
+  }
 }

@@ -1,4 +1,4 @@
-import ./samples { rectangle }
+import ./samples { polygon, rectangle }
 
 fn one_board(left: Int, bottom: Int) -> List<Slab> {
   [Slab { bottom, thickness: 20, boards: [Board { left, width: 100, value: 1 }] }]
@@ -15,6 +15,18 @@ test "a board is placed in the turned log" {
   expect fits(upright, Direction(90), one_board(0, -20))
   expect not fits(upright, Direction(90), one_board(0, 0))
   expect not fits(upright, Direction(89), one_board(0, -20))
+}
+
+test "a board may touch a dent, but not reach into it or lie in it" {
+  notched = [(0, 0), (100, 0), (100, 40), (55, 40), (50, 20), (45, 40), (0, 40)]
+  bottom = each(0, 1)
+  expect fits(polygon(notched), Direction(0), one_board(0, bottom)) == (bottom == 0)
+  upright = polygon(notched.map(((x, y)) => (-y, x)))
+  expect fits(upright, Direction(90), one_board(0, bottom)) == (bottom == 0)
+
+  hollowed =
+    polygon([(-9, -9), (109, -9), (109, 20), (100, 20), (100, 0), (0, 0), (0, 20), (-9, 20)])
+  expect not fits(hollowed, Direction(0), one_board(0, 0))
 }
 
 test "a thin section counts until a board ends at or before its neighbor" {

@@ -1,6 +1,7 @@
-// The convex outline of one cross section.
+// The outline of one cross section, which is convex apart from any shallow dents.
 part proofs/outlines
 
+import ./dents { Straightedge }
 import ./units { Coordinate }
 
 pub data Point { x: Coordinate, y: Coordinate }
@@ -8,7 +9,7 @@ pub data Edge { from: Point, to: Point }
 
 // Twice the signed area of the triangle that the edge makes with the point. It's positive if the
 // point is to the left of the edge.
-fn Edge.side_of(self, point: Point) -> Int {
+pub fn Edge.side_of(self, point: Point) -> Int {
   claim result == bend(@from, @to, point)
 
   (@to.x - @from.x) * (point.y - @from.y) - (@to.y - @from.y) * (point.x - @from.x)
@@ -26,19 +27,28 @@ pub spec fn is_left_of(edge: Edge, x: Int, y: Int, scale: Int) -> Bool {
     >= (edge.to.y - edge.from.y) * (x - scale * edge.from.x)
 }
 
-// The edges run counterclockwise, so the wood is what's on or to the left of them all.
-pub type Outline { pub readonly edges: List<Edge> }
+// The edges are as they were measured, and run counterclockwise. So if it's convex, the wood is
+// what's on or to the left of them all.
+pub type Outline {
+  pub readonly edges: List<Edge>,
+  pub readonly is_convex: Bool,
+  pub readonly band: List<Straightedge>,
+}
   // Each edge begins where the one before it ends, all the way round.
   claim @edges.size > 0 and @edges[@edges.size - 1].to == @edges[0].from
   claim every i in 1..@edges.size { @edges[i - 1].to == @edges[i].from }
   claim every edge in @edges { edge.from != edge.to }
 
-  // It's convex and counterclockwise, and has an area.
-  claim every edge in @edges {
+  // It has an area, and `is_convex` says whether it's convex and counterclockwise.
+  claim any edge in @edges { bend(edge.from, edge.to, @edges[0].from) > 0 }
+  claim @is_convex == every edge in @edges {
     every other in @edges { bend(edge.from, edge.to, other.from) >= 0 }
   }
 
-  claim any edge in @edges { bend(edge.from, edge.to, @edges[0].from) > 0 }
+  // With no dent, the band is the outline itself.
+  claim if @is_convex {
+    @band == @edges.map(edge => Straightedge { edge, deepest: edge.from })
+  }
 
 // The edge from each corner to the next, and from the last to the first, unless it has no length.
 pub spec fn edges_around(corners: [Point]) -> [Edge] { first_edges(corners, corners.size) }
@@ -58,8 +68,9 @@ spec fn corner_at(corners: [Point], index: Int) -> Point {
   corners[if index < corners.size { index } else { 0 }]
 }
 
-// The edges take in nothing beyond the corners. If the line a * x + b * y = c has every corner on
-// one side, it has every point (x / scale, y / scale) that's inside the edges on that side too.
+// A convex outline's edges take in nothing beyond its corners. If the line a * x + b * y = c has
+// every corner on one side, it has every point (x / scale, y / scale) that's inside the edges on
+// that side too.
 pub proof fn stays_between_corners(
   outline: Outline,
   x: Int,
@@ -69,7 +80,7 @@ pub proof fn stays_between_corners(
   b: Int,
   c: Int,
 ) {
-  require scale > 0
+  require outline.is_convex, scale > 0
   require every edge in outline.edges { is_left_of(edge, x, y, scale) }
   require every edge in outline.edges { a * edge.from.x + b * edge.from.y <= c }
   claim a * x + b * y <= c * scale
@@ -99,23 +110,19 @@ pub fn Outline.new(corners: [Point]) -> Outline {
 
   var edges = join(corners)
   if edges.sum(edge => edge.side_of(corners[0])) < 0 { edges = join(corners.reversed()) }
-  if edges.all(edge => edge.side_of(edges[0].from) == 0) { fail OutlineError.no_area }
-
-  // Testing each turn gives a message that points at the dent. Only the second test catches an
-  // outline that crosses itself, as a star does.
-  for i, edge in edges {
-    if edge.side_of(edges[(i + 1) % edges.size].to) < 0 { fail OutlineError.not_convex(edge.to) }
+  if edges.all(edge => edge.side_of(edges[0].from) <= 0) { fail OutlineError.no_area }
+  if edges.all(edge => corners.all(corner => edge.side_of(corner) >= 0)) {
+    band = edges.map(edge => Straightedge { edge, deepest: edge.from })
+    return Outline { edges, is_convex: true, band }
   }
 
-  for i, edge in edges {
-    invariant every j in 0..i {
-      every corner in corners { bend(edges[j].from, edges[j].to, corner) >= 0 }
-    }
-
-    if corners.any(corner => edge.side_of(corner) < 0) { fail OutlineError.not_convex(edge.to) }
+  if dents.find_crossing(edges) is some(corner) { fail OutlineError.not_convex(corner) }
+  band = dents.band_around(edges)
+  if band.first_where(side => side.is_too_deep()) is some(side) {
+    fail OutlineError.not_convex(side.deepest)
   }
 
-  Outline { edges }
+  Outline { edges, is_convex: false, band }
 }
 
 fn join(corners: [Point]) -> List<Edge> {

@@ -28,6 +28,27 @@ test "an outline may not cross itself or double back" {
   expect outline([(0, 0), (9, 0), (4, 0), (9, 0), (0, 9)]) fails :not_convex(_)
 }
 
+test "a crossing is refused however small it is, at a corner beside it" {
+  expect outline([(0, 0), (1003, 0), (1000, -1), (1000, 1000), (0, 1000)]) fails :not_convex(Point {
+    x: 1000,
+    y: -1,
+  })
+}
+
+test "an outline may go round twice only if it's convex" {
+  triangle: List<(Int, Int)> = [(0, 0), (90, 0), (0, 90)]
+  expect outline(triangle + triangle).is_convex
+  expect outline(triangle + [(1, 45)] + triangle) fails :not_convex(_)
+}
+
+test "a dent's depth is exact on a long, slanting side" {
+  // The straightedge runs through the origin with a slope of 3 in 4.
+  ends: List<(Int, Int)> = [(-50_000, -37_500), (50_000, -50_000), (50_000, 37_500)]
+  expect is_accepted(ends + [(12, -16)]) and is_accepted(ends + [(0, -25)])
+  expect outline(ends + [(11, -17)]) fails :not_convex(Point { x: 11, y: -17 })
+  expect outline(ends + [(49_999, -49_999)]) fails :not_convex(Point { x: 49_999, y: -49_999 })
+}
+
 // Whether the corners aren't all in a line, and are all on the same side of every step between two.
 fn is_convex(corners: [(Int, Int)]) -> Bool {
   var signs = Set<Int>()

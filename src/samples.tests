@@ -4,7 +4,7 @@ import ./outlines { Outline, Point }
 import ./wood { Wood }
 
 pub fn polygon(corners: [(Int, Int)]) -> Outline {
-  Outline(corners.map(((x, y)) => Point { x, y })) catch _ { panic("a sample must be convex") }
+  Outline(corners.map(((x, y)) => Point { x, y })) catch _ { panic("a sample must be accepted") }
 }
 
 pub fn rectangle(left: Int, bottom: Int, right: Int, top: Int) -> Outline {

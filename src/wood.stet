@@ -1,18 +1,20 @@
 // The wood that several outlines have in common, found exactly.
-import ./outlines { Edge, Outline, Point }
+import ./dents { Straightedge }
+import ./outlines { Outline, Point }
 import ./units { max_coordinate }
 
 // The half of the plane where a * x + b * y <= c.
 pub data Limit { a: Int, b: Int, c: Int }
 
-// The wood is to the left of the edge.
-fn Limit.of(edge: Edge) -> Limit {
+// The wood is to the left of the straightedge, once that's moved in to the bottom of its dent.
+fn Limit.of(straightedge: Straightedge) -> Limit {
+  (edge, deepest) = (straightedge.edge, straightedge.deepest)
   a = edge.to.y - edge.from.y
   b = edge.from.x - edge.to.x
-  Limit { a, b, c: a * edge.from.x + b * edge.from.y }
+  Limit { a, b, c: a * deepest.x + b * deepest.y }
 }
 
-// The point (x / scale, y / scale). It's always worked out from two measured edges, and never from
+// The point (x / scale, y / scale). It's always worked out from two limits, and never from
 // other corners, so its numbers don't grow however many outlines are intersected.
 pub data Corner { x: Int, y: Int, scale: Int }
 
@@ -47,9 +49,9 @@ pub fn Wood.everywhere() -> Wood {
   }
 }
 
-// Removes whatever is outside the outline.
+// Removes whatever is outside the outline, and a strip as deep as each dent from that dent's side.
 pub fn Wood.keep_inside(edit self, outline: Outline) {
-  for edge in outline.edges { @clip(Limit.of(edge)) }
+  for straightedge in outline.band { @clip(Limit.of(straightedge)) }
 }
 
 fn Wood.clip(edit self, limit: Limit) {

@@ -16,6 +16,17 @@ test "outlines that are apart, or only touch, share nothing" {
   expect wood.sides.is_empty() and wood.area() == 0.0
 }
 
+test "dents cost a strip from their own side, as deep as the deepest of them" {
+  notched = polygon([(0, 0), (100, 0), (100, 50), (60, 50), (55, 43), (50, 50), (20, 47), (0, 50)])
+  expect Set.of(common_wood([notched]).corners().map(((x, y)) => "{x},{y}"))
+    == Set.of(["0,0", "100,0", "100,43", "0,43"])
+}
+
+test "dents on opposite sides may leave no wood" {
+  zigzag = polygon([(0, 0), (9, 15), (20, 0), (40, 0), (40, 20), (31, 5), (20, 20), (0, 20)])
+  expect common_wood([zigzag]).sides.is_empty()
+}
+
 test "the largest outlines don't overflow" {
   far = max_coordinate
   rising = polygon([(-far, -far), (far, -far), (far, far - 1)])

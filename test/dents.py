@@ -186,6 +186,13 @@ if __name__ == "__main__":
     for count, grid in [(360, 1), (120, 10), (720, 10)] * 2:
         check_plan(scanned_job(rng, count, grid))
 
+    # A scanner's worth of sections, and then the widest outline that's accepted.
+    many = [(400 * i, oval(360, 2000 - 5 * i, 0.9, rng.random())) for i in range(100)]
+    wide = [(at, oval(20_000, 50_000)) for at in (0, 1_000_000)]
+    for job in Job(many, PRICES, 32), Job(wide, [Price(20_000, 30_000, 1, 100)], 1000, 45):
+        for piece in run(job).pieces:
+            check_inside(job, piece)
+
     seen = Counter(check(notched_job(rng)) for _ in range(400))
     kinds = "crossed", "too deep", "dents of up to 1 mm", "dents of up to 2 mm"
     assert all(seen[kind] >= 10 for kind in kinds), seen

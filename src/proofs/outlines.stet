@@ -13,7 +13,7 @@ proof fn bound_by_furthest_corner(
   b: Int,
   c: Int,
 ) {
-  require scale > 0
+  require outline.is_convex, scale > 0
   require every edge in outline.edges { is_left_of(edge, x, y, scale) }
   require every edge in outline.edges { reach(edge.from, a, b) <= c }
   claim a * x + b * y <= c * scale

@@ -71,8 +71,9 @@ section dashed, and gives its position in the caption.
 **Proved** of every plan that's made:
 - It's made from the log and the whole price list that were read, and the blade that was given. The
   directions that are tried are every multiple of `--step` below 180 degrees.
-- An outline's edges join the corners that were read, in order, and no corner is lost. It's convex
-  and counterclockwise, and a point that's inside its edges is never beyond its corners.
+- An outline's edges join the corners that were read, in order, and no corner is lost. One that's
+  taken to have no dent is convex and counterclockwise, and a point that's inside its edges is never
+  beyond its corners.
 - Boards are at least the blade's width apart: side by side, slab to slab, and across a crosscut.
 - The log is cut in two only if that's allowed, and is worth more than each full-length plan found.
   No plan is worth less than one of those, and there's one for each direction.
@@ -80,7 +81,8 @@ section dashed, and gives its position in the caption.
 - The blade positions cut both faces of every slab, and none runs through a slab.
 - No other slabs and boards on the grid, in any direction that's tried, are worth more for a piece
   or for the whole log. This takes the program's measure of the wood as given: which sections limit
-  a piece, what they have in common, and how wide that is at each height. Those are only tested.
+  a piece, what's given up for their dents, what they have in common, and how wide that is at each
+  height. Those are only tested.
 - If a crosscut is allowed and the log is at least as long as the blade is wide, one is tried. That
   it's in the best place is only tested.
 
@@ -88,23 +90,27 @@ The proofs begin with the numbers that were read, and end with the plan that's h
 and the drawing. They don't show that a run ends with a plan, and not with a crash.
 
 **Checked on every run,** in exact arithmetic, before anything is printed: every board is inside
-every section along its length, and inside the next one if it ends between two. The program would
-stop if one weren't. It's proved that the check is made, and that it covers every point of a board.
+every section along its length as it was measured, dents and all, and inside the next one if it ends
+between two. The program would stop if one weren't. It's proved that the check is made, and that it
+covers every point of a board. For an outline with dents, "inside" means that the outline goes round
+each point within the board's edges.
 
 **Only tested:**
 - The measure of the wood, the place of the crosscut, how ties are settled, and that spare wood is
   shared evenly. Each is compared with a slow model, on small logs. The crosscut may miss the best
   place by up to a cent a board.
-- Reading the files, that every convex outline is accepted, and that each direction is within
-  0.0001 degrees of its printed angle.
+- Reading the files, and that each direction is within 0.0001 degrees of its printed angle.
+- Which outlines are accepted, the corner that a refusal names, and how much a dent costs.
 - That `--svg` never replaces an input, and the exit codes.
-- What's printed and drawn. Three scripts run the built program, with geometry of their own:
+- What's printed and drawn. Four scripts run the built program, with geometry of their own:
   - test/audit.py checks printed boards, blades and values against the log and the price list,
     including the section beyond a board's end.
   - test/best.py searches for a better plan than the printed one. It tries every crosscut only on
     logs a few millimeters long. On logs of real size, it takes the printed crosscut as given.
   - test/drawings.py compares the SVG's boards, blades and outlines with the report and the log, to
     0.03 pixels, and the sketch to within about two characters.
+  - test/dents.py gives it rounded, notched and crossed outlines, and checks each refusal, or else
+    the boards, the value of each piece, its area and the outlines that are drawn.
 
 On four cores, a log of 20 sections takes about 0.1 s, and one of 600 detailed sections about 3 s.
 `--step 1` takes about 15 times as long.

@@ -21,7 +21,19 @@ pub spec fn is_within(
   outlines.is_left_of(edge, x, y, direction.scale * parts)
 }
 
+// A convex outline has the board's corners inside all of its edges. One with dents goes round every
+// point of the board.
 pub spec fn holds_board(outline: Outline, direction: Direction, slab: Slab, board: Board) -> Bool {
+  if not outline.is_convex {
+    return enclosure.winds_round(
+      turned_edges(outline, direction),
+      left: board.left * direction.scale,
+      bottom: slab.bottom * direction.scale,
+      right: (board.left + board.width) * direction.scale,
+      top: (slab.bottom + slab.thickness) * direction.scale,
+    )
+  }
+
   every edge in outline.edges {
     is_within(edge, direction, board.left, slab.bottom, 1)
       and is_within(edge, direction, board.left + board.width, slab.bottom, 1)
@@ -36,7 +48,7 @@ pub spec fn holds_slabs(outline: Outline, direction: Direction, slabs: [Slab]) -
   }
 }
 
-// An outline that holds a board's four corners holds every point of it.
+// A convex outline that holds a board's four corners holds every point of it.
 pub proof fn corners_are_enough(
   outline: Outline,
   direction: Direction,
@@ -46,7 +58,7 @@ pub proof fn corners_are_enough(
   height: Int,
   parts: Int,
 ) {
-  require holds_board(outline, direction, slab, board), parts > 0
+  require outline.is_convex, holds_board(outline, direction, slab, board), parts > 0
   require board.left * parts <= across <= (board.left + board.width) * parts
   require slab.bottom * parts <= height <= (slab.bottom + slab.thickness) * parts
   claim every edge in outline.edges { is_within(edge, direction, across, height, parts) } by {
@@ -99,7 +111,8 @@ pub fn check(sections: [Section], from: Int, to: Int, direction: Direction, slab
 }
 
 fn fits(outline: Outline, direction: Direction, slabs: [Slab]) -> Bool {
-  claim result == holds_slabs(outline, direction, slabs)
+  claim if result { holds_slabs(outline, direction, slabs) }
+  claim if outline.is_convex { result == holds_slabs(outline, direction, slabs) }
 
   if not outline.is_convex { return fits_dented(outline, direction, slabs) }
   slabs.all(slab => slab.boards.all(board => outline.edges.all(edge => {
@@ -124,6 +137,9 @@ fn clears(edge: Edge, direction: Direction, across: Int, height: Int) -> Bool {
 
 // A board may be to the right of a dent's edge, far from the dent, and still be inside the outline.
 fn fits_dented(outline: Outline, direction: Direction, slabs: [Slab]) -> Bool {
+  require not outline.is_convex
+  claim if result { holds_slabs(outline, direction, slabs) }
+
   path = turned_edges(outline, direction)
   slabs.all(slab => slab.boards.all(board => enclosure.surrounds(path, Rectangle {
     left: board.left * direction.scale,
@@ -134,6 +150,11 @@ fn fits_dented(outline: Outline, direction: Direction, slabs: [Slab]) -> Bool {
 }
 
 fn turned_edges(outline: Outline, direction: Direction) -> List<Segment> {
+  claim result.size == outline.edges.size
+  claim every i, edge in outline.edges {
+    result[i].from == turned(edge.from, direction) and result[i].to == turned(edge.to, direction)
+  }
+
   outline.edges.map(edge => Segment {
     from: turned(edge.from, direction),
     to: turned(edge.to, direction),
@@ -142,6 +163,12 @@ fn turned_edges(outline: Outline, direction: Direction) -> List<Segment> {
 
 // The point's `across` and `height`, each times the direction's scale.
 fn turned(point: Point, direction: Direction) -> Spot {
+  // Turning it back, as `is_within` does, gives the point that was measured.
+  claim result.x * direction.cos - result.y * direction.sin
+    == point.x * direction.scale * direction.scale
+  claim result.x * direction.sin + result.y * direction.cos
+    == point.y * direction.scale * direction.scale
+
   Spot {
     x: point.x * direction.cos + point.y * direction.sin,
     y: point.y * direction.cos - point.x * direction.sin,

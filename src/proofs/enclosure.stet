@@ -45,30 +45,15 @@ proof fn count_one(segment: Segment, rectangle: Rectangle, x: Int, y: Int, parts
 
   (from, to) = (segment.from, segment.to)
   (low, high) = if from.y <= to.y { (from, to) } else { (to, from) }
-  for_height(from.y, rectangle, y, parts)
-  for_height(to.y, rectangle, y, parts)
   if rectangle.place_of(segment) == :absent { return }
 
-  // The segment is on its side of the rectangle at the ray's height, and at each end's.
-  is_right = rectangle.place_of(segment) == :right
+  // The segment is on its own side of the rectangle at the ray's height, and at each end's.
   if low.y * parts <= y < high.y * parts {
     keeps_to_its_side(segment, low, high, rectangle, x, y, parts)
   }
 
   ends_on_its_side(segment, rectangle, from)
   ends_on_its_side(segment, rectangle, to)
-  prove ray_crossing(segment, x, y, parts)
-    == if not is_right {
-      0
-    } else {
-      (if y < to.y * parts { 1 } else { 0 }) - (if y < from.y * parts { 1 } else { 0 })
-    }
-}
-
-proof fn for_height(height: Int, rectangle: Rectangle, y: Int, parts: Int) {
-  require parts > 0, rectangle.bottom * parts < y < rectangle.top * parts
-  claim if height <= rectangle.bottom { height * parts < y }
-  claim if height >= rectangle.top { height * parts > y }
 }
 
 proof fn keeps_to_its_side(
@@ -92,18 +77,12 @@ proof fn keeps_to_its_side(
   (bottom, top) = (rectangle.bottom - low.y, rectangle.top - low.y)
   if rectangle.place_of(segment) == :left {
     most = dy * (rectangle.left - low.x)
-    if max(low.x, high.x) <= rectangle.left {
-      bounded_between(dx, most, 0, dy, rise, parts)
-    } else {
-      bounded_between(dx, most, bottom, top, rise, parts)
-    }
+    if max(low.x, high.x) > rectangle.left { bounded_between(dx, most, bottom, top, rise, parts) }
 
     prove dx * rise < dy * (x - low.x * parts)
   } else {
     least = dy * (rectangle.right - low.x)
-    if min(low.x, high.x) >= rectangle.right {
-      bounded_between(-dx, -least, 0, dy, rise, parts)
-    } else {
+    if min(low.x, high.x) < rectangle.right {
       bounded_between(-dx, -least, bottom, top, rise, parts)
     }
 

@@ -1,10 +1,10 @@
 # Notes
 
 ## Open questions
-- **Should an outline that touches itself, but doesn't cross, be accepted?** One that comes back to a
-  point that it has passed, or doubles back along itself, is refused as not convex. Rounding can do
-  that to a smooth outline, but it's rare, and takes corners that are much closer together than the
-  step that they're rounded to. The alternative is to ignore a spike that has no width.
+- **Should an outline that touches itself, but doesn't cross, be accepted?** One that comes back to
+  a point that it has passed, or doubles back along itself, is refused as not convex. Rounding can
+  do that to a smooth outline, but it's rare, and takes corners that are much closer together than
+  the step that they're rounded to. The alternative is to ignore a spike that has no width.
 
 ## Rules that must always hold
 1. Every board lies inside every measured section along its length, as it was measured, dents and
@@ -34,8 +34,8 @@
 - Neighboring slabs share one cut, unless a gap between them is worth more. Then each has its own.
 - Each side of a band round an outline moves in to the deepest corner of the dents that it spans,
   and the wood is what's inside them all. So a side with no dent gives up nothing.
-- The straightedge is as long as it needs to be, so a dent that runs on under the surface is measured
-  square to the straightedge's line.
+- The straightedge is as long as it needs to be, so a dent that runs on under the surface is
+  measured square to the straightedge's line.
 - A refusal names the deepest corner of a dent that's too deep, or the corner nearest to where two
   edges cross. Repeated corners, and corners on a straight side, are fine. So is going round twice,
   if there's no dent.

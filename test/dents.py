@@ -40,7 +40,7 @@ def crossing_corners(outline):
 
 
 def dents(outline):
-    """For each side of a band round the outline: its ends, and the depth of each corner under it."""
+    """Each side of a band round the outline: its ends, and the depth of each corner under it."""
     corners = distinct(outline if area(outline) > 0 else outline[::-1])
     for a, b in edges(hull(corners)):
         onward = corners[corners.index(a) :] + corners

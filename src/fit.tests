@@ -1,7 +1,9 @@
+import ./runs { Run }
 import ./samples { polygon, rectangle }
 
 fn one_board(left: Int, bottom: Int) -> List<Slab> {
-  [Slab { bottom, thickness: 20, boards: [Board { left, width: 100, value: 1 }] }]
+  run = Run.whole(0, 100)
+  [Slab { bottom, thickness: 20, run, boards: [Board { left, width: 100, value: 1 }] }]
 }
 
 test "a board may touch the outline, but not pass it by a tenth" {

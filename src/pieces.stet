@@ -3,6 +3,7 @@ import ./directions { Direction }
 import ./edging { Kerf }
 import ./prices { Price }
 import ./profiles { Profile }
+import ./runs { Run }
 import ./slabbing { Slab, Slabber }
 import ./units { Position }
 import ./wood { Wood }
@@ -25,15 +26,14 @@ pub fn Sawing.board_count(self) -> Int { @slabs.sum(slab => slab.boards.size) }
 pub data Piece { from: Position, to: Position, wood: Wood, best: Sawing, tried: List<Sawing> }
   where from <= to
 
-pub fn Piece.length(self) -> Int { @to - @from }
 pub fn Piece.value(self) -> Int { @best.value() }
 
 // Whether the boards are a blade apart, and each has the best price that its size and length earn.
 pub spec fn Piece.suits(self, mill: Mill) -> Bool {
   slabbing.are_spaced(@best.slabs, mill.kerf) and every slab in @best.slabs {
-    every board in slab.boards {
+    slab.run == Run.whole(@from, @to) and every board in slab.boards {
       offer = prices.Offer { thickness: slab.thickness, width: board.width, value: board.value }
-      prices.is_best_price(mill.prices, offer, @to - @from)
+      prices.is_best_price(mill.prices, offer, slab.run.length)
     }
   }
 }
@@ -61,7 +61,7 @@ pub fn saw(mill: Mill, from: Position, to: Position, wood: Wood) -> Piece {
   slabber = Slabber(prices.offers(mill.prices, to - from), mill.kerf, wood.max_width())
   tried = mill.directions.map(direction => Sawing {
     direction,
-    slabs: slabber.saw(Profile(wood, direction)),
+    slabs: slabber.saw(Profile(wood, direction), Run.whole(from, to)),
   })
 
   best = tried.max_by(sawing => sawing.value()) else panic("a mill has a direction")

@@ -24,7 +24,9 @@ pub fn Plan.value(self) -> Int { @pieces().sum(piece => piece.value()) }
 pub fn make(log: MeasuredLog, mill: Mill, may_crosscut: Bool) -> Plan {
   // Every board is inside the log. Boards are a blade apart, and get the best listed price.
   claim every piece in result.pieces() {
-    fit.stay_inside(log.sections, piece.from, piece.to, piece.best.direction, piece.best.slabs)
+    every slab in piece.best.slabs {
+      fit.stay_inside(log.sections, slab.run.from, slab.run.to, piece.best.direction, [slab])
+    }
   }
 
   claim every piece in result.pieces() { piece.suits(mill) }
@@ -64,8 +66,10 @@ pub fn make(log: MeasuredLog, mill: Mill, may_crosscut: Bool) -> Plan {
   }
 
   for piece in plan.pieces() {
-    if not fit.check(log.sections, piece.from, piece.to, piece.best.direction, piece.best.slabs) {
-      panic("the search put a board outside the log")
+    for slab in piece.best.slabs {
+      if not fit.check(log.sections, slab.run.from, slab.run.to, piece.best.direction, [slab]) {
+        panic("the search put a board outside the log")
+      }
     }
   }
 

@@ -97,7 +97,7 @@ fn board_list(piece: Piece) -> Text {
         "{index + 1}",
         mm(slab.thickness),
         mm(board.width),
-        mm(piece.length()),
+        mm(slab.run.length),
         mm(board.left),
         mm(board.right()),
         money(board.value),

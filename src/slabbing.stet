@@ -4,9 +4,10 @@ part proofs/slabbing
 import ./edging { Board, Edger, Kerf }
 import ./prices { Dimension, Offer }
 import ./profiles { Profile }
+import ./runs { Run }
 
 // `bottom` is a height in the turned log, and the boards run from left to right.
-pub data Slab { bottom: Int, thickness: Dimension, boards: List<Board> }
+pub data Slab { bottom: Int, thickness: Dimension, run: Run, boards: List<Board> }
 
 pub fn Slab.top(self) -> Int { @bottom + @thickness }
 pub fn Slab.value(self) -> Int { @boards.sum(board => board.value) }
@@ -68,8 +69,9 @@ pub fn Slabber.new(offers: [Offer], kerf: Kerf, max_room: Size) -> Slabber {
 }
 
 // The most valuable slabs that fit. Of those, it finds the ones that take the fewest cuts.
-pub fn Slabber.saw(self, profile: Profile) -> List<Slab> {
+pub fn Slabber.saw(self, profile: Profile, run: Run) -> List<Slab> {
   claim are_spaced(result, @kerf) and have_best_offers(result, @offers)
+  claim every slab in result { slab.run == run }
   claim every rival: List<Slab> {
     if could_be_sawn(rival, profile, @offers, @kerf) { worth(rival) <= worth(result) }
   }
@@ -86,6 +88,7 @@ pub fn Slabber.saw(self, profile: Profile) -> List<Slab> {
   slabs = picks.map(pick => Slab {
     bottom: profile.bottom + pick.row,
     thickness: pick.thickness,
+    run,
     boards: edging.lay_out(pick.chosen, profile.room(pick.row, pick.thickness), @kerf),
   })
 

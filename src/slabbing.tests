@@ -2,8 +2,10 @@ import ./directions { Degrees, Direction }
 import ./outlines { Outline }
 import ./samples { Shape, common_wood, is_wood, polygon, rectangle }
 
+const meter = Run.whole(0, 10_000)
+
 fn saw(outline: Outline, offers: [Offer], kerf: Kerf) -> List<Slab> {
-  Slabber(offers, kerf, 2000).saw(Profile(common_wood([outline]), Direction(0)))
+  Slabber(offers, kerf, 2000).saw(Profile(common_wood([outline]), Direction(0)), meter)
 }
 
 const plank = Offer { thickness: 20, width: 100, value: 7 }
@@ -30,8 +32,8 @@ test "a tie goes to fewer cuts" {
 
 test "slabs that are more than a blade apart each get their own cut" {
   slabs = [
-    Slab { bottom: 25, thickness: 20, boards: [] },
-    Slab { bottom: 0, thickness: 20, boards: [] },
+    Slab { bottom: 25, thickness: 20, run: meter, boards: [] },
+    Slab { bottom: 0, thickness: 20, run: meter, boards: [] },
   ]
   expect blade_heights(slabs, 3) == [45, 22, 20, -3]
 }
@@ -88,7 +90,7 @@ test "no placing of boards is worth more, and each board is in the wood" (
     value: 1 + value,
   })
 
-  slabs = Slabber(offers, kerf, 70).saw(Profile(common_wood(outlines), direction))
+  slabs = Slabber(offers, kerf, 70).saw(Profile(common_wood(outlines), direction), meter)
   expect slabs.sum(slab => slab.value()) == model_value(outlines, direction, offers, kerf)
   for slab in slabs {
     expect not slab.boards.is_empty()
@@ -103,8 +105,14 @@ test "no placing of boards is worth more, and each board is in the wood" (
 test "a slab that's centered gets the widest boards that then fit, if they're worth the same" {
   diamond = polygon([(-100, 0), (0, -100), (100, 0), (0, 100)])
   offers = [100, 110].map(width => Offer { thickness: 80, width, value: 2 })
-  expect saw(diamond, offers, 3)
-    == [Slab { bottom: -40, thickness: 80, boards: [Board { left: -55, width: 110, value: 2 }] }]
+  expect saw(diamond, offers, 3) == [
+    Slab {
+      bottom: -40,
+      thickness: 80,
+      run: meter,
+      boards: [Board { left: -55, width: 110, value: 2 }],
+    },
+  ]
 }
 
 // The points across the log that are in the wood at both faces of a slab, from left to right.
@@ -142,7 +150,7 @@ test "each slab has the widest boards of its value, and spare wood is shared eve
     value: 1 + value,
   })
 
-  slabs = Slabber(offers, kerf, 70).saw(Profile(common_wood([outline]), direction))
+  slabs = Slabber(offers, kerf, 70).saw(Profile(common_wood([outline]), direction), meter)
   for slab in slabs {
     room = model_room(outline, direction, slab.bottom, slab.top())
     same_thickness = offers.filter(offer => offer.thickness == slab.thickness)

@@ -1,0 +1,8 @@
+// Where along the log a slab's boards lie.
+import ./prices { Length }
+import ./units { Position }
+
+// Every board of a slab goes from `from` to `to`, and is sold as `length` long.
+pub data Run { from: Position, to: Position, length: Length }
+
+pub fn Run.whole(from: Position, to: Position) -> Run { Run { from, to, length: to - from } }

@@ -2,8 +2,7 @@
 import ./directions { Direction }
 import ./edging { Kerf }
 import ./prices { Price }
-import ./profiles { Profile }
-import ./runs { Run }
+import ./runs { Run, Stretch }
 import ./slabbing { Slab, Slabber }
 import ./units { Position }
 import ./wood { Wood }
@@ -30,20 +29,17 @@ pub fn Piece.value(self) -> Int { @best.value() }
 
 // Whether the boards are a blade apart, and each has the best price that its size and length earn.
 pub spec fn Piece.suits(self, mill: Mill) -> Bool {
-  slabbing.are_spaced(@best.slabs, mill.kerf) and every slab in @best.slabs {
-    slab.run == Run.whole(@from, @to) and every board in slab.boards {
-      offer = prices.Offer { thickness: slab.thickness, width: board.width, value: board.value }
-      prices.is_best_price(mill.prices, offer, slab.run.length)
-    }
-  }
+  slabbing.are_spaced(@best.slabs, mill.kerf)
+    and slabbing.have_best_prices(@best.slabs, mill.prices)
+    and every slab in @best.slabs { slab.run == Run.whole(@from, @to) }
 }
 
 // Whether no slabs and boards in this direction are worth more than the piece's. It takes the
 // piece's wood as given, and how wide `Profile` finds that to be at each height.
 pub spec fn Piece.is_unbeaten(self, mill: Mill, direction: Direction) -> Bool {
-  (profile, offers) = (Profile(@wood, direction), prices.offers(mill.prices, @to - @from))
+  stretches = [Stretch { run: Run.whole(@from, @to), wood: @wood }]
   every rival: List<Slab> {
-    if slabbing.could_be_sawn(rival, profile, offers, mill.kerf) {
+    if slabbing.could_be_sawn(rival, stretches, direction, mill.prices, mill.kerf) {
       slabbing.worth(rival) <= slabbing.worth(@best.slabs)
     }
   }
@@ -58,12 +54,8 @@ pub fn saw(mill: Mill, from: Position, to: Position, wood: Wood) -> Piece {
   claim result.wood == wood
     and every direction in mill.directions { result.is_unbeaten(mill, direction) }
 
-  slabber = Slabber(prices.offers(mill.prices, to - from), mill.kerf, wood.max_width())
-  tried = mill.directions.map(direction => Sawing {
-    direction,
-    slabs: slabber.saw(Profile(wood, direction), Run.whole(from, to)),
-  })
-
+  slabber = Slabber([Stretch { run: Run.whole(from, to), wood }], mill.prices, mill.kerf)
+  tried = mill.directions.map(direction => Sawing { direction, slabs: slabber.saw(direction) })
   best = tried.max_by(sawing => sawing.value()) else panic("a mill has a direction")
   Piece { from, to, wood, best, tried }
 }

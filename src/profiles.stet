@@ -45,6 +45,14 @@ pub fn Profile.room(self, row: Int, thickness: Int) -> Span {
   Span { left: max(lower.left, upper.left), right: min(lower.right, upper.right) }
 }
 
+// The bottom and the count of rows that take in the profile of each of these woods.
+pub fn rows_around(woods: [read Wood], direction: Direction) -> (Int, Size) {
+  heights = woods.flat_map(wood => wood.sides.map(side => height_of(side.from, direction)))
+  bottom = heights.map(height => height.ceiling).min() else return (0, 0)
+  top = heights.map(height => height.floor).max() else panic("there's a corner")
+  (bottom, top - bottom + 1)
+}
+
 data Height { floor: Int, ceiling: Int }
 
 fn height_of(corner: Corner, direction: Direction) -> Height {

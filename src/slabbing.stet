@@ -1,10 +1,12 @@
 // Chooses the parallel cuts that divide the wood into slabs, for one direction.
 part proofs/slabbing
 
+import ./directions { Direction }
 import ./edging { Board, Edger, Kerf }
-import ./prices { Dimension, Offer }
+import ./prices { Dimension, Length, Offer, Price }
 import ./profiles { Profile }
-import ./runs { Run }
+import ./runs { Run, Stretch }
+import ./yields { Column, Yields }
 
 // `bottom` is a height in the turned log, and the boards run from left to right.
 pub data Slab { bottom: Int, thickness: Dimension, run: Run, boards: List<Board> }
@@ -21,17 +23,38 @@ pub spec fn are_spaced(slabs: [Slab], kerf: Int) -> Bool {
   }
 }
 
-pub spec fn have_best_offers(slabs: [Slab], offers: [Offer]) -> Bool {
-  every slab in slabs { edging.have_best_offers(slab.boards, slab.thickness, offers) }
+// Whether each board has the best price that its size and its slab's length earn.
+pub spec fn have_best_prices(slabs: [Slab], price_list: [Price]) -> Bool {
+  every slab in slabs {
+    every board in slab.boards {
+      offer = Offer { thickness: slab.thickness, width: board.width, value: board.value }
+      prices.is_best_price(price_list, offer, slab.run.length)
+    }
+  }
 }
 
-// Whether these slabs and boards are one way to saw the wood. They're a blade apart, each board has
-// some offer's value, and it's in the wood at both of its faces.
-pub spec fn could_be_sawn(slabs: [Slab], profile: Profile, offers: [Offer], kerf: Int) -> Bool {
+// Whether these slabs and boards are one way to saw the stretches. They're a blade apart, and each
+// slab has the run of some stretch. Its boards are in that stretch's wood at both of their faces,
+// and each has the value of some offer for its length.
+pub spec fn could_be_sawn(
+  slabs: [Slab],
+  stretches: [Stretch],
+  direction: Direction,
+  price_list: [Price],
+  kerf: Int,
+) -> Bool {
   are_spaced(slabs, kerf) and every slab in slabs {
-    is_in_wood(slab, profile) and every board in slab.boards {
-      offers.has(Offer { thickness: slab.thickness, width: board.width, value: board.value })
+    any stretch in stretches {
+      slab.run == stretch.run
+        and is_in_wood(slab, Profile(stretch.wood, direction))
+        and is_offered(slab, prices.offers(price_list, stretch.run.length))
     }
+  }
+}
+
+pub spec fn is_offered(slab: Slab, offers: [Offer]) -> Bool {
+  every board in slab.boards {
+    offers.has(Offer { thickness: slab.thickness, width: board.width, value: board.value })
   }
 }
 
@@ -47,70 +70,66 @@ pub spec fn is_in_wood(slab: Slab, profile: Profile) -> Bool {
 
 pub spec fn worth(slabs: [Slab]) -> Int { slabs.sum(slab => edging.worth(slab.boards)) }
 
-// What's worked out once for a piece of log, and then used in every direction.
-pub type Slabber { pub readonly offers: List<Offer>, pub readonly kerf: Kerf, edgers: List<Edger> }
-  claim every edger in @edgers { edger.is_made_from(@offers) and edger.kerf == @kerf }
-  claim every offer in @offers {
-    any edger in @edgers { edger.thickness == offer.thickness }
+// What's worked out once for a piece of log, and then used in every direction. For each length of
+// board, there's an edger for each of the thicknesses.
+pub type Slabber {
+  pub readonly stretches: List<Stretch>,
+  pub readonly price_list: List<Price>,
+  pub readonly kerf: Kerf,
+  thicknesses: List<Dimension>,
+  edgers: Map<Length, List<Edger>>,
+}
+
+// Where a slab would be worth the same from several of the stretches, it gets the first of them.
+pub fn Slabber.new(take stretches: List<Stretch>, price_list: [Price], kerf: Kerf) -> Slabber {
+  claim result.stretches == stretches and result.price_list == price_list and result.kerf == kerf
+
+  lengths = Set.of(stretches.map(stretch => stretch.run.length))
+  var thicknesses = List<Dimension>()
+  for length in lengths {
+    for offer in prices.offers(price_list, length) { thicknesses.push_unique(offer.thickness) }
   }
 
-// No slab may be wider than `max_room`.
-pub fn Slabber.new(offers: [Offer], kerf: Kerf, max_room: Size) -> Slabber {
-  claim result.offers == offers and result.kerf == kerf
-
-  var edgers = List<Edger>()
-  for offer in offers {
-    if not edgers.any(edger => edger.thickness == offer.thickness) {
-      edgers.push(Edger(offer.thickness, offers, kerf, max_room))
-    }
+  max_room = stretches.map(stretch => stretch.wood.max_width()).max() else 0
+  var edgers = Map<Length, List<Edger>>()
+  for length in lengths {
+    offers = prices.offers(price_list, length)
+    edgers[length] = thicknesses.map(thickness => Edger(thickness, offers, kerf, max_room))
   }
 
-  Slabber { offers, kerf, edgers }
+  Slabber { stretches, price_list, kerf, thicknesses, edgers }
 }
 
 // The most valuable slabs that fit. Of those, it finds the ones that take the fewest cuts.
-pub fn Slabber.saw(self, profile: Profile, run: Run) -> List<Slab> {
-  claim are_spaced(result, @kerf) and have_best_offers(result, @offers)
-  claim every slab in result { slab.run == run }
+pub fn Slabber.saw(self, direction: Direction) -> List<Slab> {
+  claim are_spaced(result, @kerf) and have_best_prices(result, @price_list)
+  claim every slab in result {
+    any stretch in @stretches { slab.run == stretch.run }
+  }
+
   claim every rival: List<Slab> {
-    if could_be_sawn(rival, profile, @offers, @kerf) { worth(rival) <= worth(result) }
-  }
-
-  picks = center(pick_slabs(profile, @edgers, @kerf), profile, @edgers, @kerf)
-  prove every rival: List<Slab> {
-    if could_be_sawn(rival, profile, @offers, @kerf) {
-      suits_edgers(rival, profile, @edgers, @kerf)
+    if could_be_sawn(rival, @stretches, direction, @price_list, @kerf) {
+      worth(rival) <= worth(result)
     }
-  } by {
-    edgers_are_enough(self, rival, profile)
   }
 
-  slabs = picks.map(pick => Slab {
-    bottom: profile.bottom + pick.row,
-    thickness: pick.thickness,
-    run,
-    boards: edging.lay_out(pick.chosen, profile.room(pick.row, pick.thickness), @kerf),
-  })
-
-  proof same_worth(slabs, picks)
-  slabs
+  var yields = @no_yields(direction)
+  for source in 0..@stretches.size { @try_stretch(edit yields, source, direction) }
+  @center(stack_slabs(yields, @kerf), yields, direction)
 }
 
-// A slab whose bottom is at this row of the profile, and the boards that it'll yield. `edger` is
-// the index of the edger for its thickness.
-data Pick { row: Int, thickness: Dimension, edger: Int, chosen: List<Offer> }
-
-spec fn are_apart(picks: [Pick], kerf: Int) -> Bool {
-  every i in 0..picks.size {
-    every j in 0..i { picks[i].row + picks[i].thickness + kerf <= picks[j].row }
-  }
+fn Slabber.no_yields(self, direction: Direction) -> Yields {
+  (bottom, size) = profiles.rows_around(@stretches.map(stretch => stretch.wood), direction)
+  Yields(@thicknesses, bottom, size)
 }
 
-spec fn Pick.is_edged(self, edgers: [Edger]) -> Bool {
-  0 <= @edger < edgers.size
-    and edgers[@edger].thickness == @thickness
-    and every offer in @chosen { edging.is_best_offer(offer, edgers[@edger].offers) }
+fn Slabber.try_stretch(self, edit yields: Yields, source: Int, direction: Direction) {
+  stretch = @stretches[source]
+  yields.try_run(source, Profile(stretch.wood, direction), @edgers[stretch.run.length])
 }
+
+// Where a slab is in the table of yields.
+data Place { row: Int, column: Int }
 
 // Slabs for another to go on. `top` is the row where the highest of them ends. `cuts` counts the
 // cut under that next slab, which it shares with the highest one if they're just a blade apart.
@@ -124,134 +143,100 @@ fn Stack.beats(self, other: Stack) -> Bool {
 
 // Works up the rows, finding the best stack that ends at or below each. Then it reads the best of
 // all back from the top down.
-fn pick_slabs(profile: Profile, edgers: [Edger], kerf: Kerf) -> List<Pick> {
-  proved require every edger in edgers { edger.kerf == kerf }
-  claim are_apart(result, kerf) and every pick in result { pick.is_edged(edgers) }
-  claim every rival: List<Slab> {
-    if suits_edgers(rival, profile, edgers, kerf) { worth(rival) <= picked_worth(result) }
-  }
-
-  var stacks = List<Stack>(), top_edgers = List<Int>(), best = no_slabs
-  for top in 0..profile.rows.size {
-    invariant stacks.size == top and (best.top else 0) <= top
-    invariant every row, stack in stacks { (stack.top else 0) <= row }
-    invariant top_edgers.size == top and best.value == value_at(stacks, top - 1)
-    invariant never_fall(stacks)
-
-    // No slab could improve on the stack of a lower row.
-    invariant every row in 0..top {
-      every edger in edgers { is_unbeaten(stacks[row].value, row, edger, stacks, profile) }
-    }
-
-    // Each stack's value is that of real slabs.
-    invariant is_built(best, stacks, top_edgers, profile, edgers)
-    invariant every stack in stacks { is_built(stack, stacks, top_edgers, profile, edgers) }
-
-    var here = no_slabs, top_edger = 0
-    for index, edger in edgers {
-      invariant every done in edgers[..index] {
-        is_unbeaten(max(here.value, best.value), top, done, stacks, profile)
-      }
-
-      invariant if here.top is some(end) {
-        end == top
-          and 0 <= top_edger < edgers.size
-          and tops_with(here.value, top, edgers[top_edger], stacks, profile)
-      } else {
-        here == no_slabs
-      }
-
-      row = top - edger.thickness
+fn stack_slabs(yields: Yields, kerf: Kerf) -> List<Place> {
+  var stacks = List<Stack>(), top_columns = List<Int>(), best = no_slabs
+  for top in 0..yields.size {
+    var here = no_slabs, top_column = 0
+    for index, column in yields.columns {
+      row = top - column.thickness
       if row < 0 { continue }
-      value = edger.value(profile.room(row, edger.thickness).width())
+      value = column.rows[row].value
       if value == 0 { continue }
       below = stack_below(stacks, row, kerf)
       stack = Stack { value: below.value + value, cuts: below.cuts + 1, top }
-      if stack.beats(here) { (here, top_edger) = (stack, index) }
+      if stack.beats(here) { (here, top_column) = (stack, index) }
     }
 
     stacks.push(if here.beats(best) { here } else { best })
-    top_edgers.push(top_edger)
+    top_columns.push(top_column)
     with_gap = Stack { ..here, cuts: here.cuts + 1 }
     if with_gap.beats(best) { best = with_gap }
   }
 
-  prove every rival: List<Slab> {
-    if suits_edgers(rival, profile, edgers, kerf) { worth(rival) <= best.value }
-  } by {
-    nothing_beats(stacks, rival, stacks.size - 1, profile, edgers, kerf)
-  }
-
-  var picks = List<Pick>(), rest = best
+  var places = List<Place>(), rest = best
   while rest.top is some(top) {
-    // What's left of the stack ends at least a blade below every slab that's been picked.
-    invariant if rest.top is some(next) {
-      every pick in picks { next + kerf <= pick.row }
-    }
-
-    invariant is_built(rest, stacks, top_edgers, profile, edgers)
-    invariant picked_worth(picks) + rest.value == best.value
-
-    edger = edgers[top_edgers[top]]
-    row = top - edger.thickness
-    chosen = edger.choose(profile.room(row, edger.thickness).width())
-    picks.push(Pick { row, thickness: edger.thickness, edger: top_edgers[top], chosen })
+    row = top - yields.columns[top_columns[top]].thickness
+    places.push(Place { row, column: top_columns[top] })
     rest = stack_below(stacks, row, kerf)
   }
 
-  picks
+  places
 }
 
 fn stack_below(stacks: [Stack], row: Int, kerf: Kerf) -> Stack {
   if row >= kerf { stacks[row - kerf] } else { no_slabs }
 }
 
-// Moves the slabs together until they have as much room to rise as to fall. A slab that has moved
-// may hold wider boards of the same value, and those have less room, so they're centered again.
-// Boards only ever get wider, so this ends.
-fn center(take picks: List<Pick>, profile: Profile, edgers: [Edger], kerf: Kerf) -> List<Pick> {
-  proved require are_apart(picks, kerf) and every pick in picks { pick.is_edged(edgers) }
-  proved require every edger in edgers { edger.kerf == kerf }
-  claim are_apart(result, kerf) and every pick in result { pick.is_edged(edgers) }
-  claim picked_worth(result) >= picked_worth(old picks)
+// A slab and the boards that it'll yield. `source` is the index of its stretch, and `row` is where
+// its bottom is in that stretch's profile.
+data Pick { source: Int, row: Int, thickness: Dimension, chosen: List<Offer> }
 
+// Moves the slabs together until they have as much room to rise as to fall, each along its own run.
+// A slab that has moved may get the same value from an earlier stretch or from wider boards, and
+// then has other room, so they're centered again. No such change is ever undone, so this ends.
+fn Slabber.center(
+  self,
+  take places: List<Place>,
+  yields: Yields,
+  direction: Direction,
+) -> List<Slab> {
+  // There may be thousands of stretches, so only those that are used have their profiles kept.
+  var used = Map<Int, Profile>()
   loop {
-    invariant picked_worth(picks) >= picked_worth(old picks)
-
-    lift = (leeway(picks, 1, profile, kerf) - leeway(picks, -1, profile, kerf)).floor_div(2)
-    if lift == 0 { return picks }
-    moved = picks.map(pick => Pick {
-      ..pick,
-      row: pick.row + lift,
-      chosen: edgers[pick.edger].choose(profile.room(pick.row + lift, pick.thickness).width()),
-    })
-
-    prove every i in 0..picks.size { picks[i].worth() <= moved[i].worth() } by {
-      edging.nothing_chosen_beats(
-        edgers[picks[i].edger],
-        picks[i].chosen,
-        room_width(profile, picks[i].row + lift, picks[i].thickness),
-      )
+    for place in places {
+      source = yields.columns[place.column].rows[place.row].source
+      if not used.has(source) { used[source] = Profile(@stretches[source].wood, direction) }
     }
 
-    picks = moved
+    picks = places.map(place => @pick(place, yields, used))
+    lift = (leeway(picks, 1, used, @kerf) - leeway(picks, -1, used, @kerf)).floor_div(2)
+    if lift == 0 { return picks.map(pick => @lay_out(pick, used[pick.source])) }
+    places = places.map(place => Place { ..place, row: place.row + lift })
+  }
+}
+
+fn Slabber.pick(self, place: Place, yields: Yields, used: Map<Int, Profile>) -> Pick {
+  source = yields.columns[place.column].rows[place.row].source
+  edger = @edgers[@stretches[source].run.length][place.column]
+  profile = used[source]
+  row = yields.bottom + place.row - profile.bottom
+  chosen = edger.choose(profile.room(row, edger.thickness).width())
+  Pick { source, row, thickness: edger.thickness, chosen }
+}
+
+fn Slabber.lay_out(self, pick: Pick, profile: Profile) -> Slab {
+  Slab {
+    bottom: profile.bottom + pick.row,
+    thickness: pick.thickness,
+    run: @stretches[pick.source].run,
+    boards: edging.lay_out(pick.chosen, profile.room(pick.row, pick.thickness), @kerf),
   }
 }
 
 // How many steps the slabs can move together, with all their boards still fitting.
-fn leeway(picks: [Pick], step: Int, profile: Profile, kerf: Kerf) -> Int {
+fn leeway(picks: [Pick], step: Int, used: Map<Int, Profile>, kerf: Kerf) -> Int {
   proved require step == 1 or step == -1
   claim result >= 0
   claim every pick in picks {
     every row in min(pick.row + step, pick.row + result * step)
         ..max(pick.row + step, pick.row + result * step) + 1 {
-      result == 0 or pick.fits(row, profile, kerf)
+      result == 0 or pick.fits(row, used[pick.source], kerf)
     }
   }
 
   var steps = 0
   while not picks.is_empty()
-      and picks.all(pick => pick.fits_at(pick.row + (steps + 1) * step, profile, kerf)) {
+      and picks.all(pick => pick.fits_at(pick.row + (steps + 1) * step, used[pick.source], kerf)) {
     steps += 1
   }
 

@@ -1,11 +1,31 @@
-import ./directions { Degrees, Direction }
+import ./directions { Degrees }
 import ./outlines { Outline }
 import ./samples { Shape, common_wood, is_wood, polygon, rectangle }
 
 const meter = Run.whole(0, 10_000)
 
+// Each offer's value is taken as a price per meter.
+fn prices_for(offers: [Offer]) -> List<Price> {
+  offers.map(offer => Price {
+    thickness: offer.thickness,
+    width: offer.width,
+    min_length: 1,
+    cents_per_meter: offer.value,
+  })
+}
+
+fn saw_turned(
+  outlines: [Outline],
+  direction: Direction,
+  offers: [Offer],
+  kerf: Kerf,
+) -> List<Slab> {
+  stretch = Stretch { run: meter, wood: common_wood(outlines) }
+  Slabber([stretch], prices_for(offers), kerf).saw(direction)
+}
+
 fn saw(outline: Outline, offers: [Offer], kerf: Kerf) -> List<Slab> {
-  Slabber(offers, kerf, 2000).saw(Profile(common_wood([outline]), Direction(0)), meter)
+  saw_turned([outline], Direction(0), offers, kerf)
 }
 
 const plank = Offer { thickness: 20, width: 100, value: 7 }
@@ -90,7 +110,7 @@ test "no placing of boards is worth more, and each board is in the wood" (
     value: 1 + value,
   })
 
-  slabs = Slabber(offers, kerf, 70).saw(Profile(common_wood(outlines), direction), meter)
+  slabs = saw_turned(outlines, direction, offers, kerf)
   expect slabs.sum(slab => slab.value()) == model_value(outlines, direction, offers, kerf)
   for slab in slabs {
     expect not slab.boards.is_empty()
@@ -150,7 +170,7 @@ test "each slab has the widest boards of its value, and spare wood is shared eve
     value: 1 + value,
   })
 
-  slabs = Slabber(offers, kerf, 70).saw(Profile(common_wood([outline]), direction), meter)
+  slabs = saw_turned([outline], direction, offers, kerf)
   for slab in slabs {
     room = model_room(outline, direction, slab.bottom, slab.top())
     same_thickness = offers.filter(offer => offer.thickness == slab.thickness)
@@ -176,4 +196,32 @@ test "each slab has the widest boards of its value, and spare wood is shared eve
   })
 
   expect 0 <= spare[0] - spare[1] <= 1
+}
+
+// Saws planks from stretches that each have one outline. Their runs start 100 tenths apart, and
+// each slab is given as its bottom and the index of its stretch.
+fn saw_stretches(outlines: [Outline]) -> List<(Int, Int)> {
+  stretches = List.filled_by(outlines.size, i => Stretch {
+    run: Run.whole(100 * i, 100 * i + 10_000),
+    wood: common_wood([outlines[i]]),
+  })
+
+  slabs = Slabber(stretches, prices_for([plank]), 3).saw(Direction(0))
+  slabs.map(slab => (slab.bottom, slab.run.from / 100))
+}
+
+test "each slab takes its own stretch, and the first of those that are as good" {
+  expect saw_stretches([rectangle(0, 0, 100, 43), rectangle(0, 23, 100, 66)])
+    == [(46, 1), (23, 0), (0, 0)]
+  expect saw_stretches([rectangle(0, 0, 100, 20), rectangle(0, 500, 100, 520)])
+    == [(500, 1), (0, 0)]
+  expect saw_stretches([]) == []
+}
+
+test "spare wood is measured along each slab's own stretch" {
+  expect saw_stretches([rectangle(0, 0, 100, 40), rectangle(0, 23, 100, 53)]) == [(28, 1), (5, 0)]
+}
+
+test "a slab that's centered into a better stretch is centered again in that one" {
+  expect saw_stretches([rectangle(0, 8, 100, 38), rectangle(0, 0, 100, 40)]) == [(13, 0)]
 }

@@ -1,4 +1,5 @@
 // Compares the sawing directions for one length of log.
+import parallel
 import ./directions { Direction }
 import ./edging { Kerf }
 import ./prices { Price }
@@ -55,7 +56,8 @@ pub fn saw(mill: Mill, from: Position, to: Position, wood: Wood) -> Piece {
     and every direction in mill.directions { result.is_unbeaten(mill, direction) }
 
   slabber = Slabber([Stretch { run: Run.whole(from, to), wood }], mill.prices, mill.kerf)
-  tried = mill.directions.map(direction => Sawing { direction, slabs: slabber.saw(direction) })
+  tried =
+    parallel.map(mill.directions, direction => Sawing { direction, slabs: slabber.saw(direction) })
   best = tried.max_by(sawing => sawing.value()) else panic("a mill has a direction")
   Piece { from, to, wood, best, tried }
 }

@@ -21,21 +21,36 @@ pub fn Profile.new(wood: Wood, direction: Direction) -> Profile {
     (from, to) = (heights[i], heights[(i + 1) % heights.size])
 
     // In the turned log, the side's limit is a * across + b * height <= c.
-    a = i128(side.limit.a) * direction.cos + i128(side.limit.b) * direction.sin
-    b = i128(side.limit.b) * direction.cos - i128(side.limit.a) * direction.sin
+    a = side.limit.a * direction.cos + side.limit.b * direction.sin
+    b = side.limit.b * direction.cos - side.limit.a * direction.sin
     c = i128(side.limit.c) * direction.scale
     if a > 0 {
-      for height in from.ceiling..=to.floor {
-        rows[height - bottom].right = Int((c - b * height).floor_div(a))
-      }
+      follow(a, b, c, from.ceiling, to.floor, (height, reach) => {
+        rows[height - bottom].right = reach
+      })
     } else if a < 0 {
-      for height in to.ceiling..=from.floor {
-        rows[height - bottom].left = -Int((c - b * height).floor_div(-a))
-      }
+      follow(-a, b, c, to.ceiling, from.floor, (height, reach) => {
+        rows[height - bottom].left = -reach
+      })
     }
   }
 
   Profile { bottom, rows }
+}
+
+// Visits each height from `low` to `high`, with (c - b * height) / a rounded down. Dividing is
+// slow, so it carries the remainder from one height to the next.
+inline fn follow(a: Int, b: Int, c: i128, low: Int, high: Int, visit: fn(Int, Int)) {
+  if low > high { return }
+  first = c - i128(b) * low
+  var reach = Int(first.floor_div(a)), remainder = Int(first - i128(reach) * a)
+  (step, step_remainder) = ((-b).floor_div(a), (-b).floor_mod(a))
+  for height in low..=high {
+    visit(height, reach)
+    carry = Int(remainder + step_remainder >= a)
+    reach += step + carry
+    remainder += step_remainder - carry * a
+  }
 }
 
 // The span that's in the wood at every height of a slab. The wood is convex, so it's narrowest at

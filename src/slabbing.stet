@@ -145,13 +145,15 @@ fn Stack.beats(self, other: Stack) -> Bool {
 // all back from the top down.
 fn stack_slabs(yields: Yields, kerf: Kerf) -> List<Place> {
   var stacks = List<Stack>(), top_columns = List<Int>(), best = no_slabs
+  stacks.reserve(yields.size)
+  top_columns.reserve(yields.size)
   for top in 0..yields.size {
     var here = no_slabs, top_column = 0
     for index, column in yields.columns {
       row = top - column.thickness
       if row < 0 { continue }
       value = column.rows[row].value
-      if value == 0 { continue }
+      if value == 0 or value + value_below(stacks, row, kerf) < best.value { continue }
       below = stack_below(stacks, row, kerf)
       stack = Stack { value: below.value + value, cuts: below.cuts + 1, top }
       if stack.beats(here) { (here, top_column) = (stack, index) }
@@ -171,6 +173,10 @@ fn stack_slabs(yields: Yields, kerf: Kerf) -> List<Place> {
   }
 
   places
+}
+
+fn value_below(stacks: [Stack], row: Int, kerf: Kerf) -> Int {
+  if row >= kerf { stacks[row - kerf].value } else { 0 }
 }
 
 fn stack_below(stacks: [Stack], row: Int, kerf: Kerf) -> Stack {

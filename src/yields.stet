@@ -4,7 +4,7 @@ import ./edging { Edger }
 import ./prices { Dimension }
 import ./profiles { Profile }
 
-// `source` says which run gives the value. It means nothing if the value is 0.
+// `source` says which run gives the value, or is -1 if none gives any.
 pub data Yield { value: Int, source: Int }
 
 // The yield of a slab of one thickness, for each row that its bottom could be at.
@@ -24,7 +24,7 @@ pub fn Yields.new(thicknesses: [Dimension], bottom: Int, size: Size) -> Yields {
     size,
     columns: thicknesses.map(thickness => Column {
       thickness,
-      rows: List.filled(size, Yield { value: 0, source: 0 }),
+      rows: List.filled(size, Yield { value: 0, source: -1 }),
     }),
   }
 }

@@ -1,35 +1,21 @@
 import ./directions
-import ./outlines { Outline }
 import ./prices { Price }
-import ./samples { Shape, common_wood }
-import ./units { mm }
+import ./samples { Gap, Shape, common_wood, outlines_along, short_log }
 
 type Small = Int where 0 <= it <= 7
 
 // The value of the boards between two positions, from the wood of each stretch that they touch.
 fn model_value(log: MeasuredLog, mill: Mill, from: Int, to: Int) -> Int {
-  var outlines = List<Outline>()
-  for i in 1..log.sections.size {
-    (near, far) = (log.sections[i - 1], log.sections[i])
-    if near.position < to and from < far.position { outlines.extend([near.outline, far.outline]) }
-  }
-
-  if from == to { 0 } else { pieces.saw(mill, from, to, common_wood(outlines)).value() }
+  wood = common_wood(outlines_along(log, from, to))
+  if from == to { 0 } else { pieces.saw(mill, from, to, wood).value() }
 }
 
 test "no other place to cut is worth more" (
-  stretches: [(Small, Shape); 4],
+  stretches: [(Gap, Shape); 4],
   sizes: [(Small, Small, Small); 2],
   kerf: Small,
 ) {
-  var text = "", position = 0
-  for (gap, shape) in stretches {
-    position += 1 + gap
-    corners = shape.outline(2).edges.map(edge => "{mm(edge.from.x)},{mm(edge.from.y)}")
-    text.add("{mm(position)}: {corners.join(" ")}\n")
-  }
-
-  log = logs.parse(text)
+  log = short_log(stretches, 2)
 
   // These prices are whole cents for each tenth of a millimeter, so nothing is rounded.
   price_list = sizes.map(((size, length, price)) => Price {

@@ -1,6 +1,8 @@
 // Outlines for the tests of several modules. Distances are in tenths of a millimeter.
 import ./directions { Direction }
+import ./logs { MeasuredLog }
 import ./outlines { Outline, Point }
+import ./units { mm }
 import ./wood { Wood }
 
 pub fn polygon(corners: [(Int, Int)]) -> Outline {
@@ -15,6 +17,40 @@ pub fn common_wood(outlines: [Outline]) -> Wood {
   var wood = Wood.everywhere()
   for outline in outlines { wood.keep_inside(outline) }
   wood
+}
+
+// Each section is a position and an outline.
+pub fn log_of(sections: [(Int, Outline)]) -> MeasuredLog {
+  lines = sections.map(((position, outline)) => {
+    corners = outline.edges.map(edge => "{mm(edge.from.x)},{mm(edge.from.y)}")
+    "{mm(position)}: {corners.join(" ")}"
+  })
+
+  logs.parse(lines.join("\n")) catch _ { panic("a sample must be accepted") }
+}
+
+// The outlines at both ends of each gap between sections that the two positions take in any of.
+pub fn outlines_along(log: MeasuredLog, from: Int, to: Int) -> List<Outline> {
+  var outlines = List<Outline>()
+  for i in 1..log.sections.size {
+    (near, far) = (log.sections[i - 1], log.sections[i])
+    if near.position < to and from < far.position { outlines.extend([near.outline, far.outline]) }
+  }
+
+  outlines
+}
+
+pub type Gap = Int where 0 <= it <= 7
+
+// A log whose sections are each 1 more than their gap beyond the one before.
+pub fn short_log(sections: [(Gap, Shape)], step: Int) -> MeasuredLog {
+  var placed = List<(Int, Outline)>(), position = 0
+  for (gap, shape) in sections {
+    position += 1 + gap
+    placed.push((position, shape.outline(step)))
+  }
+
+  log_of(placed)
 }
 
 pub type Dent = Int where 0 <= it <= 4

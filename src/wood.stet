@@ -49,9 +49,23 @@ pub fn Wood.everywhere() -> Wood {
   }
 }
 
+pub fn Wood.of(outline: Outline) -> Wood {
+  var wood = Wood.everywhere()
+  wood.keep_inside(outline)
+  wood
+}
+
 // Removes whatever is outside the outline, and a strip as deep as each dent from that dent's side.
 pub fn Wood.keep_inside(edit self, outline: Outline) {
   for straightedge in outline.band { @clip(Limit.of(straightedge)) }
+}
+
+// The wood that's in both.
+pub fn Wood.shared_with(self, other: Wood) -> Wood {
+  if @sides.is_empty() { return self }
+  var shared = other
+  for side in @sides { shared.clip(side.limit) }
+  shared
 }
 
 fn Wood.clip(edit self, limit: Limit) {

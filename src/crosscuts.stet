@@ -22,7 +22,7 @@ pub fn best(log: MeasuredLog, mill: Mill) -> Crosscut? {
 
   claim if result is some(cut) {
     every direction in mill.directions {
-      cut.first.is_unbeaten(mill, direction) and cut.second.is_unbeaten(mill, direction)
+      cut.first.is_unbeaten(log, mill, direction) and cut.second.is_unbeaten(log, mill, direction)
     }
   }
 
@@ -80,7 +80,7 @@ fn running_wood(sections: [Section]) -> List<Wood> {
 fn cut_at(at: Position, log: MeasuredLog, ends: Ends, mill: Mill) -> Crosscut {
   resume = at + mill.kerf
   Crosscut {
-    first: pieces.saw(mill, log.start(), at, ends.up_to[log.last_limiting(at)]),
-    second: pieces.saw(mill, resume, log.end(), ends.onward[log.first_limiting(resume)]),
+    first: pieces.saw(log, mill, log.start(), at, ends.up_to[log.last_limiting(at)]),
+    second: pieces.saw(log, mill, resume, log.end(), ends.onward[log.first_limiting(resume)]),
   }
 }

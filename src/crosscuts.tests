@@ -7,7 +7,7 @@ type Small = Int where 0 <= it <= 7
 // The value of the boards between two positions, from the wood of each stretch that they touch.
 fn model_value(log: MeasuredLog, mill: Mill, from: Int, to: Int) -> Int {
   wood = common_wood(outlines_along(log, from, to))
-  if from == to { 0 } else { pieces.saw(mill, from, to, wood).value() }
+  if from == to { 0 } else { pieces.saw(log, mill, from, to, wood).value() }
 }
 
 test "no other place to cut is worth more" (

@@ -2,15 +2,35 @@
 import parallel
 import ./directions { Direction }
 import ./edging { Kerf }
+import ./logs { MeasuredLog }
 import ./prices { Price }
-import ./runs { Run, Stretch }
+import ./runs { Run, Stock, Stretch }
 import ./slabbing { Slab, Slabber }
 import ./units { Position }
 import ./wood { Wood }
 
-// What the mill sells, and how it can saw.
-pub data Mill { prices: List<Price>, kerf: Kerf, directions: List<Direction> }
+// What the mill sells, and how it can saw. With no stock, every board runs its piece's whole
+// length.
+pub data Mill { prices: List<Price>, kerf: Kerf, directions: List<Direction>, stock: Stock? = none }
   where directions.size > 0
+
+// Whether a slab of the piece between two positions may have this run.
+pub spec fn Mill.allows(self, run: Run, from: Int, to: Int) -> Bool {
+  if @stock is some(stock) { return stock.allows(run, from, to) }
+  run.from == from and run.to == to and run.length == to - from
+}
+
+// The runs to try in a piece, whose sections share `wood`. A tie goes to the first.
+fn Mill.stretches(
+  self,
+  log: MeasuredLog,
+  from: Position,
+  to: Position,
+  wood: Wood,
+) -> List<Stretch> {
+  stock = @stock else return [Stretch { run: Run.whole(from, to), wood }]
+  runs.stretches(log, stock.early_runs(log, from, to))
+}
 
 pub data Sawing { direction: Direction, slabs: List<Slab> }
 
@@ -22,23 +42,24 @@ pub fn Sawing.value(self) -> Int {
 
 pub fn Sawing.board_count(self) -> Int { @slabs.sum(slab => slab.boards.size) }
 
-// Every board of a piece runs its whole length. `tried` has a sawing for each direction.
+// `wood` is what all of the piece's sections share. `tried` has a sawing for each direction.
 pub data Piece { from: Position, to: Position, wood: Wood, best: Sawing, tried: List<Sawing> }
   where from <= to
 
 pub fn Piece.value(self) -> Int { @best.value() }
 
-// Whether the boards are a blade apart, and each has the best price that its size and length earn.
+// Whether the boards are a blade apart, each has the best price that its size and length earn, and
+// each slab has a run that the mill allows.
 pub spec fn Piece.suits(self, mill: Mill) -> Bool {
   slabbing.are_spaced(@best.slabs, mill.kerf)
     and slabbing.have_best_prices(@best.slabs, mill.prices)
-    and every slab in @best.slabs { slab.run == Run.whole(@from, @to) }
+    and every slab in @best.slabs { mill.allows(slab.run, @from, @to) }
 }
 
 // Whether no slabs and boards in this direction are worth more than the piece's. It takes the
-// piece's wood as given, and how wide `Profile` finds that to be at each height.
-pub spec fn Piece.is_unbeaten(self, mill: Mill, direction: Direction) -> Bool {
-  stretches = [Stretch { run: Run.whole(@from, @to), wood: @wood }]
+// wood along each run as given, and how wide `Profile` finds that to be at each height.
+pub spec fn Piece.is_unbeaten(self, log: MeasuredLog, mill: Mill, direction: Direction) -> Bool {
+  stretches = mill.stretches(log, @from, @to, @wood)
   every rival: List<Slab> {
     if slabbing.could_be_sawn(rival, stretches, direction, mill.prices, mill.kerf) {
       slabbing.worth(rival) <= slabbing.worth(@best.slabs)
@@ -47,15 +68,15 @@ pub spec fn Piece.is_unbeaten(self, mill: Mill, direction: Direction) -> Bool {
 }
 
 // Saws the wood in each direction. A tie goes to the first.
-pub fn saw(mill: Mill, from: Position, to: Position, wood: Wood) -> Piece {
+pub fn saw(log: MeasuredLog, mill: Mill, from: Position, to: Position, wood: Wood) -> Piece {
   require from <= to
   claim result.from == from and result.to == to and result.suits(mill)
   claim result.tried.map(sawing => sawing.direction) == mill.directions
   claim every sawing in result.tried { sawing.value() <= result.value() }
   claim result.wood == wood
-    and every direction in mill.directions { result.is_unbeaten(mill, direction) }
+    and every direction in mill.directions { result.is_unbeaten(log, mill, direction) }
 
-  slabber = Slabber([Stretch { run: Run.whole(from, to), wood }], mill.prices, mill.kerf)
+  slabber = Slabber(mill.stretches(log, from, to, wood), mill.prices, mill.kerf)
   tried =
     parallel.map(mill.directions, direction => Sawing { direction, slabs: slabber.saw(direction) })
   best = tried.max_by(sawing => sawing.value()) else panic("a mill has a direction")

@@ -38,8 +38,8 @@ pub fn make(log: MeasuredLog, mill: Mill, may_crosscut: Bool) -> Plan {
 
   // No piece could be sawn better in any of the directions, and nor could the whole log.
   claim every direction in mill.directions {
-    result.whole.is_unbeaten(mill, direction)
-      and every piece in result.pieces() { piece.is_unbeaten(mill, direction) }
+    result.whole.is_unbeaten(log, mill, direction)
+      and every piece in result.pieces() { piece.is_unbeaten(log, mill, direction) }
   }
 
   // The log is left whole unless one cut, a blade wide, is allowed and beats all of those.
@@ -61,7 +61,7 @@ pub fn make(log: MeasuredLog, mill: Mill, may_crosscut: Bool) -> Plan {
   var wood = Wood.everywhere()
   for section in log.sections { wood.keep_inside(section.outline) }
   plan = Plan {
-    whole: pieces.saw(mill, log.start(), log.end(), wood),
+    whole: pieces.saw(log, mill, log.start(), log.end(), wood),
     crosscut: if may_crosscut { crosscuts.best(log, mill) } else { none },
   }
 

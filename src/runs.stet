@@ -22,6 +22,14 @@ pub fn Stock.new(take lengths: List<Length>, trim: Length) -> Stock {
   Stock { lengths, trim }
 }
 
+// Whether the run is a stock length plus the trim, and lies between the two positions.
+pub spec fn Stock.allows(self, run: Run, from: Int, to: Int) -> Bool {
+  @lengths.has(run.length)
+    and run.to - run.from == run.length + @trim
+    and from <= run.from
+    and run.to <= to
+}
+
 // The runs that are worth trying between two positions, longest first and then earliest first. Any
 // other could slide back to a section, or to `from`, and have no more sections to fit.
 pub fn Stock.early_runs(self, log: MeasuredLog, from: Position, to: Position) -> List<Run> {

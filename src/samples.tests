@@ -2,6 +2,7 @@
 import ./directions { Direction }
 import ./logs { MeasuredLog }
 import ./outlines { Outline, Point }
+import ./prices { Offer }
 import ./units { mm }
 import ./wood { Wood }
 
@@ -90,4 +91,17 @@ pub fn is_wood(outlines: [Outline], direction: Direction, across: i128, height: 
   x = across * direction.cos - height * direction.sin
   y = across * direction.sin + height * direction.cos
   outlines.all(outline => encloses(outline, x, y, direction.scale))
+}
+
+// The greatest value that fits in a room, and the widest boards that give it.
+pub fn model_edging(offers: [Offer], room: Int, kerf: Int) -> (Int, List<Int>) {
+  var best: (Int, List<Int>) = (0, [])
+  for offer in offers {
+    if offer.width > room { continue }
+    (value, widths) = model_edging(offers, room - offer.width - kerf, kerf)
+    option = (offer.value + value, [Int(offer.width)] + widths)
+    if option > best { best = option }
+  }
+
+  best
 }

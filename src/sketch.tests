@@ -2,12 +2,12 @@ import ./directions { Degrees, Direction }
 import ./outlines { Outline }
 import ./pieces { Mill }
 import ./prices { Price }
-import ./samples { Shape, common_wood, polygon }
+import ./samples { Shape, common_wood, log_of, polygon }
 
 fn piece_of(outline: Outline, thickness: Int, width: Int, kerf: Kerf, degrees: Degrees) -> Piece {
   price = Price { thickness, width, min_length: 1, cents_per_meter: 100 }
   mill = Mill { prices: [price], kerf, directions: [Direction(degrees)] }
-  pieces.saw(mill, 0, 10_000, common_wood([outline]))
+  pieces.saw(log_of([(0, outline), (10_000, outline)]), mill, 0, 10_000, common_wood([outline]))
 }
 
 test "boards are numbered boxes in the dotted wood" {

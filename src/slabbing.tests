@@ -1,6 +1,6 @@
 import ./directions { Degrees }
 import ./outlines { Outline }
-import ./samples { Shape, common_wood, is_wood, polygon, rectangle }
+import ./samples { Shape, common_wood, is_wood, model_edging, polygon, rectangle }
 
 const meter = Run.whole(0, 10_000)
 
@@ -140,19 +140,6 @@ fn model_room(outline: Outline, direction: Direction, bottom: Int, top: Int) -> 
   List.filled_by(73, i => i - 36).filter(across => {
     [bottom, top].all(height => is_wood([outline], direction, across, height))
   })
-}
-
-// The greatest value that fits in a room, and the widest boards that give it.
-fn model_edging(offers: [Offer], room: Int, kerf: Int) -> (Int, List<Int>) {
-  var best: (Int, List<Int>) = (0, [])
-  for offer in offers {
-    if offer.width > room { continue }
-    (value, widths) = model_edging(offers, room - offer.width - kerf, kerf)
-    option = (offer.value + value, [Int(offer.width)] + widths)
-    if option > best { best = option }
-  }
-
-  best
 }
 
 type Few = Int where 0 <= it <= 2

@@ -1,0 +1,139 @@
+import ./directions { Degrees }
+import ./prices { Offer }
+import ./profiles { Span }
+import ./samples { Gap, Shape, common_wood, is_wood, model_edging, outlines_along, short_log }
+
+// No sample reaches this far from the axis.
+const reach = 36
+
+// A slow model of docking, which tries a run at every tenth of the piece. It only asks the outlines
+// what's wood. For each run, it has the points that are wood at each height.
+data Model { mill: Mill, runs: List<(Run, List<List<Int>>)> }
+
+// The runs are in order of preference.
+fn Model.new(log: MeasuredLog, mill: Mill, lengths: [Int], trim: Int, from: Int, to: Int) -> Model {
+  grid = List.filled_by(2 * reach, i => i - reach)
+  var runs = List<(Run, List<List<Int>>)>()
+  for length in lengths.sorted().reversed() {
+    for start in from..=to - length - trim {
+      run = Run { from: start, to: start + length + trim, length }
+      outlines = outlines_along(log, run.from, run.to)
+      if runs.last() is some((last, rows)) and outlines_along(log, last.from, last.to) == outlines {
+        runs.push((run, rows))
+        continue
+      }
+
+      rows = grid.map(height => {
+        grid.filter(across => is_wood(outlines, mill.directions[0], across, height))
+      })
+
+      runs.push((run, rows))
+    }
+  }
+
+  Model { mill, runs }
+}
+
+fn model_room(rows: [List<Int>], bottom: Int, thickness: Int) -> Span? {
+  (lower, upper) = (try rows.get(bottom + reach), try rows.get(bottom + thickness + reach))
+  Span {
+    left: max(try lower.first(), try upper.first()),
+    right: min(try lower.last(), try upper.last()),
+  }
+}
+
+data Docked { value: Int, run: Run, widths: List<Int> }
+
+// The best that a slab can do where it lies.
+fn Model.dock(self, bottom: Int, thickness: Int) -> Docked? {
+  var best: Docked? = none
+  for (run, rows) in @runs {
+    room = model_room(rows, bottom, thickness) else continue
+    offers = @mill.prices
+      .filter(price => price.thickness == thickness and price.min_length <= run.length)
+      .map(price => Offer {
+        thickness,
+        width: price.width,
+        value: price.cents_per_meter * run.length / 10_000,
+      })
+      .filter(offer => offer.value > 0)
+
+    (value, widths) = model_edging(offers, room.width(), @mill.kerf)
+    if value > (best?.value else 0) { best = Docked { value, run, widths } }
+  }
+
+  best
+}
+
+fn Model.value(self) -> Int {
+  var above = List.filled(4 * reach, 0)
+  for row in reverse 0..2 * reach {
+    above[row] = above[row + 1]
+    for thickness in Set.of(@mill.prices.map(price => price.thickness)) {
+      docked = @dock(row - reach, thickness) else continue
+      above[row] = max(above[row], docked.value + above[row + thickness + @mill.kerf])
+    }
+  }
+
+  above[0]
+}
+
+// What's left and right of the slab's boards in its own run, if it were lifted.
+fn Model.spare(self, slab: Slab, lift: Int) -> (Int, Int)? {
+  (_, rows) = try @runs.first_where(((run, _)) => run == slab.run)
+  room = try model_room(rows, slab.bottom + lift, slab.thickness)
+  (slab.boards[0].left - room.left, room.right - slab.boards[slab.boards.size - 1].right())
+}
+
+type Few = Int where 0 <= it <= 3
+
+test "slabs are docked for the most value, with ties and spare wood as the rules say" (
+  sections: [(Gap, Shape); 5],
+  degrees: Degrees,
+  sizes: [(Few, Few, Few, Few); 3],
+  extra_lengths: [Gap; 3],
+  trim: Few,
+  kerf: Few,
+  start: Few,
+  shortfall: Few,
+) {
+  log = short_log(sections, 2)
+  from = log.start() + start
+  to = max(from, log.end() - shortfall)
+
+  // Prices are so low that rounding often makes two lengths worth the same.
+  price_list = sizes.map(((thickness, width, length, price)) => Price {
+    thickness: 10 + thickness / 2 * 5,
+    width: 13 + 5 * width,
+    min_length: 1 + length,
+    cents_per_meter: 2500 * (1 + price),
+  })
+
+  lengths: List<Int> = extra_lengths.map(extra => 2 + extra)
+  stock = Stock(lengths.map(length => length), trim)
+  mill = Mill { prices: price_list, kerf, directions: [Direction(degrees)], stock }
+  model = Model(log, mill, lengths, trim, from, to)
+  piece = saw(log, mill, from, to, common_wood(outlines_along(log, from, to)))
+  expect piece.value() == model.value()
+  slabs = piece.best.slabs
+  for slab in slabs {
+    widths = slab.boards.map(board => Int(board.width))
+    expect model.dock(slab.bottom, slab.thickness)
+      == Docked { value: slab.value(), run: slab.run, widths }
+    expect model.spare(slab, 0) is some((left, right)) and left >= 0 and 0 <= right - left <= 1
+  }
+
+  if slabs.is_empty() { return }
+  leeways = [1, -1].map(sign => {
+    var steps = 0
+    while slabs.all(slab => {
+      model.spare(slab, sign * (steps + 1)) is some((left, right)) and left + right >= 0
+    }) {
+      steps += 1
+    }
+
+    steps
+  })
+
+  expect 0 <= leeways[0] - leeways[1] <= 1
+}

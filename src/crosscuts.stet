@@ -2,6 +2,8 @@
 import parallel
 import ./logs { MeasuredLog, Section }
 import ./pieces { Mill, Piece }
+import ./runs { Run, Stock }
+import ./slabbing { Slabber }
 import ./units { Position }
 import ./wood { Wood }
 
@@ -29,9 +31,47 @@ pub fn best(log: MeasuredLog, mill: Mill) -> Crosscut? {
   claim (result is none) == (log.end() - log.start() < mill.kerf)
 
   ends = Ends(log.sections)
+  at = try if mill.stock is some(stock) {
+    best_place_with_stock(log, mill, stock)
+  } else {
+    best_place(log, ends, mill)
+  }
+
+  cut_at(at, log, ends, mill)
+}
+
+fn best_place(log: MeasuredLog, ends: Ends, mill: Mill) -> Int? {
   positions = candidates(log, mill)
   values = parallel.map(positions, at => cut_at(at, log, ends, mill).value())
-  cut_at(positions[try values.find_max_by(value => value)], log, ends, mill)
+  positions[try values.find_max_by(value => value)]
+}
+
+// As the cut moves along the log, the second piece can only lose value, and the first only gains
+// where another run comes to fit. So the earliest of the best places is the log's start, or the end
+// of such a run.
+fn best_place_with_stock(log: MeasuredLog, mill: Mill, stock: Stock) -> Int? {
+  early = stock.early_runs(log, log.start(), log.end()).sorted_by(run => run.to)
+  late = stock.late_runs(log).sorted_by(run => -run.from)
+  (first_values, second_values) =
+    (running_values(log, mill, early), running_values(log, mill, late))
+
+  var positions: List<Int> = [log.start()]
+  for run in early { positions.push(run.to) }
+  positions.retain(at => at <= log.end() - mill.kerf)
+  try positions.max_by(at => {
+    first_values[early.partition_point(run => run.to <= at)]
+      + second_values[late.partition_point(run => run.from >= at + mill.kerf)]
+  })
+}
+
+// What a piece is worth in its best direction if it holds none of the runs, just the first, the
+// first two, and so on.
+fn running_values(log: MeasuredLog, mill: Mill, in_order: [Run]) -> List<Int> {
+  slabber = Slabber(runs.stretches(log, in_order), mill.prices, mill.kerf)
+  by_direction = parallel.map(mill.directions, direction => slabber.running_values(direction))
+  List.filled_by(in_order.size + 1, count => {
+    by_direction.map(values => values[count]).max() else panic("a mill has a direction")
+  })
 }
 
 // The positions where the first piece might best end. Between two of them, neither piece passes a

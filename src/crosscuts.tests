@@ -35,3 +35,29 @@ test "no other place to cut is worth more" (
 
   expect best(log, mill)?.value() == values.max()
 }
+
+test "with stock lengths, the cut is at the earliest of the best places, to the cent" (
+  stretches: [(Gap, Shape); 5],
+  sizes: [(Small, Small, Small); 2],
+  extra_lengths: [Small; 2],
+  trim: Small,
+  kerf: Small,
+) {
+  log = short_log(stretches, 2)
+  price_list = sizes.map(((size, length, price)) => Price {
+    thickness: 10 + size,
+    width: 10 + 3 * size,
+    min_length: 1 + length / 2,
+    cents_per_meter: 7000 * (1 + price),
+  })
+
+  stock = Stock(extra_lengths.map(extra => 1 + extra), trim / 2)
+  mill = Mill { prices: price_list, kerf, directions: directions.spaced_by(60), stock }
+  var cuts = List<(Int, Int)>()
+  for at in log.start()..=log.end() - kerf {
+    first = model_value(log, mill, log.start(), at)
+    cuts.push((first + model_value(log, mill, at + kerf, log.end()), -at))
+  }
+
+  expect best(log, mill).map(cut => (cut.value(), -cut.first.to)) == cuts.max()
+}

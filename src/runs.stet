@@ -49,6 +49,22 @@ pub fn Stock.early_runs(self, log: MeasuredLog, from: Position, to: Position) ->
   found
 }
 
+// The runs that end at a section. Any other could slide on to one, and have no more sections to
+// fit.
+pub fn Stock.late_runs(self, log: MeasuredLog) -> List<Run> {
+  var found = List<Run>()
+  for length in @lengths {
+    for section in log.sections {
+      start = section.position - length - @trim
+      if start >= log.start() {
+        found.push(Run { from: start, to: section.position, length })
+      }
+    }
+  }
+
+  found
+}
+
 // Finds the wood along each run. Any sections in a row are covered by two blocks, which may
 // overlap, whose size is a power of two. So the blocks of each size are only worked out once.
 pub fn stretches(log: MeasuredLog, runs: [Run]) -> List<Stretch> {

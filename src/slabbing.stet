@@ -6,7 +6,7 @@ import ./edging { Board, Edger, Kerf }
 import ./prices { Dimension, Length, Offer, Price }
 import ./profiles { Profile }
 import ./runs { Run, Stretch }
-import ./yields { Column, Yields }
+import ./yields { Yield, Yields }
 
 // `bottom` is a height in the turned log, and the boards run from left to right.
 pub data Slab { bottom: Int, thickness: Dimension, run: Run, boards: List<Board> }
@@ -118,6 +118,17 @@ pub fn Slabber.saw(self, direction: Direction) -> List<Slab> {
   @center(stack_slabs(yields, @kerf), yields, direction)
 }
 
+// What `saw` would get if it had none of the stretches, just the first, the first two, and so on.
+pub fn Slabber.running_values(self, direction: Direction) -> List<Int> {
+  var yields = @no_yields(direction), values: List<Int> = [0]
+  for source in 0..@stretches.size {
+    @try_stretch(edit yields, source, direction)
+    values.push(stack_slabs(yields, @kerf).sum(place => place.yield_in(yields).value))
+  }
+
+  values
+}
+
 fn Slabber.no_yields(self, direction: Direction) -> Yields {
   (bottom, size) = profiles.rows_around(@stretches.map(stretch => stretch.wood), direction)
   Yields(@thicknesses, bottom, size)
@@ -130,6 +141,8 @@ fn Slabber.try_stretch(self, edit yields: Yields, source: Int, direction: Direct
 
 // Where a slab is in the table of yields.
 data Place { row: Int, column: Int }
+
+fn Place.yield_in(self, yields: Yields) -> Yield { yields.columns[@column].rows[@row] }
 
 // Slabs for another to go on. `top` is the row where the highest of them ends. `cuts` counts the
 // cut under that next slab, which it shares with the highest one if they're just a blade apart.
@@ -200,7 +213,7 @@ fn Slabber.center(
   var used = Map<Int, Profile>()
   loop {
     for place in places {
-      source = yields.columns[place.column].rows[place.row].source
+      source = place.yield_in(yields).source
       if not used.has(source) { used[source] = Profile(@stretches[source].wood, direction) }
     }
 
@@ -212,7 +225,7 @@ fn Slabber.center(
 }
 
 fn Slabber.pick(self, place: Place, yields: Yields, used: Map<Int, Profile>) -> Pick {
-  source = yields.columns[place.column].rows[place.row].source
+  source = place.yield_in(yields).source
   edger = @edgers[@stretches[source].run.length][place.column]
   profile = used[source]
   row = yields.bottom + place.row - profile.bottom

@@ -2,8 +2,9 @@
 import ./edging { Kerf }
 import ./pieces { Piece }
 import ./profiles { Profile }
+import ./slabbing { Slab }
 
-// The longer side of the wood takes about this many columns, or half as many rows.
+// The longer side of the wood and the boards takes about this many columns, or half as many rows.
 const columns = 64
 
 // A character covers `step` tenths across and twice that in height, which is about its shape.
@@ -14,7 +15,8 @@ fn Canvas.row(self, height: Int) -> Int { (@top - height + @step) / (2 * @step) 
 
 // Draws the common wood as dots and the boards as numbered boxes. The piece must have a board.
 pub fn draw(piece: Piece, kerf: Kerf) -> Text {
-  var canvas = Canvas.of_wood(Profile(piece.wood, piece.best.direction), kerf), number = 0
+  profile = Profile(piece.wood, piece.best.direction)
+  var canvas = Canvas.of_wood(profile, piece.best.slabs, kerf), number = 0
 
   // A box reaches to the middle of each cut, so that neighbors share a line.
   (before, after) = (kerf / 2, kerf - kerf / 2)
@@ -39,12 +41,18 @@ pub fn draw(piece: Piece, kerf: Kerf) -> Text {
   text
 }
 
-// Leaves a margin all round, for the boxes to reach into.
-fn Canvas.of_wood(profile: Profile, kerf: Kerf) -> Canvas {
+// Takes in the slabs too, since a short one may reach outside the wood. It leaves a margin all
+// round, for the boxes to reach into.
+fn Canvas.of_wood(profile: Profile, slabs: [Slab], kerf: Kerf) -> Canvas {
+  boards = slabs.flat_map(slab => slab.boards)
+  lefts = profile.rows.map(span => span.left) + boards.map(board => board.left)
+  rights = profile.rows.map(span => span.right) + boards.map(board => board.right())
+  heights = List.filled_by(profile.rows.size, row => profile.bottom + row)
+    + slabs.flat_map(slab => [slab.bottom, slab.top()])
+
   margin = kerf - kerf / 2
-  left = (profile.rows.map(span => span.left).min() else panic("boards need wood")) - margin
-  right = (profile.rows.map(span => span.right).max() else panic("boards need wood")) + margin
-  (bottom, top) = (profile.bottom - margin, profile.bottom + profile.rows.size - 1 + margin)
+  (left, right) = (least(lefts) - margin, greatest(rights) + margin)
+  (bottom, top) = (least(heights) - margin, greatest(heights) + margin)
   var canvas = Canvas {
     left,
     top,
@@ -64,6 +72,9 @@ fn Canvas.of_wood(profile: Profile, kerf: Kerf) -> Canvas {
 
   canvas
 }
+
+fn least(values: [Int]) -> Int { values.min() else panic("there's a board") }
+fn greatest(values: [Int]) -> Int { values.max() else panic("there's a board") }
 
 // The label is left out if the box is too small for it.
 fn Canvas.draw_box(edit self, left: Int, right: Int, top: Int, bottom: Int, label: Str) {

@@ -9,9 +9,17 @@ import ./pieces { Mill }
 import ./plans
 import ./prices
 import ./report
-import ./units { Millimeters, tenths }
+import ./runs { Stock }
+import ./units { Millimeters, max_position, may_have_thousands_mark, parse_mm, tenths }
 
 type BladeWidth = Millimeters where 0 <= tenths(it) <= 1000, "must be 0 to 100 mm"
+type Trim = Millimeters where 0 <= tenths(it) <= 10_000, "must be 0 to 1000 mm"
+
+type StockLengths = Text
+  where not it.split(',').any(entry => may_have_thousands_mark(entry)),
+    "has three decimal places, so the point may be a thousands mark",
+    it.split(',').all(entry => parse_mm(entry) is some(length) and 1000 <= length <= max_position),
+    "must be lengths with commas between them, each 100 to 100000 mm, to one decimal place"
 
 // Plans the saw cuts that get the most valuable boards from a crooked log.
 data Options {
@@ -21,14 +29,23 @@ data Options {
   svg: cli.File?,              // also save the end view as an SVG picture
   full_length: Bool,           // never cut the log in two
   step: directions.Step = 15,  // the angle between the sawing directions to try
-}
+  lengths: StockLengths?,      // saw to these stock lengths, as in 1800,2400,4200
+  trim: Trim?,                 // the extra length for squaring a board's two ends, 0 by default
+} where trim is none or lengths is not none, "--trim needs --lengths"
 
 Options is cli.Cli {
   log as "LOG",
   prices as "--prices FILE",
   kerf as "--kerf MM",
   svg as "--svg FILE",
-  step as "--step DEGREES"
+  step as "--step DEGREES",
+  lengths as "--lengths MM,MM",
+  trim as "--trim MM"
+}
+
+fn Options.stock(self) -> Stock? {
+  lengths = try @lengths
+  Stock(lengths.split(',').map(entry => tenths(entry)), @trim.map(trim => tenths(trim)) else 0)
 }
 
 // Each case holds the message for the user.
@@ -62,11 +79,13 @@ fn run(options: Options) {
     }
   }
 
-  // That plan is made from the log and the whole price list that were read, at the step given.
+  // That plan is made from the log and the whole price list that were read, with the step and
+  // the stock lengths that were given.
   claim before plans.make(log, mill, _) {
     (any logs.parse(_) returned measured { measured == log })
       and (any prices.parse(_) returned listed { listed == mill.prices })
       and mill.directions == directions.spaced_by(options.step)
+      and mill.stock == options.stock()
   }
 
   if options.svg is some(file) {
@@ -86,6 +105,7 @@ fn run(options: Options) {
     prices: price_list,
     kerf: tenths(options.kerf),
     directions: directions.spaced_by(options.step),
+    stock: options.stock(),
   }
 
   plan = plans.make(log, mill, not options.full_length)

@@ -286,3 +286,508 @@ test "a reader that goes away ends the tool with 141" with scenarios {
     expect process.wait_for_exit(1m) == 141
   })
 }
+
+const stock_prices = "50,150,1800,4.50\n50,150,4200,5.20\n25,150,1800,2.20"
+
+fn run_with_stock(log: Str, price_rows: Str, options: Str) -> CommandResult {
+  write_file("log", log)
+  write_file("prices", "{price_list.lines()[0]}\n{price_rows}\n")
+  run_command("log --prices prices --kerf 3 --step 90 {options}")
+}
+
+test "a board is priced at its stock length, and the trim doesn't count toward a minimum"
+    with scenarios {
+  with_tool(() => {
+    log = """
+      0: -75,-50 75,-50 75,53 -75,53
+      3200: -75,-50 75,-50 75,53 -75,53
+      """
+    result = run_with_stock(
+      log,
+      "50,150,1800,4.50\n50,150,3050,6.00",
+      "--lengths 3000,2400,3600,2400 --trim 50",
+    )
+    expect result == CommandResult {
+      stdout: """
+        Saw the log at full length, for 2 boards worth 27.00.
+        Cut in two, it would be worth 27.00.
+
+        Directions compared at full length
+        degrees  boards  value
+              0       2  27.00
+             90       0   0.00
+
+        == 0 to 3200 mm: 2 boards worth 27.00 ==
+        Its sections have 154.5 sq cm of wood in common.
+        Saw it as it was measured, with level cuts.
+
+        Blade positions, in mm above the axis
+        cut  top face  bottom face  frees slab
+          1        56           53
+          2         3            0           1
+          3       -50          -53           2
+
+        Boards, with their edges in mm to the right of the axis
+        board  slab  thickness  width  length  from    to  left  right  value
+            1     1         50    150    3000     0  3050   -75     75  13.50
+            2     2         50    150    3000     0  3050   -75     75  13.50
+
+        End view after turning, with the common wood dotted
+        +---------------------------------------------------------------+
+        |                                                               |
+        |                                                               |
+        |                                                               |
+        |                                                               |
+        |                               1                               |
+        |                                                               |
+        |                                                               |
+        |                                                               |
+        |                                                               |
+        |                                                               |
+        +---------------------------------------------------------------+
+        |                                                               |
+        |                                                               |
+        |                                                               |
+        |                                                               |
+        |                               2                               |
+        |                                                               |
+        |                                                               |
+        |                                                               |
+        |                                                               |
+        |                                                               |
+        +---------------------------------------------------------------+
+
+        """,
+    }
+  })
+}
+
+test "an outer slab gives a shorter board" with scenarios {
+  with_tool(() => {
+    log = """
+      0: -75,-50 75,-50 75,81 -75,81
+      2500: -75,-50 75,-50 75,81 -75,81
+      4300: -75,-50 75,-50 75,53 -75,53
+      """
+    result = run_with_stock(log, stock_prices, "--lengths 1800,2400,4200 --trim 100 --svg view.svg")
+    expect result == CommandResult {
+      stdout: """
+        Saw the log at full length, for 3 boards worth 48.96.
+        Cut in two, it would be worth 36.36.
+
+        Directions compared at full length
+        degrees  boards  value
+              0       3  48.96
+             90       0   0.00
+
+        == 0 to 4300 mm: 3 boards worth 48.96 ==
+        Its sections have 154.5 sq cm of wood in common.
+        Saw it as it was measured, with level cuts.
+
+        Blade positions, in mm above the axis
+        cut  top face  bottom face  frees slab
+          1        84           81
+          2        56           53           1
+          3         3            0           2
+          4       -50          -53           3
+
+        Boards, with their edges in mm to the right of the axis
+        board  slab  thickness  width  length  from    to  left  right  value
+            1     1         25    150    2400     0  2500   -75     75   5.28
+            2     2         50    150    4200     0  4300   -75     75  21.84
+            3     3         50    150    4200     0  4300   -75     75  21.84
+
+        End view after turning, with the common wood dotted
+        +---------------------------------------------------------------+
+        |                                                               |
+        |                                                               |
+        |                               1                               |
+        |                                                               |
+        |                                                               |
+        +---------------------------------------------------------------+
+        |                                                               |
+        |                                                               |
+        |                                                               |
+        |                                                               |
+        |                               2                               |
+        |                                                               |
+        |                                                               |
+        |                                                               |
+        |                                                               |
+        |                                                               |
+        +---------------------------------------------------------------+
+        |                                                               |
+        |                                                               |
+        |                                                               |
+        |                                                               |
+        |                               3                               |
+        |                                                               |
+        |                                                               |
+        |                                                               |
+        |                                                               |
+        |                                                               |
+        +---------------------------------------------------------------+
+
+        """,
+    }
+  })
+}
+
+test "a run that passes a section by a tenth has to fit the next one too" with scenarios {
+  with_tool(() => {
+    log = """
+      0: -75,-50 75,-50 75,81 -75,81
+      2499.9: -75,-50 75,-50 75,81 -75,81
+      4300: -75,-50 75,-50 75,53 -75,53
+      """
+    result = run_with_stock(log, stock_prices, "--lengths 1800,2400,4200 --trim 100")
+    expect result == CommandResult {
+      stdout: """
+        Saw the log at full length, for 3 boards worth 47.64.
+        Cut in two, it would be worth 36.36.
+
+        Directions compared at full length
+        degrees  boards  value
+              0       3  47.64
+             90       0   0.00
+
+        == 0 to 4300 mm: 3 boards worth 47.64 ==
+        Its sections have 154.5 sq cm of wood in common.
+        Saw it as it was measured, with level cuts.
+
+        Blade positions, in mm above the axis
+        cut  top face  bottom face  frees slab
+          1        84           81
+          2        56           53           1
+          3         3            0           2
+          4       -50          -53           3
+
+        Boards, with their edges in mm to the right of the axis
+        board  slab  thickness  width  length  from    to  left  right  value
+            1     1         25    150    1800     0  1900   -75     75   3.96
+            2     2         50    150    4200     0  4300   -75     75  21.84
+            3     3         50    150    4200     0  4300   -75     75  21.84
+
+        End view after turning, with the common wood dotted
+        +---------------------------------------------------------------+
+        |                                                               |
+        |                                                               |
+        |                               1                               |
+        |                                                               |
+        |                                                               |
+        +---------------------------------------------------------------+
+        |                                                               |
+        |                                                               |
+        |                                                               |
+        |                                                               |
+        |                               2                               |
+        |                                                               |
+        |                                                               |
+        |                                                               |
+        |                                                               |
+        |                                                               |
+        +---------------------------------------------------------------+
+        |                                                               |
+        |                                                               |
+        |                                                               |
+        |                                                               |
+        |                               3                               |
+        |                                                               |
+        |                                                               |
+        |                                                               |
+        |                                                               |
+        |                                                               |
+        +---------------------------------------------------------------+
+
+        """,
+    }
+  })
+}
+
+test "a short run may be in the middle of the log" with scenarios {
+  with_tool(() => {
+    log = """
+      200: -53,-75 50,-75 50,75 -53,75
+      1200: -53,-75 78,-75 78,75 -53,75
+      3300: -53,-75 78,-75 78,75 -53,75
+      4400: -53,-75 50,-75 50,75 -53,75
+      """
+    result = run_with_stock(log, stock_prices, "--lengths 1800,4200")
+    expect result == CommandResult {
+      stdout: """
+        Saw the log at full length, for 3 boards worth 47.64.
+        Cut in two, it would be worth 32.40.
+
+        Directions compared at full length
+        degrees  boards  value
+              0       0   0.00
+             90       3  47.64
+
+        == 200 to 4400 mm: 3 boards worth 47.64 ==
+        Its sections have 154.5 sq cm of wood in common.
+        Turn it 90 degrees clockwise, and saw with level cuts.
+
+        Blade positions, in mm above the axis
+        cut  top face  bottom face  frees slab
+          1        56           53
+          2         3            0           1
+          3       -50          -53           2
+          4       -78          -81           3
+
+        Boards, with their edges in mm to the right of the axis
+        board  slab  thickness  width  length  from    to  left  right  value
+            1     1         50    150    4200   200  4400   -75     75  21.84
+            2     2         50    150    4200   200  4400   -75     75  21.84
+            3     3         25    150    1800  1200  3000   -75     75   3.96
+
+        End view after turning, with the common wood dotted
+        +---------------------------------------------------------------+
+        |                                                               |
+        |                                                               |
+        |                                                               |
+        |                                                               |
+        |                               1                               |
+        |                                                               |
+        |                                                               |
+        |                                                               |
+        |                                                               |
+        |                                                               |
+        +---------------------------------------------------------------+
+        |                                                               |
+        |                                                               |
+        |                                                               |
+        |                                                               |
+        |                               2                               |
+        |                                                               |
+        |                                                               |
+        |                                                               |
+        |                                                               |
+        |                                                               |
+        +---------------------------------------------------------------+
+        |                                                               |
+        |                                                               |
+        |                               3                               |
+        |                                                               |
+        |                                                               |
+        +---------------------------------------------------------------+
+
+        """,
+    }
+  })
+}
+
+test "the crosscut is at the earliest of its best places" with scenarios {
+  with_tool(() => {
+    log = """
+      0: -75,-50 75,-50 75,53 -75,53
+      2000: -75,-50 75,-50 75,53 -75,53
+      2300: -40,-20 40,-20 40,20 -40,20
+      2600: -53,-75 50,-75 50,75 -53,75
+      4600: -53,-75 50,-75 50,75 -53,75
+      """
+    result = run_with_stock(log, "50,150,1800,4.50", "--lengths 1800,2400 --trim 50")
+    expect result == CommandResult {
+      stdout: """
+        Cut the log in two, for 4 boards worth 32.40.
+        The blade takes from 1850 to 1853 mm along it.
+        At full length, the log would be worth 16.20.
+
+        Directions compared at full length
+        degrees  boards  value
+              0       2  16.20
+             90       2  16.20
+
+        == 0 to 1850 mm: 2 boards worth 16.20 ==
+        Its sections have 154.5 sq cm of wood in common.
+        Saw it as it was measured, with level cuts.
+
+        Blade positions, in mm above the axis
+        cut  top face  bottom face  frees slab
+          1        56           53
+          2         3            0           1
+          3       -50          -53           2
+
+        Boards, with their edges in mm to the right of the axis
+        board  slab  thickness  width  length  from    to  left  right  value
+            1     1         50    150    1800     0  1850   -75     75   8.10
+            2     2         50    150    1800     0  1850   -75     75   8.10
+
+        End view after turning, with the common wood dotted
+        +---------------------------------------------------------------+
+        |                                                               |
+        |                                                               |
+        |                                                               |
+        |                                                               |
+        |                               1                               |
+        |                                                               |
+        |                                                               |
+        |                                                               |
+        |                                                               |
+        |                                                               |
+        +---------------------------------------------------------------+
+        |                                                               |
+        |                                                               |
+        |                                                               |
+        |                                                               |
+        |                               2                               |
+        |                                                               |
+        |                                                               |
+        |                                                               |
+        |                                                               |
+        |                                                               |
+        +---------------------------------------------------------------+
+
+        == 1853 to 4600 mm: 2 boards worth 16.20 ==
+        Its sections have 32.0 sq cm of wood in common.
+        Turn it 90 degrees clockwise, and saw with level cuts.
+
+        Blade positions, in mm above the axis
+        cut  top face  bottom face  frees slab
+          1        56           53
+          2         3            0           1
+          3       -50          -53           2
+
+        Boards, with their edges in mm to the right of the axis
+        board  slab  thickness  width  length  from    to  left  right  value
+            1     1         50    150    1800  2600  4450   -75     75   8.10
+            2     2         50    150    1800  2600  4450   -75     75   8.10
+
+        End view after turning, with the common wood dotted
+        +---------------------------------------------------------------+
+        |                                                               |
+        |                                                               |
+        |                                                               |
+        |                                                               |
+        |                               1                               |
+        |                                                               |
+        |                                                               |
+        |                                                               |
+        |                                                               |
+        |                                                               |
+        +---------------------------------------------------------------+
+        |                                                               |
+        |                                                               |
+        |                                                               |
+        |                                                               |
+        |                               2                               |
+        |                                                               |
+        |                                                               |
+        |                                                               |
+        |                                                               |
+        |                                                               |
+        +---------------------------------------------------------------+
+
+        """,
+    }
+  })
+}
+
+test "sections that share no wood can still yield boards" with scenarios {
+  with_tool(() => {
+    log = """
+      0: -75,-50 75,-50 75,0 -75,0
+      1900: -75,-50 75,-50 75,0 -75,0
+      2100: -60,3 93,3 93,28 -60,28
+      4000: -60,3 93,3 93,28 -60,28
+      """
+    result = run_with_stock(
+      log,
+      "50,150,1800,4.50\n25,75,1800,0.90",
+      "--lengths 1800 --trim 100 --full-length",
+    )
+    expect result == CommandResult {
+      stdout: """
+        Saw the log at full length, for 3 boards worth 11.34.
+
+        Directions compared at full length
+        degrees  boards  value
+              0       3  11.34
+             90       0   0.00
+
+        == 0 to 4000 mm: 3 boards worth 11.34 ==
+        Its sections have 0.0 sq cm of wood in common.
+        Saw it as it was measured, with level cuts.
+
+        Blade positions, in mm above the axis
+        cut  top face  bottom face  frees slab
+          1        31           28
+          2         3            0           1
+          3       -50          -53           2
+
+        Boards, with their edges in mm to the right of the axis
+        board  slab  thickness  width  length  from    to  left  right  value
+            1     1         25     75    1800  2100  4000   -60     15   1.62
+            2     1         25     75    1800  2100  4000    18     93   1.62
+            3     2         50    150    1800     0  1900   -75     75   8.10
+
+        End view after turning, with the common wood dotted
+              +---------------------------+----------------------------+
+              |                           |                            |
+              |             1             |             2              |
+              |                           |                            |
+              |                           |                            |
+        +-----+---------------------------+----------------------+-----+
+        |                                                        |
+        |                                                        |
+        |                                                        |
+        |                                                        |
+        |                           3                            |
+        |                                                        |
+        |                                                        |
+        |                                                        |
+        |                                                        |
+        +--------------------------------------------------------+
+
+        """,
+    }
+  })
+}
+
+test "says so if no run yields a board" with scenarios {
+  with_tool(() => {
+    expect run_command("{usual} {each("--lengths 100,100000", "--lengths 2000 --trim 0.1")}")
+      == CommandResult { stdout: "No board on the price list can be sawn from this log.\n" }
+  })
+}
+
+test "stock lengths are written like other distances, in any order, and there's no trim by default"
+    with scenarios {
+  with_tool(() => {
+    plain = run_command("{usual} --lengths 1000,2000")
+    expect plain.stdout.starts_with("Saw the log at full length, for 3 boards worth 14.00.")
+    expect run_command("{usual} --lengths 2000.00,1000.0,2000 --trim 0.0000") == plain
+    expect run_command("{usual} --lengths 1000,2000 --trim 1000").stdout
+      .starts_with("Saw the log at full length, for 3 boards worth 7.00.")
+  })
+}
+
+fn is_refusal_naming(result: CommandResult, words: [Str]) -> Bool {
+  result.exit_code == 2 and result.stdout == "" and words.all(word => result.stderr.contains(word))
+}
+
+test "a bad or empty stock length is refused, and so is a bad trim" with scenarios {
+  with_tool(() => {
+    for lengths in ["2,400", "99.9", "100000.1", "-1800", "1800.25", "18e2", "long", "", ","] {
+      expect is_refusal_naming(run_command("{usual} --lengths={lengths}"), ["--lengths"])
+      expect is_refusal_naming(run_command("{usual} --lengths=900,{lengths}"), ["--lengths"])
+      expect is_refusal_naming(run_command("{usual} --lengths={lengths},900"), ["--lengths"])
+    }
+
+    for trim in ["-0.1", "1000.1", "0.25", "1e1", "10,20", ""] {
+      expect is_refusal_naming(run_command("{usual} --lengths 900 --trim={trim}"), ["--trim"])
+    }
+
+    expect is_refusal_naming(run_command("{usual} --lengths 900,100.000"), [
+      "--lengths", "thousands",
+    ])
+    expect is_refusal_naming(run_command("{usual} --lengths 900 --trim 1.000"), [
+      "--trim", "thousands",
+    ])
+  })
+}
+
+test "a trim is refused without stock lengths" with scenarios {
+  with_tool(() => {
+    expect is_refusal_naming(run_command("{usual} --trim {each(0, 50)}"), ["--trim", "--lengths"])
+  })
+}

@@ -43,8 +43,14 @@ pub fn Sawing.value(self) -> Int {
 pub fn Sawing.board_count(self) -> Int { @slabs.sum(slab => slab.boards.size) }
 
 // `wood` is what all of the piece's sections share. `tried` has a sawing for each direction.
-pub data Piece { from: Position, to: Position, wood: Wood, best: Sawing, tried: List<Sawing> }
-  where from <= to
+pub data Piece {
+  from: Position,
+  to: Position,
+  wood: Wood,
+  is_docked: Bool,  // Whether its slabs are cut to stock lengths.
+  best: Sawing,
+  tried: List<Sawing>,
+} where from <= to
 
 pub fn Piece.value(self) -> Int { @best.value() }
 
@@ -80,5 +86,5 @@ pub fn saw(log: MeasuredLog, mill: Mill, from: Position, to: Position, wood: Woo
   tried =
     parallel.map(mill.directions, direction => Sawing { direction, slabs: slabber.saw(direction) })
   best = tried.max_by(sawing => sawing.value()) else panic("a mill has a direction")
-  Piece { from, to, wood, best, tried }
+  Piece { from, to, wood, is_docked: mill.stock is not none, best, tried }
 }

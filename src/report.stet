@@ -92,20 +92,22 @@ fn board_list(piece: Piece) -> Text {
   var rows = List<List<Text>>()
   for index, slab in piece.best.slabs {
     for board in slab.boards {
-      rows.push([
+      var row: List<Text> = [
         "{rows.size + 1}",
         "{index + 1}",
         mm(slab.thickness),
         mm(board.width),
         mm(slab.run.length),
-        mm(board.left),
-        mm(board.right()),
-        money(board.value),
-      ])
+      ]
+      if piece.is_docked { row.append([mm(slab.run.from), mm(slab.run.to)]) }
+      row.append([mm(board.left), mm(board.right()), money(board.value)])
+      rows.push(row)
     }
   }
 
-  header: List<Text> = ["board", "slab", "thickness", "width", "length", "left", "right", "value"]
+  var header: List<Text> = ["board", "slab", "thickness", "width", "length"]
+  if piece.is_docked { header.append(["from", "to"]) }
+  header.append(["left", "right", "value"])
   titled_table("Boards, with their edges in mm to the right of the axis", header, rows)
 }
 

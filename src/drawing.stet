@@ -47,15 +47,23 @@ fn panel(log: MeasuredLog, piece: Piece, kerf: Kerf) -> List<Html> {
   )
 
   view = View.around(outlines.join([]))
+  legend_y = panel_height - if piece.is_docked { 42 } else { 25 }
   var parts: List<Html> = [
     """
       <text x="{view_left}" y="32" font-size="19" font-weight="bold">{report.heading(piece)}</text>
       <text x="{view_left}" y="54">{report.advice(piece)}</text>
-      <text x="{view_left}" y="{panel_height - 25}" fill="#555">Gray: measured sections. Brown: their common wood. Red: the blade, in mm above the axis (+).</text>
+      <text x="{view_left}" y="{legend_y}" fill="#555">Gray: measured sections. Brown: their common wood. Red: the blade, in mm above the axis (+).</text>
       <polygon points="{view.points(wood)}" fill="#c99a62"/>
 
       """,
   ]
+
+  if piece.is_docked {
+    parts.push("""
+      <text x="{view_left}" y="{panel_height - 25}" fill="#555">A shorter board may reach outside the brown wood.</text>
+
+      """)
+  }
 
   for i, section in sections {
     points = view.points(outlines[i])
@@ -76,7 +84,9 @@ fn panel(log: MeasuredLog, piece: Piece, kerf: Kerf) -> List<Html> {
   for slab in piece.best.slabs {
     for board in slab.boards {
       number += 1
-      parts.push(view.board(slab, board, number))
+      var label = "{number}: {mm(slab.thickness)} × {mm(board.width)}"
+      if piece.is_docked { label.add(" × {mm(slab.run.length)}") }
+      parts.push(view.board(slab, board, label))
     }
   }
 
@@ -123,10 +133,9 @@ fn View.points(self, polygon: Polygon) -> Text {
   polygon.map(((across, height)) => "{pixels(@x(across))},{pixels(@y(height))}").join(" ")
 }
 
-fn View.board(self, slab: Slab, board: Board, number: Int) -> Html {
+fn View.board(self, slab: Slab, board: Board, label: Str) -> Html {
   (x, y) = (@x(F64(board.left)), @y(F64(slab.top())))
   (width, height) = (F64(board.width) * @scale, F64(slab.thickness) * @scale)
-  label = "{number}: {mm(slab.thickness)} × {mm(board.width)}"
 
   // The label shrinks to stay inside a small board.
   font_size = min(16.0, min(0.8 * height, 1.5 * width / F64(label.char_count())))

@@ -18,6 +18,7 @@ test "a board is drawn to scale in the turned log, between its cuts" {
   expect picture.contains(`<rect x="20" y="236" width="620" height="24"`)
   expect picture.contains(">4 to 0<") and picture.contains(">-40 to -44<")
   expect picture.contains("M24 260h12")
+  expect picture.contains(">1: 40 × 100<") and not picture.contains("shorter")
 }
 
 test "each piece has a panel, with its own sections" {

@@ -430,6 +430,10 @@ test "an outer slab gives a shorter board" with scenarios {
 
         """,
     }
+
+    picture = read_file("view.svg") else ""
+    expect picture.contains(">1: 25 × 150 × 2400<") and picture.contains(">3: 50 × 150 × 4200<")
+    expect picture.contains("A shorter board may reach outside the brown wood.")
   })
 }
 

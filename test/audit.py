@@ -12,21 +12,21 @@ from collections import Counter
 from itertools import combinations
 
 from jobs import PRICES, Job, angle_error, board_values, cents, counted, crooked_log, cross
-from jobs import edges, mill_job, mm, outlines_to_fit, run, turned
+from jobs import edges, mill_job, mm, outlines_to_fit, run, stock_job, turned
 
 
-def clearance(piece, corners):
+def clearance(boards, degrees, corners):
     """How near the boards come to the outline. It's negative if one is surely outside."""
     points = {
         (across, height)
-        for board in piece.boards
+        for board in boards
         for across in (board.left, board.right)
         for height in (board.bottom, board.top)
     }
-    error = angle_error(piece.degrees)
+    error = angle_error(degrees)
     return min(
         cross(a, b, point) / math.dist(a, b) + error * math.hypot(*point)
-        for a, b in edges(turned(corners, piece.degrees))
+        for a, b in edges(turned(corners, degrees))
         for point in points
     )
 
@@ -36,18 +36,24 @@ def audit_piece(job, piece):
     assert piece.value == sum(board.value for board in piece.boards)
     if not piece.boards:
         return
-    for corners in outlines_to_fit(job.log, piece.start, piece.end):
-        assert clearance(piece, corners) >= 0, piece.heading
+    for start, end in {(board.start, board.end) for board in piece.boards}:
+        assert piece.start <= start < end <= piece.end
+        boards = [board for board in piece.boards if (board.start, board.end) == (start, end)]
+        for corners in outlines_to_fit(job.log, start, end):
+            assert clearance(boards, piece.degrees, corners) >= 0, piece.heading
     assert all(cut.top - cut.bottom == job.kerf for cut in piece.cuts)
-    values = board_values(job.prices, piece.end - piece.start)
+    lengths = job.lengths or [piece.end - piece.start]
+    values = {length: board_values(job.prices, length) for length in lengths}
     for board in piece.boards:
-        assert board.length == piece.end - piece.start and board.right - board.left == board.width
+        assert board.length + job.trim == board.end - board.start
+        assert board.right - board.left == board.width
         assert any(cut.bottom == board.top for cut in piece.cuts)
         assert all(cut.bottom >= board.top or cut.top <= board.bottom for cut in piece.cuts)
-        assert board.value == values[board.thickness, board.width]
+        assert board.value == values[board.length][board.thickness, board.width]
     for a, b in combinations(piece.boards, 2):
         gap = max(b.left - a.right, a.left - b.right, b.bottom - a.top, a.bottom - b.top)
         assert gap >= job.kerf
+        assert a.slab != b.slab or (a.start, a.end) == (b.start, b.end)
 
 
 def audit(job):
@@ -82,8 +88,19 @@ def situations(job, report):
     for piece in report.pieces:
         outlines = outlines_to_fit(job.log, piece.start, piece.end)
         for name, at, beyond in (("start", piece.start, 0), ("end", piece.end, -1)):
-            if piece.boards and at not in positions and clearance(piece, outlines[beyond]) < 20:
-                yield f"boards within 2 mm of the section beyond their {name}"
+            if piece.boards and at not in positions:
+                if clearance(piece.boards, piece.degrees, outlines[beyond]) < 20:
+                    yield f"boards within 2 mm of the section beyond their {name}"
+
+
+def stock_situations(job, report):
+    yield f"{len(report.pieces)} pieces"
+    for piece in report.pieces:
+        outlines = outlines_to_fit(job.log, piece.start, piece.end)
+        if any(clearance(piece.boards, piece.degrees, corners) < 0 for corners in outlines):
+            yield "boards outside the common wood"
+        if any(board.start > piece.start for board in piece.boards):
+            yield "runs that start later than their piece"
 
 
 if __name__ == "__main__":
@@ -98,3 +115,15 @@ if __name__ == "__main__":
     audit(Job(crooked_log(rng, 200, 120, 3000, 50_000), PRICES, 32))
     square = [(-50_000, -50_000), (50_000, -50_000), (50_000, 50_000), (-50_000, 50_000)]
     audit(Job([(0, square), (1_000_000, square)], PRICES, 1000, 45))
+
+    # The same with stock lengths.
+    seen = Counter()
+    for _ in range(60):
+        job = stock_job(rng)
+        seen.update(stock_situations(job, audit(job)))
+    assert len(seen) == 4 and min(seen.values()) >= 5, seen
+
+    eight = range(18_000, 60_001, 6000)
+    audit(Job(crooked_log(rng, 300, 120, 3000, 62_000), PRICES, 32, lengths=eight, trim=500))
+    longest = [1000, 500_000, 990_000, 1_000_000]
+    audit(Job([(0, square), (1_000_000, square)], PRICES, 1000, 45, lengths=longest, trim=10_000))

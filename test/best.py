@@ -4,12 +4,12 @@ way NOTES.md says, against a search of its own that tries every tenth of a milli
 """
 import math
 import random
-from collections import Counter, namedtuple
+from collections import Counter, defaultdict, namedtuple
 from functools import cache
 
 from audit import audit
 from jobs import Job, Price, angle_error, board_values, cents, crooked_log, edges, mill_job
-from jobs import outlines_to_fit, run, turned
+from jobs import outlines_to_fit, run, sections_to_fit, stock_job, turned
 
 # The greater is the better. `minus_cuts` is the number of slab cuts, negated.
 Score = namedtuple("Score", "value minus_cuts")
@@ -44,7 +44,29 @@ class Search:
         self.start, self.end = job.log[0][0], job.log[-1][0]
         self.spans = cache(spans)
         self.edging = cache(self.edging)
-        self.score = cache(self.score)
+        self.crosscuts = cache(self.crosscuts)
+        self.yields = cache(self.yields)
+        self.best_slabs = cache(self.best_slabs)
+
+        # Every start of every stock length, grouped by the sections that it has to fit.
+        self.starts = defaultdict(list)
+        for length in set(job.lengths):
+            for start in range(self.start, self.end - length - job.trim + 1):
+                self.starts[self.stretch(start, start + length + job.trim, length)].append(start)
+
+    def stretch(self, start, end, length):
+        sections = sections_to_fit(self.job.log, start, end)
+        return length, sections[0][0], sections[-1][0]
+
+    def stretches(self, start, end):
+        """The choices for a slab of a piece: a length, and the first and last section to fit."""
+        if not self.job.lengths:
+            return frozenset([self.stretch(start, end, end - start)])
+        return frozenset(
+            (length, first, last)
+            for (length, first, last), starts in self.starts.items()
+            if max(starts[0], start) <= min(starts[-1], end - length - self.job.trim)
+        )
 
     def edging(self, length):
         """For each thickness, the most that a slab of each width can yield."""
@@ -57,27 +79,41 @@ class Search:
                 table[room] = max(table[room], table[room - width - kerf] + value)
         return {thickness: table[kerf:] for thickness, table in tables.items()}
 
-    def score(self, start, end, degrees, doubt):
-        outlines = outlines_to_fit(self.job.log, start, end)
+    def yields(self, stretch, degrees, doubt):
+        """The value of each slab that has any, by its lowest face and its thickness."""
+        length, first, last = stretch
+        outlines = outlines_to_fit(self.job.log, first, last)
         each = [self.spans(tuple(outline), degrees, doubt) for outline in outlines]
         wood = {
             y: (max(one[y][0] for one in each), min(one[y][1] for one in each))
             for y in set(each[0]).intersection(*each)
         }
+        found = {}
+        for thickness, table in self.edging(length).items():
+            for y, lower in wood.items():
+                if upper := wood.get(y + thickness):
+                    if value := table[max(0, min(lower[1], upper[1]) - max(lower[0], upper[0]))]:
+                        found[y, thickness] = value
+        return found
+
+    def score(self, start, end, degrees, doubt):
+        return self.best_slabs(self.stretches(start, end), degrees, doubt)
+
+    def best_slabs(self, stretches, degrees, doubt):
+        slabs = defaultdict(dict)
+        for stretch in stretches:
+            for (y, thickness), value in self.yields(stretch, degrees, doubt).items():
+                slabs[y][thickness] = max(value, slabs[y].get(thickness, 0))
 
         # The best slabs whose lowest face is at a height, and those that are anywhere above it.
         at, above = {}, {}
-        for y in sorted(wood, reverse=True):
+        for y in range(max(slabs, default=0), min(slabs, default=0) - 1, -1):
             options = []
-            for thickness, table in self.edging(end - start).items():
-                if y + thickness in wood:
-                    lower, upper = wood[y], wood[y + thickness]
-                    value = table[max(0, min(lower[1], upper[1]) - max(lower[0], upper[0]))]
-                    if value:
-                        rest = above.get(y + thickness + self.job.kerf, NOTHING)
-                        options.append((value + rest[0], rest[1] - 2))
-                        if rest := at.get(y + thickness + self.job.kerf):
-                            options.append((value + rest[0], rest[1] - 1))
+            for thickness, value in slabs[y].items():
+                rest = above.get(y + thickness + self.job.kerf, NOTHING)
+                options.append((value + rest[0], rest[1] - 2))
+                if rest := at.get(y + thickness + self.job.kerf):
+                    options.append((value + rest[0], rest[1] - 1))
             at[y] = max(options, default=None)
             above[y] = max(above.get(y + 1, NOTHING), at[y] or NOTHING)
         return Score(*max(above.values(), default=NOTHING))
@@ -148,30 +184,62 @@ def small_job(rng, is_rounded):
     return Job(log, prices, rng.randint(0, 6), rng.choice([50, 90, 180]))
 
 
+def small_stock_job(rng):
+    """A thin log that's a few of the shortest stock lengths long. Its prices get rounded."""
+    length = rng.randint(2000, 3500)
+    log = crooked_log(rng, rng.randint(2, 7), rng.randint(3, 8), rng.randint(14, 36), length)
+    prices = [
+        Price(
+            thickness=rng.choice([10, 12, 17, 23]),
+            width=rng.choice([10, 13, 20, 31]),
+            min_length=rng.randint(900, 1500),
+            per_meter=rng.randint(10, 200),
+        )
+        for _ in range(rng.randint(1, 5))
+    ]
+    lengths = [rng.randint(1000, 2000) for _ in range(rng.randint(1, 4))]
+    job = Job(log, prices, rng.randint(0, 6), rng.choice([50, 90, 180]))
+    return job._replace(lengths=lengths, trim=rng.choice([0, 1, 75]))
+
+
+def check_small(job, is_rounded):
+    """Names what the job has tried."""
+    search = Search(job)
+    if run(job) is None:
+        assert search.value(search.start, search.end, SURELY) == 0
+        assert not any(search.crosscuts(SURELY).values())
+        yield "no boards"
+        return
+    report = audit(job)
+    check_pieces(search, report)
+    check_crosscut(search, report, is_rounded)
+    yield f"{len(report.pieces)} pieces"
+    if len(report.pieces) == 2 and not is_rounded:
+        values = list(search.crosscuts(SURELY).values())
+        if values.count(max(values)) > 1:
+            yield "tied crosscuts"
+
+
 if __name__ == "__main__":
     rng = random.Random(2)
     seen = Counter()
     for index in range(200):
         is_rounded = index % 3 == 0
         job = small_job(rng, is_rounded)
-        if index % 4 == 0:
-            job = mirrored(job)
-        search = Search(job)
-        if run(job) is None:
-            assert search.value(search.start, search.end, SURELY) == 0
-            assert not any(search.crosscuts(SURELY).values())
-            seen["no boards"] += 1
-            continue
-        report = audit(job)
-        check_pieces(search, report)
-        check_crosscut(search, report, is_rounded)
-        seen[f"{len(report.pieces)} pieces"] += 1
-        if len(report.pieces) == 2 and not is_rounded:
-            values = list(search.crosscuts(SURELY).values())
-            seen["tied crosscuts"] += values.count(max(values)) > 1
+        seen.update(check_small(mirrored(job) if index % 4 == 0 else job, is_rounded))
     assert len(seen) == 4 and min(seen.values()) >= 5, seen
 
     # Real logs are too long to try every crosscut.
     for index in range(6):
         job = mill_job(rng)._replace(step=rng.choice([45, 70]), full_length=index == 0)
+        check_pieces(Search(job), audit(job))
+
+    # With stock lengths, nothing is allowed for rounding.
+    seen = Counter()
+    for _ in range(60):
+        seen.update(check_small(small_stock_job(rng), is_rounded=False))
+    assert len(seen) == 4 and min(seen.values()) >= 5, seen
+
+    for _ in range(3):
+        job = stock_job(rng)._replace(step=100)
         check_pieces(Search(job), audit(job))

@@ -8,7 +8,7 @@ from collections import Counter
 
 from best import SURELY, spans
 from jobs import area, clipped, cross, edges, mill_job, mm, outlines_to_fit, run, sections_to_fit
-from jobs import turned
+from jobs import stock_job, turned
 
 # Pixels are written to 0.01, and the scale and the origin are worked out from such numbers.
 PIXEL_ERROR = 0.03
@@ -66,6 +66,12 @@ def check_panel(job, piece, panel, panel_size):
     for caption, at in zip(captions, beyond, strict=True):
         assert f" {mm(at)} mm" in caption.text and float(caption.get("y")) < panel_size[1]
 
+    # With stock lengths it explains the short boards. Its lines are below the view, and apart.
+    captions = painted("text", fill="#555")
+    assert any("outside the brown wood" in text.text for text in captions) == bool(job.lengths)
+    baselines = sorted(float(text.get("y")) for text in captions)
+    assert all(b - a >= 16 for a, b in zip([680] + baselines, baselines))
+
     # The outlines' width gives the one scale and origin that everything else has to share.
     left, _, right, top = bounds(sum(outlines, []))
     x0, y0, x1, y1 = bounds(sum(gray, []))
@@ -89,7 +95,8 @@ def check_panel(job, piece, panel, panel_size):
         x, y, width, height = numbers(box, "x", "y", "width", "height")
         assert_near((x, y), pixel(board.left, board.top))
         assert_near((x + width, y + height), pixel(board.right, board.bottom))
-        assert label.text == f"{board.number}: {mm(board.thickness)} × {mm(board.width)}"
+        size = [board.thickness, board.width] + [board.length] * bool(job.lengths)
+        assert label.text == f"{board.number}: {' × '.join(map(mm, size))}"
         label_x, label_y = numbers(label, "x", "y")
         assert x < label_x < x + width and y < label_y < y + height
 
@@ -125,11 +132,13 @@ def check_sketch(job, piece):
     wood = turned(common_wood(outlines_to_fit(job.log, piece.start, piece.end)), piece.degrees)
     assert abs(area(wood) / 10_000 - piece.area) <= 0.0501
 
-    # A character is twice as tall as it's wide. The longer side of the wood, on the grid and with
-    # half a blade at each end, takes 64 columns.
-    rows = spans(wood, 0, SURELY)
-    left, right = min(row[0] for row in rows.values()), max(row[1] for row in rows.values())
-    step = math.ceil((max(right - left, max(rows) - min(rows)) + job.kerf + job.kerf % 2) / 64)
+    # A character is twice as tall as it's wide. The longer side of the wood and the boards, on the
+    # grid and with half a blade at each end, takes 64 columns.
+    rows = list(spans(wood, 0, SURELY).items())
+    rows += [(y, (b.left, b.right)) for b in piece.boards for y in (b.bottom, b.top)]
+    left, right = min(row[0] for _, row in rows), max(row[1] for _, row in rows)
+    height = max(y for y, _ in rows) - min(y for y, _ in rows)
+    step = math.ceil((max(right - left, height) + job.kerf + job.kerf % 2) / 64)
     cells = {(x, y): cell for y, line in enumerate(piece.sketch) for x, cell in enumerate(line)}
 
     # Blank lines are left out, so the highest board says where the top is.
@@ -178,3 +187,10 @@ if __name__ == "__main__":
 
     # First and second pieces were both drawn, slanting and not, and with a dashed section.
     assert len(seen) == 7, seen
+
+    for _ in range(20):
+        job = stock_job(rng)
+        pieces = run(job, "--svg", "end.svg").pieces
+        check_svg(job, pieces)
+        for piece in pieces:
+            check_sketch(job, piece)

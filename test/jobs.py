@@ -9,8 +9,10 @@ import subprocess
 from collections import namedtuple
 from decimal import Decimal
 
-# A log is a list of (position, counterclockwise corners).
-Job = namedtuple("Job", "log prices kerf step full_length", defaults=(15, False))
+# A log is a list of (position, counterclockwise corners). `lengths` are the stock lengths, if any.
+Job = namedtuple(
+    "Job", "log prices kerf step full_length lengths trim", defaults=(15, False, (), 0)
+)
 Price = namedtuple("Price", "thickness width min_length per_meter")
 
 # `degrees` and `area` are None for an offcut.
@@ -18,7 +20,9 @@ Report = namedtuple("Report", "summary directions pieces")
 Compared = namedtuple("Compared", "degrees count value")
 Piece = namedtuple("Piece", "start end count value heading advice degrees area cuts boards sketch")
 Cut = namedtuple("Cut", "number top bottom frees")
-Board = namedtuple("Board", "number slab thickness width length left right value bottom top")
+Board = namedtuple(
+    "Board", "number slab thickness width length start end left right value bottom top"
+)
 
 PRICES = [
     Price(10 * thickness, 10 * width, 10 * length, round(thickness * width**1.2 * rate))
@@ -128,6 +132,12 @@ def mill_job(rng):
     return Job(log, rng.sample(PRICES, len(PRICES)), rng.randint(0, 70), rng.choice([7, 15, 45]))
 
 
+def stock_job(rng):
+    """The same, sawn to stock lengths."""
+    lengths = rng.sample(range(12_000, 54_001, 6000), rng.randint(1, 5)) + [18_000]
+    return mill_job(rng)._replace(lengths=lengths, trim=rng.choice([0, 505, 1000]))
+
+
 def mm(distance):
     return str(Decimal(distance) / 10)
 
@@ -166,6 +176,8 @@ def run(job, *options):
             file.write(f"{','.join(map(mm, sizes))},{Decimal(per_meter) / 100}\n")
     command = [os.environ["PROGRAM"], "log", "--prices", "prices", "--kerf", mm(job.kerf)]
     command += ["--step", str(job.step), *["--full-length"] * job.full_length, *options]
+    if job.lengths:
+        command += ["--lengths", ",".join(map(mm, job.lengths)), "--trim", mm(job.trim)]
     done = subprocess.run(command, capture_output=True, text=True)
     if done.returncode == 2 and not done.stdout:
         raise Refused(done.stderr)
@@ -177,7 +189,7 @@ def run(job, *options):
         Compared(int(degrees), int(count), cents(value))
         for degrees, count, value in table(text, "Directions compared")
     ]
-    pieces = [read_piece(part) for part in re.split(r"^== ", text, flags=re.M)[1:]]
+    pieces = [read_piece(job, part) for part in re.split(r"^== ", text, flags=re.M)[1:]]
     return Report(text.split("\n\n")[0].splitlines(), directions, pieces)
 
 
@@ -185,7 +197,7 @@ def table(text, title):
     return [line.split() for line in text.split(title)[1].split("\n\n")[0].splitlines()[2:]]
 
 
-def read_piece(text):
+def read_piece(job, text):
     heading, rest = text.split(" ==\n")
     found = re.fullmatch(r"(\S+) to (\S+) mm: ([\d,]+) boards? worth (\S+)", heading)
     totals = tenths(found[1]), tenths(found[2]), counted(found[3]), cents(found[4])
@@ -204,6 +216,8 @@ def read_piece(text):
     # The report gives a board's height only by the cut that frees its slab.
     boards, bottoms = [], {cut.frees: cut.top for cut in cuts}
     for number, slab, *distances, value in table(rest, "Boards, with"):
+        if not job.lengths:
+            distances[3:3] = found[1], found[2]
         bottom = bottoms[int(slab)]
         heights = bottom, bottom + tenths(distances[0])
         columns = int(number), int(slab), *map(tenths, distances), cents(value)

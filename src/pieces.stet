@@ -28,6 +28,19 @@ fn Mill.stretches(
   to: Position,
   wood: Wood,
 ) -> List<Stretch> {
+  claim every stretch in result { @allows(stretch.run, from, to) }
+
+  // No run is left out, unless one that's as good is tried.
+  claim every run: Run {
+    if @allows(run, from, to) {
+      any stretch in result { stretch.run.stands_in_for(run, log) }
+    }
+  }
+
+  claim if @stock is none {
+    every stretch in result { stretch.wood == wood }
+  }
+
   stock = @stock else return [Stretch { run: Run.whole(from, to), wood }]
   runs.stretches(log, stock.early_runs(log, from, to))
 }

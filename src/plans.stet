@@ -31,6 +31,14 @@ pub fn make(log: MeasuredLog, mill: Mill, may_crosscut: Bool) -> Plan {
 
   claim every piece in result.pieces() { piece.suits(mill) }
 
+  // No board reaches into the crosscut or off the log, or is sold as longer than it's sawn.
+  claim every piece in result.pieces() {
+    every slab in piece.best.slabs {
+      log.start() <= piece.from <= slab.run.from
+        and slab.run.from + slab.run.length <= slab.run.to <= piece.to <= log.end()
+    }
+  }
+
   // Every direction is tried at full length, and the plan is never worth less than one of those.
   claim result.whole.from == log.start() and result.whole.to == log.end()
   claim result.whole.tried.map(sawing => sawing.direction) == mill.directions

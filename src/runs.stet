@@ -1,6 +1,6 @@
 // Where along the log a slab's boards lie.
 import parallel
-import ./logs { MeasuredLog }
+import ./logs { MeasuredLog, Section }
 import ./prices { Length }
 import ./units { Position }
 import ./wood { Wood }
@@ -17,6 +17,9 @@ pub data Stretch { run: Run, wood: Wood }
 pub type Stock { pub readonly lengths: List<Length>, pub readonly trim: Length }
 
 pub fn Stock.new(take lengths: List<Length>, trim: Length) -> Stock {
+  claim result.trim == trim
+  claim every length: Length { result.lengths.has(length) == (old lengths).has(length) }
+
   lengths.sort_by(length => -length)
   lengths.dedup()
   Stock { lengths, trim }
@@ -30,23 +33,72 @@ pub spec fn Stock.allows(self, run: Run, from: Int, to: Int) -> Bool {
     and run.to <= to
 }
 
+// Whether the run is the other one slid back, without passing a section or leaving one behind. It's
+// as long, and has to fit no section that the other doesn't.
+pub spec fn Run.stands_in_for(self, other: Run, log: MeasuredLog) -> Bool {
+  @length == other.length
+    and @from <= other.from
+    and @to <= other.to
+    and every section in log.sections { not (@from < section.position <= other.from) }
+}
+
 // The runs that are worth trying between two positions, longest first and then earliest first. Any
 // other could slide back to a section, or to `from`, and have no more sections to fit.
 pub fn Stock.early_runs(self, log: MeasuredLog, from: Position, to: Position) -> List<Run> {
-  var starts: List<Position> = [from]
-  for section in log.sections {
-    if section.position > from { starts.push(section.position) }
+  claim every run in result { @allows(run, from, to) }
+  claim every run: Run {
+    if @allows(run, from, to) {
+      any tried in result { tried.stands_in_for(run, log) }
+    }
   }
 
+  starts = [from] + log.sections.map(section => section.position).filter(at => at > from)
   var found = List<Run>()
-  for length in @lengths {
-    for start in starts {
+  for i, length in @lengths {
+    invariant every run in found { @allows(run, from, to) }
+    invariant every done in @lengths[..i] { has_runs(found, starts, done, @trim, to) }
+
+    for j, start in starts {
+      invariant every run in found { @allows(run, from, to) }
+      invariant every done in @lengths[..i] { has_runs(found, starts, done, @trim, to) }
+      invariant has_runs(found, starts[..j], length, @trim, to)
+
       end = start + length + @trim
       if end <= to { found.push(Run { from: start, to: end, length }) }
     }
   }
 
+  prove every run: Run {
+    if @allows(run, from, to) {
+      any tried in found { tried.stands_in_for(run, log) }
+    }
+  } by {
+    // The run slides back to the latest start that isn't after its own.
+    if starts.filter(start => start <= run.from).max() is some(start) {
+      prove every section in log.sections {
+        section.position <= from or starts.has(section.position)
+      }
+
+      prove Run { from: start, to: start + run.length + @trim, length: run.length }.stands_in_for(
+        run, log,
+      )
+    }
+  }
+
   found
+}
+
+// Whether there's a run of this length from each start that leaves room for one.
+spec fn has_runs(
+  runs: [Run],
+  starts: [Position],
+  length: Length,
+  trim: Length,
+  to: Position,
+) -> Bool {
+  every from in starts {
+    if from + length + trim <= to { runs.has(Run { from, to: from + length + trim, length }) }
+  }
 }
 
 // The runs that end at a section. Any other could slide on to one, and have no more sections to
@@ -65,20 +117,35 @@ pub fn Stock.late_runs(self, log: MeasuredLog) -> List<Run> {
   found
 }
 
-// Finds the wood along each run. Any sections in a row are covered by two blocks, which may
-// overlap, whose size is a power of two. So the blocks of each size are only worked out once.
+// Finds the wood along each run.
 pub fn stretches(log: MeasuredLog, runs: [Run]) -> List<Stretch> {
-  var blocks: List<List<Wood>> = [parallel.map(log.sections, section => Wood.of(section.outline))]
-  while 1 << blocks.size <= log.sections.size {
-    (halves, half) = (blocks[blocks.size - 1], 1 << (blocks.size - 1))
+  claim result.size == runs.size and every i, run in runs { result[i].run == run }
+
+  blocks = Blocks(log.sections)
+  parallel.map(runs, run => Stretch {
+    run,
+    wood: blocks.wood_of(log.first_limiting(run.from), log.last_limiting(run.to) + 1),
+  })
+}
+
+// The wood of each section, of each two in a row, of each four, and so on. Any sections in a row
+// are covered by two of these blocks, which may overlap.
+data Blocks { levels: List<List<Wood>> }
+
+fn Blocks.new(sections: [Section]) -> Blocks {
+  var levels: List<List<Wood>> = [parallel.map(sections, section => Wood.of(section.outline))]
+  while 1 << levels.size <= sections.size {
+    (halves, half) = (levels[levels.size - 1], 1 << (levels.size - 1))
     doubled = parallel.filled_by(halves.size - half, i => halves[i].shared_with(halves[i + half]))
-    blocks.push(doubled)
+    levels.push(doubled)
   }
 
-  parallel.map(runs, run => {
-    (first, end) = (log.first_limiting(run.from), log.last_limiting(run.to) + 1)
-    var level = 0
-    while 2 << level <= end - first { level += 1 }
-    Stretch { run, wood: blocks[level][first].shared_with(blocks[level][end - (1 << level)]) }
-  })
+  Blocks { levels }
+}
+
+// The wood that the sections with indexes in first..end share.
+fn Blocks.wood_of(self, first: Int, end: Int) -> Wood {
+  var level = 0
+  while 2 << level <= end - first { level += 1 }
+  @levels[level][first].shared_with(@levels[level][end - (1 << level)])
 }

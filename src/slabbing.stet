@@ -6,7 +6,7 @@ import ./edging { Board, Edger, Kerf }
 import ./prices { Dimension, Length, Offer, Price }
 import ./profiles { Profile }
 import ./runs { Run, Stretch }
-import ./yields { Yield, Yields }
+import ./yields { Column, Yield, Yields, room_width }
 
 // `bottom` is a height in the turned log, and the boards run from left to right.
 pub data Slab { bottom: Int, thickness: Dimension, run: Run, boards: List<Board> }
@@ -23,19 +23,19 @@ pub spec fn are_spaced(slabs: [Slab], kerf: Int) -> Bool {
   }
 }
 
-// Whether each board has the best price that its size and its slab's length earn.
 pub spec fn have_best_prices(slabs: [Slab], price_list: [Price]) -> Bool {
-  every slab in slabs {
-    every board in slab.boards {
-      offer = Offer { thickness: slab.thickness, width: board.width, value: board.value }
-      prices.is_best_price(price_list, offer, slab.run.length)
-    }
+  every slab in slabs { has_best_prices(slab, price_list) }
+}
+
+// Whether each board has the best price that its size and the slab's length earn.
+pub spec fn has_best_prices(slab: Slab, price_list: [Price]) -> Bool {
+  every board in slab.boards {
+    offer = Offer { thickness: slab.thickness, width: board.width, value: board.value }
+    prices.is_best_price(price_list, offer, slab.run.length)
   }
 }
 
-// Whether these slabs and boards are one way to saw the stretches. They're a blade apart, and each
-// slab has the run of some stretch. Its boards are in that stretch's wood at both of their faces,
-// and each has the value of some offer for its length.
+// Whether these slabs and boards are one way to saw the stretches.
 pub spec fn could_be_sawn(
   slabs: [Slab],
   stretches: [Stretch],
@@ -44,12 +44,20 @@ pub spec fn could_be_sawn(
   kerf: Int,
 ) -> Bool {
   are_spaced(slabs, kerf) and every slab in slabs {
-    any stretch in stretches {
-      slab.run == stretch.run
-        and is_in_wood(slab, Profile(stretch.wood, direction))
-        and is_offered(slab, prices.offers(price_list, stretch.run.length))
-    }
+    any stretch in stretches { could_come_from(slab, stretch, direction, price_list) }
   }
+}
+
+// Whether each board is in the stretch's wood at both of its faces, and has the value of some offer
+// for the stretch's length.
+pub spec fn could_come_from(
+  slab: Slab,
+  stretch: Stretch,
+  direction: Direction,
+  price_list: [Price],
+) -> Bool {
+  is_in_wood(slab, Profile(stretch.wood, direction))
+    and is_offered(slab, prices.offers(price_list, stretch.run.length))
 }
 
 pub spec fn is_offered(slab: Slab, offers: [Offer]) -> Bool {
@@ -79,6 +87,15 @@ pub type Slabber {
   thicknesses: List<Dimension>,
   edgers: Map<Length, List<Edger>>,
 }
+  claim every stretch in @stretches {
+    @edgers.has(stretch.run.length)
+      and are_made_from(
+        @edgers[stretch.run.length],
+        prices.offers(@price_list, stretch.run.length),
+        @thicknesses,
+        @kerf,
+      )
+  }
 
 // Where a slab would be worth the same from several of the stretches, it gets the first of them.
 pub fn Slabber.new(take stretches: List<Stretch>, price_list: [Price], kerf: Kerf) -> Slabber {
@@ -87,17 +104,34 @@ pub fn Slabber.new(take stretches: List<Stretch>, price_list: [Price], kerf: Ker
   lengths = Set.of(stretches.map(stretch => stretch.run.length))
   var thicknesses = List<Dimension>()
   for length in lengths {
-    for offer in prices.offers(price_list, length) { thicknesses.push_unique(offer.thickness) }
+    invariant every done in lengths {
+      _rest.has(done) or are_among(prices.offers(price_list, done), thicknesses)
+    }
+
+    add_thicknesses(edit thicknesses, prices.offers(price_list, length))
   }
 
   max_room = stretches.map(stretch => stretch.wood.max_width()).max() else 0
   var edgers = Map<Length, List<Edger>>()
   for length in lengths {
+    invariant every done in lengths {
+      _rest.has(done)
+        or (edgers.has(done)
+          and are_made_from(edgers[done], prices.offers(price_list, done), thicknesses, kerf))
+    }
+
     offers = prices.offers(price_list, length)
     edgers[length] = thicknesses.map(thickness => Edger(thickness, offers, kerf, max_room))
   }
 
   Slabber { stretches, price_list, kerf, thicknesses, edgers }
+}
+
+fn add_thicknesses(edit thicknesses: List<Dimension>, offers: [Offer]) {
+  claim are_among(offers, thicknesses)
+  claim every thickness in old thicknesses { thicknesses.has(thickness) }
+
+  for offer in offers { thicknesses.push_unique(offer.thickness) }
 }
 
 // The most valuable slabs that fit. Of those, it finds the ones that take the fewest cuts.
@@ -114,7 +148,20 @@ pub fn Slabber.saw(self, direction: Direction) -> List<Slab> {
   }
 
   var yields = @no_yields(direction)
-  for source in 0..@stretches.size { @try_stretch(edit yields, source, direction) }
+  for source in 0..@stretches.size {
+    invariant @has_tried(yields, source, direction)
+
+    @try_stretch(edit yields, source, direction)
+  }
+
+  prove every rival: List<Slab> {
+    if could_be_sawn(rival, @stretches, direction, @price_list, @kerf) {
+      suits_yields(rival, yields, @kerf)
+    }
+  } by {
+    yields_are_enough(self, rival, yields, direction)
+  }
+
   @center(stack_slabs(yields, @kerf), yields, direction)
 }
 
@@ -130,11 +177,15 @@ pub fn Slabber.running_values(self, direction: Direction) -> List<Int> {
 }
 
 fn Slabber.no_yields(self, direction: Direction) -> Yields {
+  claim @has_tried(result, 0, direction)
+
   (bottom, size) = profiles.rows_around(@stretches.map(stretch => stretch.wood), direction)
   Yields(@thicknesses, bottom, size)
 }
 
 fn Slabber.try_stretch(self, edit yields: Yields, source: Int, direction: Direction) {
+  claim if @has_tried(old yields, source, direction) { @has_tried(yields, source + 1, direction) }
+
   stretch = @stretches[source]
   yields.try_run(source, Profile(stretch.wood, direction), @edgers[stretch.run.length])
 }
@@ -157,12 +208,43 @@ fn Stack.beats(self, other: Stack) -> Bool {
 // Works up the rows, finding the best stack that ends at or below each. Then it reads the best of
 // all back from the top down.
 fn stack_slabs(yields: Yields, kerf: Kerf) -> List<Place> {
+  claim are_stacked(result, yields, kerf)
+  claim every rival: List<Slab> {
+    if suits_yields(rival, yields, kerf) { worth(rival) <= placed_worth(result, yields) }
+  }
+
   var stacks = List<Stack>(), top_columns = List<Int>(), best = no_slabs
   stacks.reserve(yields.size)
   top_columns.reserve(yields.size)
   for top in 0..yields.size {
+    invariant stacks.size == top and (best.top else 0) <= top
+    invariant every row, stack in stacks { (stack.top else 0) <= row }
+    invariant top_columns.size == top and best.value == value_at(stacks, top - 1)
+    invariant never_fall(stacks)
+
+    // No slab could improve on the stack of a lower row.
+    invariant every row in 0..top {
+      every column in yields.columns { is_unbeaten(stacks[row].value, row, column, stacks, kerf) }
+    }
+
+    // Each stack's value is that of real slabs.
+    invariant is_built(best, stacks, top_columns, yields, kerf)
+    invariant every stack in stacks { is_built(stack, stacks, top_columns, yields, kerf) }
+
     var here = no_slabs, top_column = 0
     for index, column in yields.columns {
+      invariant every done in yields.columns[..index] {
+        is_unbeaten(max(here.value, best.value), top, done, stacks, kerf)
+      }
+
+      invariant if here.top is some(end) {
+        end == top
+          and 0 <= top_column < yields.columns.size
+          and tops_with(here.value, top, yields.columns[top_column], stacks, kerf)
+      } else {
+        here == no_slabs
+      }
+
       row = top - column.thickness
       if row < 0 { continue }
       value = column.rows[row].value
@@ -178,8 +260,23 @@ fn stack_slabs(yields: Yields, kerf: Kerf) -> List<Place> {
     if with_gap.beats(best) { best = with_gap }
   }
 
+  prove every rival: List<Slab> {
+    if suits_yields(rival, yields, kerf) { worth(rival) <= best.value }
+  } by {
+    nothing_beats(stacks, rival, stacks.size - 1, yields, kerf)
+  }
+
   var places = List<Place>(), rest = best
   while rest.top is some(top) {
+    // What's left of the stack ends at least a blade below every slab that's been placed.
+    invariant if rest.top is some(next) {
+      every place in places { next + kerf <= place.row }
+    }
+
+    invariant are_stacked(places, yields, kerf)
+    invariant is_built(rest, stacks, top_columns, yields, kerf)
+    invariant placed_worth(places, yields) + rest.value == best.value
+
     row = top - yields.columns[top_columns[top]].thickness
     places.push(Place { row, column: top_columns[top] })
     rest = stack_below(stacks, row, kerf)
@@ -209,22 +306,59 @@ fn Slabber.center(
   yields: Yields,
   direction: Direction,
 ) -> List<Slab> {
+  proved require @has_tried(yields, @stretches.size, direction)
+    and are_stacked(places, yields, @kerf)
+  claim are_spaced(result, @kerf) and have_best_prices(result, @price_list)
+  claim every slab in result {
+    any stretch in @stretches { slab.run == stretch.run }
+  }
+
+  claim worth(result) >= placed_worth(old places, yields)
+
   // There may be thousands of stretches, so only those that are used have their profiles kept.
   var used = Map<Int, Profile>()
   loop {
-    for place in places {
-      source = place.yield_in(yields).source
-      if not used.has(source) { used[source] = Profile(@stretches[source].wood, direction) }
-    }
+    invariant @are_profiles(used, direction) and are_stacked(places, yields, @kerf)
+    invariant placed_worth(places, yields) >= placed_worth(old places, yields)
 
+    @add_profiles(edit used, places, yields, direction)
     picks = places.map(place => @pick(place, yields, used))
     lift = (leeway(picks, 1, used, @kerf) - leeway(picks, -1, used, @kerf)).floor_div(2)
-    if lift == 0 { return picks.map(pick => @lay_out(pick, used[pick.source])) }
-    places = places.map(place => Place { ..place, row: place.row + lift })
+    if lift == 0 {
+      slabs = picks.map(pick => @lay_out(pick, used[pick.source]))
+      proof same_slabs(self, slabs, picks, places, yields, used, direction)
+      return slabs
+    }
+
+    moved = places.map(place => Place { ..place, row: place.row + lift })
+    prove every i in 0..places.size { places[i].worth(yields) <= moved[i].worth(yields) } by {
+      moving_loses_nothing(self, picks[i], places[i], moved[i], yields, direction)
+    }
+
+    places = moved
+  }
+}
+
+fn Slabber.add_profiles(
+  self,
+  edit used: Map<Int, Profile>,
+  places: [Place],
+  yields: Yields,
+  direction: Direction,
+) {
+  proved require @are_profiles(used, direction)
+  claim @are_profiles(used, direction)
+
+  for place in places {
+    source = place.yield_in(yields).source
+    if not used.has(source) { used[source] = Profile(@stretches[source].wood, direction) }
   }
 }
 
 fn Slabber.pick(self, place: Place, yields: Yields, used: Map<Int, Profile>) -> Pick {
+  claim used.has(result.source)
+  claim @is_pick_for(result, place, yields, used[result.source])
+
   source = place.yield_in(yields).source
   edger = @edgers[@stretches[source].run.length][place.column]
   profile = used[source]
@@ -234,6 +368,8 @@ fn Slabber.pick(self, place: Place, yields: Yields, used: Map<Int, Profile>) -> 
 }
 
 fn Slabber.lay_out(self, pick: Pick, profile: Profile) -> Slab {
+  claim @is_slab_for(result, pick, profile)
+
   Slab {
     bottom: profile.bottom + pick.row,
     thickness: pick.thickness,

@@ -5,7 +5,7 @@ import ./prices { Dimension }
 import ./profiles { Profile }
 
 // `source` says which run gives the value, or is -1 if none gives any.
-pub data Yield { value: Int, source: Int }
+pub data Yield { value: Int where it >= 0, source: Int }
 
 // The yield of a slab of one thickness, for each row that its bottom could be at.
 pub data Column { thickness: Dimension, rows: List<Yield> }
@@ -19,6 +19,11 @@ pub type Yields {
   claim every column in @columns { column.rows.size == @size }
 
 pub fn Yields.new(thicknesses: [Dimension], bottom: Int, size: Size) -> Yields {
+  claim result.columns.size == thicknesses.size
+  claim every i, column in result.columns {
+    column.thickness == thicknesses[i] and every cell in column.rows { cell.value == 0 }
+  }
+
   Yields {
     bottom,
     size,
@@ -38,15 +43,99 @@ pub fn Yields.spans(self, profile: Profile) -> Bool {
 // Tries a run's wood, with an edger for each column. A tie goes to the run that was tried first.
 pub fn Yields.try_run(edit self, source: Int, profile: Profile, edgers: [Edger]) {
   require @spans(profile), edgers.size == @columns.size
+  claim @bottom == old @bottom and @size == old @size and @columns.size == old @columns.size
+  claim every i, column in @columns {
+    column.thickness == (old @columns)[i].thickness
+      and is_improved(
+        column.rows,
+        (old @columns)[i].rows,
+        profile.bottom - @bottom,
+        source,
+        profile,
+        edgers[i],
+      )
+  }
 
   for i, edger in edgers {
+    invariant @columns.size == old @columns.size
+    invariant every j in i..@columns.size { @columns[j] == (old @columns)[j] }
+    invariant every j in 0..i {
+      @columns[j].thickness == (old @columns)[j].thickness
+        and is_improved(
+          @columns[j].rows,
+          (old @columns)[j].rows,
+          profile.bottom - @bottom,
+          source,
+          profile,
+          edgers[j],
+        )
+    }
+
     improve(edit @columns[i].rows, profile.bottom - @bottom, source, profile, edger)
   }
 }
 
+// The room that a slab has at this row of the profile, or 0 if it reaches beyond the profile.
+pub spec fn room_width(profile: Profile, row: Int, thickness: Dimension) -> Int {
+  if row < 0 or row + thickness >= profile.rows.size { return 0 }
+  (lower, upper) = (profile.rows[row], profile.rows[row + thickness])
+  min(lower.right, upper.right) - max(lower.left, upper.left)
+}
+
+// Whether each row is the better of what it was, and what the edger gets from the profile there.
+pub spec fn is_improved(
+  rows: [Yield],
+  earlier: [Yield],
+  offset: Int,
+  source: Int,
+  profile: Profile,
+  edger: Edger,
+) -> Bool {
+  rows.size == earlier.size and every at in 0..rows.size {
+    is_better_of(
+      rows[at],
+      earlier[at],
+      source,
+      edger,
+      room_width(profile, at - offset, edger.thickness),
+    )
+  }
+}
+
+pub spec fn is_better_of(
+  cell: Yield,
+  earlier: Yield,
+  source: Int,
+  edger: Edger,
+  room: Int,
+) -> Bool {
+  edger.covers(room)
+    and if edger.most(room) > earlier.value {
+      cell.value == edger.most(room) and cell.source == source
+    } else {
+      cell == earlier
+    }
+}
+
 // The profile's first row is at `offset` in the rows.
 fn improve(edit rows: [Yield], offset: Int, source: Int, profile: Profile, edger: Edger) {
+  claim is_improved(rows, old rows, offset, source, profile, edger)
+
   for row in 0..profile.rows.size - edger.thickness {
+    invariant every at in 0..rows.size {
+      if at < offset + row {
+        is_better_of(
+          rows[at],
+          (old rows)[at],
+          source,
+          edger,
+          room_width(profile, at - offset, edger.thickness),
+        )
+      } else {
+        rows[at] == (old rows)[at]
+      }
+    }
+
     value = edger.value(profile.room(row, edger.thickness).width())
     if value > rows[offset + row].value { rows[offset + row] = Yield { value, source } }
   }

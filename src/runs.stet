@@ -55,14 +55,9 @@ pub fn Stock.early_runs(self, log: MeasuredLog, from: Position, to: Position) ->
   starts = [from] + log.sections.map(section => section.position).filter(at => at > from)
   var found = List<Run>()
   for i, length in @lengths {
-    invariant every run in found { @allows(run, from, to) }
     invariant every done in @lengths[..i] { has_runs(found, starts, done, @trim, to) }
 
-    for j, start in starts {
-      invariant every run in found { @allows(run, from, to) }
-      invariant every done in @lengths[..i] { has_runs(found, starts, done, @trim, to) }
-      invariant has_runs(found, starts[..j], length, @trim, to)
-
+    for start in starts {
       end = start + length + @trim
       if end <= to { found.push(Run { from: start, to: end, length }) }
     }

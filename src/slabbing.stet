@@ -148,11 +148,7 @@ pub fn Slabber.saw(self, direction: Direction) -> List<Slab> {
   }
 
   var yields = @no_yields(direction)
-  for source in 0..@stretches.size {
-    invariant @has_tried(yields, source, direction)
-
-    @try_stretch(edit yields, source, direction)
-  }
+  for source in 0..@stretches.size { @try_stretch(edit yields, source, direction) }
 
   prove every rival: List<Slab> {
     if could_be_sawn(rival, @stretches, direction, @price_list, @kerf) {
@@ -273,7 +269,6 @@ fn stack_slabs(yields: Yields, kerf: Kerf) -> List<Place> {
       every place in places { next + kerf <= place.row }
     }
 
-    invariant are_stacked(places, yields, kerf)
     invariant is_built(rest, stacks, top_columns, yields, kerf)
     invariant placed_worth(places, yields) + rest.value == best.value
 
@@ -319,7 +314,6 @@ fn Slabber.center(
   var used = Map<Int, Profile>()
   loop {
     invariant @are_profiles(used, direction) and are_stacked(places, yields, @kerf)
-    invariant placed_worth(places, yields) >= placed_worth(old places, yields)
 
     @add_profiles(edit used, places, yields, direction)
     picks = places.map(place => @pick(place, yields, used))

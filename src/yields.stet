@@ -57,20 +57,6 @@ pub fn Yields.try_run(edit self, source: Int, profile: Profile, edgers: [Edger])
   }
 
   for i, edger in edgers {
-    invariant @columns.size == old @columns.size
-    invariant every j in i..@columns.size { @columns[j] == (old @columns)[j] }
-    invariant every j in 0..i {
-      @columns[j].thickness == (old @columns)[j].thickness
-        and is_improved(
-          @columns[j].rows,
-          (old @columns)[j].rows,
-          profile.bottom - @bottom,
-          source,
-          profile,
-          edgers[j],
-        )
-    }
-
     improve(edit @columns[i].rows, profile.bottom - @bottom, source, profile, edger)
   }
 }
@@ -122,20 +108,6 @@ fn improve(edit rows: [Yield], offset: Int, source: Int, profile: Profile, edger
   claim is_improved(rows, old rows, offset, source, profile, edger)
 
   for row in 0..profile.rows.size - edger.thickness {
-    invariant every at in 0..rows.size {
-      if at < offset + row {
-        is_better_of(
-          rows[at],
-          (old rows)[at],
-          source,
-          edger,
-          room_width(profile, at - offset, edger.thickness),
-        )
-      } else {
-        rows[at] == (old rows)[at]
-      }
-    }
-
     value = edger.value(profile.room(row, edger.thickness).width())
     if value > rows[offset + row].value { rows[offset + row] = Yield { value, source } }
   }

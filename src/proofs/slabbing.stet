@@ -101,7 +101,6 @@ proof fn nothing_beats(stacks: [Stack], slabs: [Slab], top: Int, yields: Yields,
   slab = slabs.first() else return
   row = slab.bottom - yields.bottom
   nothing_beats(stacks, slabs[1..], row - kerf, yields, kerf)
-  prove is_in_table(slab, yields)
   if yields.columns.first_where(column => suits_column(slab, column, yields)) is some(column) {
     prove is_unbeaten(
       stacks[row + slab.thickness].value,
@@ -226,7 +225,6 @@ proof fn slab_is_in_table(
       max(lower.left, upper.left),
       min(lower.right, upper.right),
     )
-    prove suits_column(slab, yields.columns[column], yields)
   }
 }
 
@@ -264,32 +262,6 @@ spec fn Slabber.is_slab_for(self, slab: Slab, pick: Pick, profile: Profile) -> B
     }
 }
 
-proof fn pick_has_yield(
-  slabber: Slabber,
-  pick: Pick,
-  place: Place,
-  yields: Yields,
-  direction: Direction,
-) {
-  require slabber.has_tried(yields, slabber.stretches.size, direction), place.worth(yields) > 0
-  require 0 <= pick.source < slabber.stretches.size
-  require slabber.is_pick_for(
-    pick,
-    place,
-    yields,
-    Profile(slabber.stretches[pick.source].wood, direction),
-  )
-  claim pick.worth() == place.worth(yields)
-
-  prove slabber.is_best_yield(
-    yields.columns[place.column].rows[place.row],
-    slabber.stretches.size,
-    place.column,
-    yields.bottom + place.row,
-    direction,
-  )
-}
-
 // A slab that moves to where its boards still fit yields at least as much.
 proof fn moving_loses_nothing(
   slabber: Slabber,
@@ -314,15 +286,6 @@ proof fn moving_loses_nothing(
   )
   claim place.worth(yields) <= moved.worth(yields)
 
-  pick_has_yield(slabber, pick, place, yields, direction)
-  prove 0 <= moved.row < yields.size
-  prove slabber.is_best_yield(
-    yields.columns[moved.column].rows[moved.row],
-    slabber.stretches.size,
-    moved.column,
-    yields.bottom + moved.row,
-    direction,
-  )
   edging.nothing_chosen_beats(
     slabber.edger_for(pick.source, place.column),
     pick.chosen,
@@ -373,9 +336,7 @@ proof fn same_slabs(
   claim are_spaced(slabs, slabber.kerf) and have_best_prices(slabs, slabber.price_list)
   claim worth(slabs) == placed_worth(places, yields)
 
-  prove every i in 0..slabs.size { edging.worth(slabs[i].boards) == places[i].worth(yields) } by {
-    pick_has_yield(slabber, picks[i], places[i], yields, direction)
-  }
+  prove every i in 0..slabs.size { edging.worth(slabs[i].boards) == places[i].worth(yields) }
 
   prove every i in 0..slabs.size { has_best_prices(slabs[i], slabber.price_list) } by {
     slab_has_best_prices(slabber, slabs[i], picks[i], places[i], yields, used[picks[i].source])

@@ -1,7 +1,29 @@
 import ./directions { Degrees }
-import ./prices { Offer }
+import ./prices { Length, Offer }
 import ./profiles { Span }
-import ./samples { Gap, Shape, common_wood, is_wood, model_edging, outlines_along, short_log }
+import ./samples {
+  Gap, Shape, common_wood, is_wood, log_of, model_edging, outlines_along, rectangle, short_log,
+}
+
+// The run and the boards of the one slab in a 2 m log that's twice as wide in its second half.
+fn docked_from_step(lengths: List<Length>, narrow_price: Int, wide_price: Int) -> (Run, List<Int>) {
+  (narrow, wide) = (rectangle(0, 0, 50, 10), rectangle(0, 0, 100, 10))
+  log = log_of([(0, narrow), (10_000, wide), (20_000, wide)])
+  price_list = [
+    Price { thickness: 10, width: 50, min_length: 1, cents_per_meter: narrow_price },
+    Price { thickness: 10, width: 100, min_length: 1, cents_per_meter: wide_price },
+  ]
+
+  mill = Mill { prices: price_list, kerf: 3, directions: [Direction(0)], stock: Stock(lengths, 0) }
+  slab = saw(log, mill, 0, 20_000, common_wood([narrow])).best.slabs[0]
+  (slab.run, slab.boards.map(board => Int(board.width)))
+}
+
+test "a slab's tie goes to the longest length or the earliest start before the widest board" {
+  expect docked_from_step([10_000, 20_000], 100, 200) == (Run.whole(0, 20_000), [50])
+  expect docked_from_step([10_000, 20_000], 100, 201) == (Run.whole(10_000, 20_000), [100])
+  expect docked_from_step([10_000], 100, 100) == (Run.whole(0, 10_000), [50])
+}
 
 // No sample reaches this far from the axis.
 const reach = 36
@@ -106,7 +128,7 @@ test "slabs are docked for the most value, with ties and spare wood as the rules
     thickness: 10 + thickness / 2 * 5,
     width: 13 + 5 * width,
     min_length: 1 + length,
-    cents_per_meter: 2500 * (1 + price),
+    cents_per_meter: 1500 * (1 + price),
   })
 
   lengths: List<Int> = extra_lengths.map(extra => 2 + extra)

@@ -1,5 +1,6 @@
-// Why no other slabs are worth more. Each stack is worth at least as much as any slab that ends at
-// its row, together with the stack below that slab, and some such slab does give it its value.
+// Why no other slabs are worth more. No slab of any stretch is worth more than the table of yields
+// says. Each stack is worth at least as much as any yield that ends at its row, together with the
+// stack below that, and some such yield does give it its value. Centering loses none of that.
 part of slabbing
 
 spec fn Pick.fits(self, row: Int, profile: Profile, kerf: Int) -> Bool {

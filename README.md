@@ -2,7 +2,7 @@
 
 Finds the wood common to a log's measured cross sections, and chooses the parallel saw cuts that
 yield the most valuable boards. It compares several sawing directions, and cutting the log in two
-first. The sawyer gets blade positions, a board list and an end view.
+first, and can saw to stock lengths. The sawyer gets blade positions, a board list and an end view.
 
     stet build -o tmp/sawplan
     tmp/sawplan examples/crooked.txt --prices examples/prices.csv --kerf 3.2 --svg tmp/end-view.svg
@@ -19,6 +19,8 @@ The report begins:
 | `--kerf MM` | The width of the blade's cut. Required. |
 | `--step DEGREES` | Try directions this far apart, from 0 up to 180. It's 15 by default. |
 | `--full-length` | Never cut the log in two. |
+| `--lengths MM,MM` | Saw to these stock lengths, each 100 to 100000, in any order. |
+| `--trim MM` | The extra length for squaring a board's ends, both together: 0 (the default) to 1000. It needs `--lengths`. |
 | `--svg FILE` | Save a drawing to scale. The report always has a sketch in characters. |
 
 It exits with 0 after a report, even one that says that no board fits, with 2 for a bad option or
@@ -67,6 +69,40 @@ axis, or left of it.
 A piece that ends between two sections has to fit the one beyond its end too. The SVG draws that
 section dashed, and gives its position in the caption.
 
+## Stock lengths
+Without `--lengths`, every board is as long as its piece. With it, each slab is docked to one *run*,
+which is a stock length plus the trim, and is then edged. A run can be anywhere in its piece, so an
+outer slab that's only good for part of the log still gives shorter boards.
+
+    tmp/sawplan examples/crooked.txt --prices examples/prices.csv --kerf 3.2 \
+      --lengths 1800,2400,3000,3600,4200 --trim 50
+
+This leaves the log whole, for 7 boards worth 130.68. `length` is the stock length, and `from` and
+`to` are the run's ends, as positions along the log:
+
+    board  slab  thickness  width  length  from    to    left  right  value
+        1     1         25    100    4200     0  4250   -62.7   37.3   5.46
+        2     2         50    200    4200     0  4250  -108.1   91.9  31.08
+        3     3         50    200    4200     0  4250   -95.5  104.5  31.08
+        4     4         50    200    4200     0  4250   -81.7  118.3  31.08
+        5     5         50    200    3600     0  3650  -102.1   97.9  23.04
+        6     6         25    150    3000   800  3850   -76.9   73.1   6.60
+        7     7         25    100    1800   800  2650   -70.9   29.1   2.34
+
+- A board has to fit only the sections along its run, trim included, and the one beyond each end
+  that falls between two. So a piece may yield boards even if its sections share no wood. Docking
+  needs no room for the blade.
+- A board is priced at its stock length. The trim earns nothing, and doesn't count toward a
+  `min_length`. If no run yields a board, the report says that no board can be sawn.
+- Slabs, runs and boards are chosen together, for the most value. "Full length" means no crosscut,
+  and allows short runs. The log is cut in two only if that's worth more, and then in exactly the
+  best place.
+- If a slab is worth the same several ways, it gets the longest stock length, then the earliest
+  start, then the widest boards. Spare wood is shared evenly, measured along each slab's own run.
+- The area, the sketch's dots and the SVG's brown wood are still what the whole piece's sections
+  share, so a shorter board may reach outside them. The SVG's labels add the stock length, as in
+  "7: 25 × 100 × 1800".
+
 ## How sure it is
 **Proved** of every plan that's made:
 - It's made from the log and the whole price list that were read, and the blade that was given. The
@@ -78,11 +114,14 @@ section dashed, and gives its position in the caption.
 - The log is cut in two only if that's allowed, and is worth more than each full-length plan found.
   No plan is worth less than one of those, and there's one for each direction.
 - Every board is a size on the price list, and gets the best price that its length earns.
+- Every slab's run is within its piece. It's a stock length plus the trim, or without `--lengths`
+  the whole piece.
 - The blade positions cut both faces of every slab, and none runs through a slab.
-- No other slabs and boards on the grid, in any direction that's tried, are worth more for a piece
-  or for the whole log. This takes the program's measure of the wood as given: which sections limit
-  a piece, what's given up for their dents, what they have in common, and how wide that is at each
-  height. Those are only tested.
+- No other slabs and boards on the grid, in any direction and any runs that are tried, are worth
+  more for a piece or for the whole log. For every run that isn't tried, one is that has the same
+  length and no more sections to fit. This takes the program's measure of the wood as given: which
+  sections limit a run, what's given up for their dents, what they have in common, and how wide that
+  is at each height. Those are only tested.
 - If a crosscut is allowed and the log is at least as long as the blade is wide, one is tried. That
   it's in the best place is only tested.
 
@@ -90,27 +129,30 @@ The proofs begin with the numbers that were read, and end with the plan that's h
 and the drawing. They don't show that a run ends with a plan, and not with a crash.
 
 **Checked on every run,** in exact arithmetic, before anything is printed: every board is inside
-every section along its length as it was measured, dents and all, and inside the next one if it ends
+every section along its run as it was measured, dents and all, and inside the next one if it ends
 between two. The program would stop if one weren't. It's proved that the check is made, and that it
 covers every point of a board. For an outline with dents, "inside" means that the outline goes round
 each point within the board's edges.
 
 **Only tested:**
 - The measure of the wood, the place of the crosscut, how ties are settled, and that spare wood is
-  shared evenly. Each is compared with a slow model, on small logs. The crosscut may miss the best
-  place by up to a cent a board.
-- Reading the files, and that each direction is within 0.0001 degrees of its printed angle.
+  shared evenly. Each is compared with a slow model, on small logs. Without `--lengths`, the
+  crosscut may miss the best place by up to a cent a board.
+- Reading the files and the options, and that each direction is within 0.0001 degrees of its printed
+  angle.
 - Which outlines are accepted, the corner that a refusal names, and how much a dent costs.
 - That `--svg` never replaces an input, and the exit codes.
 - What's printed and drawn. Four scripts run the built program, with geometry of their own:
-  - test/audit.py checks printed boards, blades and values against the log and the price list,
+  - test/audit.py checks printed boards, runs, blades and values against the log and the price list,
     including the section beyond a board's end.
-  - test/best.py searches for a better plan than the printed one. It tries every crosscut only on
-    logs a few millimeters long. On logs of real size, it takes the printed crosscut as given.
+  - test/best.py searches for a better plan than the printed one. It tries every run, but every
+    crosscut only on logs a few millimeters long, or up to 350 mm with stock lengths. On logs of
+    real size, it takes the printed crosscut as given.
   - test/drawings.py compares the SVG's boards, blades and outlines with the report and the log, to
     0.03 pixels, and the sketch to within about two characters.
   - test/dents.py gives it rounded, notched and crossed outlines, and checks each refusal, or else
     the boards, the value of each piece, its area and the outlines that are drawn.
 
 On four cores, a log of 20 sections takes about 0.1 s, and one of 600 detailed sections about 3 s.
-`--step 1` takes about 15 times as long.
+With eight stock lengths, 50 sections take under a second, 300 detailed ones 2 to 8 s, and 3,000
+about a minute. The time grows with the number of lengths. `--step 1` takes about 15 times as long.

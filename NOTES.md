@@ -22,9 +22,9 @@ None.
   of the angle that's printed, and is exact at 0 and 90.
 - A board's thickness is its slab's. To allow 100 mm slabs edged into 50 mm boards, list 100 by 50.
 - A board may touch an outline. Nothing is allowed for bark, shrinkage or measuring error.
-- A board's value is rounded down to a cent, and the best price that its length earns is used. Without
-  `--lengths`, the search for a crosscut ignores that rounding, so it may miss the best by up to a
-  cent a board.
+- A board's value is rounded down to a cent, and the best price that its length earns is used.
+  Without `--lengths`, the search for a crosscut ignores that rounding, so it may miss the best by
+  up to a cent a board.
 - A crosscut takes the blade's width and costs nothing else. It may fall between sections, and may
   leave one piece as an offcut with no boards.
 - Ties go to the full-length log, the earliest crosscut, the lowest angle, the fewest slab cuts and

@@ -118,10 +118,10 @@ This leaves the log whole, for 7 boards worth 130.68. `length` is the stock leng
   the whole piece.
 - The blade positions cut both faces of every slab, and none runs through a slab.
 - No other slabs and boards on the grid, in any direction and any runs that are tried, are worth
-  more for a piece or for the whole log. For every run that isn't tried, one is that has the same
-  length and no more sections to fit. This takes the program's measure of the wood as given: which
-  sections limit a run, what's given up for their dents, what they have in common, and how wide that
-  is at each height. Those are only tested.
+  more for a piece or for the whole log. A run is only skipped for one of the same length that has
+  no more sections to fit. This takes the program's measure of the wood as given: which sections
+  limit a run, what's given up for their dents, what they have in common, and how wide that is at
+  each height. Those are only tested.
 - If a crosscut is allowed and the log is at least as long as the blade is wide, one is tried. That
   it's in the best place is only tested.
 

@@ -1,20 +1,26 @@
 # Notes
 
 ## Open questions
-None.
+- **Should `--cut-at` cut the log even when that loses money or breaks even?** The ticket says that
+  it "puts the crosscut at that position", but doesn't lift rule 3, which is from SPEC.md, and the
+  cut pays in all of its cases. So rule 3 stands: such a log is sawn at full length, and the report
+  says what the two pieces would be worth. To cut out a ring of knots at a loss, rule 3 would need
+  an exception.
 
 ## Rules that must always hold
 1. Every board lies inside every measured section along its length, as it was measured, dents and
    all. With `--lengths`, that goes for its whole run, trim included, which is within its piece.
 2. Neighboring boards are at least the blade's width apart: side by side, slab to slab, and end to
    end.
-3. The log is shortened only when that's worth more than the best full-length plan found.
+3. The log is shortened only when that's worth more than the best full-length plan found, even with
+   `--cut-at`.
 4. Every board is a size on the price list, is long enough to sell, and is valued at its price. With
    `--lengths`, it's a stock length, and the trim earns nothing and counts toward no minimum.
 5. No blade position that I'm given runs through a board.
 6. No other way to place slabs and boards, in the directions that were tried, is worth more in the
    wood that's left once dents are allowed for. With `--lengths`, nor is any other choice of runs
-   and crosscut.
+   and crosscut. With `--cut-at`, the only crosscut that counts is the one at my position.
+7. With `--cut-at`, the log is never crosscut anywhere but at my position.
 
 ## Other rules
 - "In two" is one cut across the log, and each piece gets its own sawing direction.
@@ -27,6 +33,11 @@ None.
   up to a cent a board.
 - A crosscut takes the blade's width and costs nothing else. It may fall between sections, and may
   leave one piece as an offcut with no boards.
+- `--cut-at` has to leave each piece at least 0.1 mm. A position that's off the log, even a negative
+  one, gets the same refusal, with the first and last that are allowed. If the log is too short to
+  allow any, the refusal says that.
+- With `--cut-at`, "No board on the price list can be sawn from this log" is about the whole log and
+  those two pieces. A cut somewhere else might still yield boards.
 - Ties go to the full-length log, the earliest crosscut, the lowest angle, the fewest slab cuts and
   then, for each slab, the longest stock length, the earliest start and the widest boards. Those
   three decide how a slab is docked and edged where it finally lies, and not which of two equally

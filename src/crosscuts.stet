@@ -1,4 +1,4 @@
-// Finds the best place to cut the log across, into two pieces that are then sawn separately.
+// Cuts the log across, at the best place or a given one, into two pieces that are sawn separately.
 import parallel
 import ./logs { MeasuredLog, Section }
 import ./pieces { Mill, Piece }
@@ -14,6 +14,22 @@ pub fn Crosscut.value(self) -> Int { @first.value() + @second.value() }
 // Whether the two pieces and the blade between them make up the log.
 pub spec fn Crosscut.divides(self, log: MeasuredLog, kerf: Int) -> Bool {
   @first.from == log.start() and @first.to + kerf == @second.from and @second.to == log.end()
+}
+
+// Where the log may be cut. The first piece ends at the position.
+pub type Place = nowhere | anywhere | only_at(Position)
+
+// Ends the first piece at the position, and tries no other place.
+pub fn given(log: MeasuredLog, mill: Mill, at: Position) -> Crosscut {
+  require log.start() <= at <= log.end() - mill.kerf
+  claim result.first.to == at and result.divides(log, mill.kerf)
+  claim result.first.suits(mill) and result.second.suits(mill)
+  claim every direction in mill.directions {
+    result.first.is_unbeaten(log, mill, direction)
+      and result.second.is_unbeaten(log, mill, direction)
+  }
+
+  cut_at(at, log, Ends(log.sections), mill)
 }
 
 // Returns none if the log is shorter than the blade is wide. A tie goes to the earliest cut.

@@ -61,3 +61,27 @@ test "with stock lengths, the cut is at the earliest of the best places, to the 
 
   expect best(log, mill).map(cut => (cut.value(), -cut.first.to)) == cuts.max()
 }
+
+test "each piece of a given cut is worth what it would be by itself, wherever the cut falls" (
+  stretches: [(Gap, Shape); 4],
+  sizes: [(Small, Small, Small); 2],
+  extra_length: Small?,
+  kerf: Small,
+) {
+  log = short_log(stretches, 2)
+  price_list = sizes.map(((size, length, price)) => Price {
+    thickness: 10 + size,
+    width: 10 + 3 * size,
+    min_length: 1 + length / 2,
+    cents_per_meter: 7000 * (1 + price),
+  })
+
+  stock = extra_length.map(extra => Stock([1, 2 + extra], 1))
+  mill = Mill { prices: price_list, kerf, directions: directions.spaced_by(60), stock }
+  for at in log.start() + 1..log.end() - kerf {
+    cut = given(log, mill, at)
+    expect cut.first.to == at and cut.second.from == at + kerf
+    expect cut.first.value() == model_value(log, mill, log.start(), at)
+    expect cut.second.value() == model_value(log, mill, at + kerf, log.end())
+  }
+}

@@ -7,7 +7,7 @@ fn drawing_of(text: Str) -> Text {
   log = logs.parse(text)
   price = Price { thickness: 400, width: 1000, min_length: 10_000, cents_per_meter: 100 }
   mill = Mill { prices: [price], kerf: 40, directions: directions.spaced_by(90) }
-  svg(log, plans.make(log, mill, true), mill.kerf)
+  svg(log, plans.make(log, mill, :anywhere), mill.kerf)
 }
 
 const upright = "0,0 40,0 40,100 0,100"
@@ -36,7 +36,7 @@ test "the section beyond a piece's end is dashed, and named in the caption" {
     """)
   price = Price { thickness: 500, width: 1500, min_length: 18_000, cents_per_meter: 450 }
   mill = Mill { prices: [price], kerf: 30, directions: directions.spaced_by(90) }
-  picture = svg(log, plans.make(log, mill, true), mill.kerf)
+  picture = svg(log, plans.make(log, mill, :anywhere), mill.kerf)
   [_, first, second] = picture.split_text("<g ").list() else panic("there are two pieces")
   expect first.contains("0 to 2000 mm") and not first.lower_ascii().contains("dash")
   expect second.contains("2003 to 4000 mm") and second.count("stroke='#999'") == 2

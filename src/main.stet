@@ -2,6 +2,7 @@
 import cli
 import io
 import system
+import ./crosscuts { Place }
 import ./directions
 import ./drawing
 import ./logs
@@ -68,8 +69,8 @@ fn refuse_to_overwrite(input: cli.File, output: cli.File) {
 fn run(options: Options) {
   // What's printed or drawn is a plan that `plans.make` has checked, for the blade that was given.
   claim before report.write(plan, kerf) {
-    kerf == tenths(options.kerf) and any plans.make(_, mill, may_crosscut) returned made {
-      made == plan and mill.kerf == kerf and may_crosscut != options.full_length
+    kerf == tenths(options.kerf) and any plans.make(_, mill, place) returned made {
+      made == plan and mill.kerf == kerf and (place == :nowhere) == options.full_length
     }
   }
 
@@ -108,7 +109,8 @@ fn run(options: Options) {
     stock: options.stock(),
   }
 
-  plan = plans.make(log, mill, not options.full_length)
+  place: Place = if options.full_length { :nowhere } else { :anywhere }
+  plan = plans.make(log, mill, place)
   if options.svg is some(file) {
     io.save_or_print(file.path(), add => add(drawing.svg(log, plan, mill.kerf))) catch e {
       fail Failure.write_failed(e.unquoted())

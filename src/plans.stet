@@ -1,5 +1,5 @@
 // Makes the plan for a whole log.
-import ./crosscuts { Crosscut }
+import ./crosscuts { Crosscut, Place }
 import ./fit
 import ./logs { MeasuredLog }
 import ./pieces { Mill, Piece }
@@ -21,7 +21,7 @@ pub fn Plan.pieces(self) -> List<Piece> {
 
 pub fn Plan.value(self) -> Int { @pieces().sum(piece => piece.value()) }
 
-pub fn make(log: MeasuredLog, mill: Mill, may_crosscut: Bool) -> Plan {
+pub fn make(log: MeasuredLog, mill: Mill, place: Place) -> Plan {
   // Every board is inside the log. Boards are a blade apart, and get the best listed price.
   claim every piece in result.pieces() {
     every slab in piece.best.slabs {
@@ -53,7 +53,7 @@ pub fn make(log: MeasuredLog, mill: Mill, may_crosscut: Bool) -> Plan {
   // The log is left whole unless one cut, a blade wide, is allowed and beats all of those.
   claim result.pieces() == [result.whole]
     or (result.pieces() is [first, second]
-      and may_crosscut
+      and place != :nowhere
       and Crosscut { first, second }.divides(log, mill.kerf)
       and every sawing in result.whole.tried { sawing.value() < first.value() + second.value() })
 
@@ -63,14 +63,38 @@ pub fn make(log: MeasuredLog, mill: Mill, may_crosscut: Bool) -> Plan {
   claim result.pieces().size == 1 or result.value() > slabbing.worth(result.whole.best.slabs)
 
   // If a crosscut is allowed and the blade fits, one is tried, and the plan is worth at least that.
-  claim (result.crosscut is not none) == (may_crosscut and log.end() - log.start() >= mill.kerf)
+  claim (result.crosscut is not none)
+    == (place != :nowhere and log.end() - log.start() >= mill.kerf)
   claim if result.crosscut is some(cut) { cut.value() <= result.value() }
+
+  // If a position is given, the cut that's tried is there. Its pieces couldn't be sawn better, even
+  // if the log is then left whole.
+  claim if place is :only_at(at) {
+    result.crosscut is some(cut)
+      and cut.first.to == at
+      and cut.divides(log, mill.kerf)
+      and every direction in mill.directions {
+        cut.first.is_unbeaten(log, mill, direction) and cut.second.is_unbeaten(log, mill, direction)
+      }
+  }
+
+  // No piece then ends or begins anywhere else, apart from at the log's own ends.
+  claim if place is :only_at(at) {
+    every piece in result.pieces() {
+      (piece.from == log.start() or piece.from == at + mill.kerf)
+        and (piece.to == at or piece.to == log.end())
+    }
+  }
 
   var wood = Wood.everywhere()
   for section in log.sections { wood.keep_inside(section.outline) }
   plan = Plan {
     whole: pieces.saw(log, mill, log.start(), log.end(), wood),
-    crosscut: if may_crosscut { crosscuts.best(log, mill) } else { none },
+    crosscut: match place {
+      :nowhere => none
+      :anywhere => crosscuts.best(log, mill)
+      :only_at(at) => crosscuts.given(log, mill, at)
+    },
   }
 
   for piece in plan.pieces() {

@@ -4,14 +4,14 @@ import ./prices
 const header = "thickness,width,min_length,price_per_meter\n"
 
 // The blade is 3 mm wide, and directions are 15 degrees apart.
-fn plan_for(log: Str, price_rows: Str) -> Plan {
+fn plan_for(log: Str, price_rows: Str, place: Place = :anywhere) -> Plan {
   mill = Mill {
     prices: prices.parse("{header}{price_rows}"),
     kerf: 30,
     directions: directions.spaced_by(15),
   }
 
-  make(logs.parse(log), mill, true)
+  make(logs.parse(log), mill, place)
 }
 
 const square = "0,0 103,0 103,103 0,103"
@@ -76,6 +76,18 @@ test "a log with no wood in common can still give two pieces" {
 
 test "a log that's shorter than the blade is wide can't be cut" {
   expect plan_for("0: {square}\n2.9: {square}", "50,50,1,100").crosscut is none
+}
+
+test "a given cut is made there, even if another place is worth more" {
+  plan = plan_for(tapering, "50,50,1000,2", :only_at(15_000))
+  expect spans(plan) == [(0, 15_000), (15_030, 40_000)] and plan.value() == 4 * 300 + 499
+}
+
+test "a given cut that loses money or breaks even leaves the log whole" {
+  loss = plan_for(tapering, "50,50,1000,2", :only_at(20_001))
+  expect loss.crosscut?.value() == 400 + 399 and spans(loss) == [(0, 40_000)]
+  tie = plan_for(tapering, "50,50,2000,2\n50,50,4000,4", :only_at(20_000))
+  expect tie.crosscut?.value() == tie.whole.value() and spans(tie) == [(0, 40_000)]
 }
 
 test "a board gets the best price that it earns, wherever that's listed" {

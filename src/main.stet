@@ -5,13 +5,13 @@ import system
 import ./crosscuts { Place }
 import ./directions
 import ./drawing
-import ./logs
+import ./logs { MeasuredLog }
 import ./pieces { Mill }
 import ./plans
 import ./prices
 import ./report
 import ./runs { Stock }
-import ./units { Millimeters, max_position, may_have_thousands_mark, parse_mm, tenths }
+import ./units { Millimeters, max_position, may_have_thousands_mark, mm, parse_mm, tenths }
 
 type BladeWidth = Millimeters where 0 <= tenths(it) <= 1000, "must be 0 to 100 mm"
 type Trim = Millimeters where 0 <= tenths(it) <= 10_000, "must be 0 to 1000 mm"
@@ -24,21 +24,25 @@ type StockLengths = Text
 
 // Plans the saw cuts that get the most valuable boards from a crooked log.
 data Options {
-  log: cli.File,               // a line for each section, as in "500: 0,0 200,0 100,180"
-  prices: cli.File,            // CSV with thickness, width, min_length and price_per_meter
-  kerf: BladeWidth,            // the width of the blade's cut
-  svg: cli.File?,              // also save the end view as an SVG picture
-  full_length: Bool,           // never cut the log in two
+  log: cli.File,  // a line for each section, as in "500: 0,0 200,0 100,180"
+  prices: cli.File,  // CSV with thickness, width, min_length and price_per_meter
+  kerf: BladeWidth,  // the width of the blade's cut
+  svg: cli.File?,  // also save the end view as an SVG picture
+  full_length: Bool,  // never cut the log in two
+  cut_at: Millimeters?,  // crosscut only at this position along the log, if that beats full length
   step: directions.Step = 15,  // the angle between the sawing directions to try
-  lengths: StockLengths?,      // saw to these stock lengths, as in 1800,2400,4200
-  trim: Trim?,                 // the extra length for squaring a board's two ends, 0 by default
-} where trim is none or lengths is not none, "--trim needs --lengths"
+  lengths: StockLengths?,  // saw to these stock lengths, as in 1800,2400,4200
+  trim: Trim?,  // the extra length for squaring a board's two ends, 0 by default
+}
+  where trim is none or lengths is not none, "--trim needs --lengths",
+    cut_at is none or not full_length, "--cut-at can't be used with --full-length"
 
 Options is cli.Cli {
   log as "LOG",
   prices as "--prices FILE",
   kerf as "--kerf MM",
   svg as "--svg FILE",
+  cut_at as "--cut-at MM",
   step as "--step DEGREES",
   lengths as "--lengths MM,MM",
   trim as "--trim MM"
@@ -51,6 +55,24 @@ fn Options.stock(self) -> Stock? {
 
 // Each case holds the message for the user.
 type Failure = bad_input(Text) | write_failed(Text)
+
+// A position is refused unless it leaves both pieces some length.
+fn Options.place(self, log: MeasuredLog) -> Place {
+  position = @cut_at else return if @full_length { :nowhere } else { :anywhere }
+  (first, last) = (log.start() + 1, log.end() - tenths(@kerf) - 1)
+  if first > last {
+    fail Failure.bad_input("--cut-at: this log is too short for this blade to leave two pieces")
+  }
+
+  at = tenths(position)
+  if at < first or at > last {
+    fail Failure.bad_input(
+      "--cut-at must be {mm(first)} to {mm(last)} mm for this log and blade, to leave two pieces"
+    )
+  }
+
+  :only_at(at)
+}
 
 fn read(file: cli.File) -> Text {
   io.read_text(file.path()) catch e { fail Failure.bad_input(e.unquoted()) }
@@ -89,6 +111,15 @@ fn run(options: Options) {
       and mill.stock == options.stock()
   }
 
+  // It may be cut only where the options say.
+  claim before plans.make(_, _, place) {
+    if options.cut_at is some(position) {
+      place is :only_at(at) and at == tenths(position)
+    } else {
+      place == :nowhere or place == :anywhere
+    }
+  }
+
   if options.svg is some(file) {
     refuse_to_overwrite(options.log, file)
     refuse_to_overwrite(options.prices, file)
@@ -109,8 +140,7 @@ fn run(options: Options) {
     stock: options.stock(),
   }
 
-  place: Place = if options.full_length { :nowhere } else { :anywhere }
-  plan = plans.make(log, mill, place)
+  plan = plans.make(log, mill, options.place(log))
   if options.svg is some(file) {
     io.save_or_print(file.path(), add => add(drawing.svg(log, plan, mill.kerf))) catch e {
       fail Failure.write_failed(e.unquoted())

@@ -795,3 +795,75 @@ test "a trim is refused without stock lengths" with scenarios {
     expect is_refusal_naming(run_command("{usual} --trim {each(0, 50)}"), ["--trim", "--lengths"])
   })
 }
+
+// It's on its side from 3700 mm on.
+const twisted_log = """
+  1000: -75,-50 75,-50 75,53 -75,53
+  3600: -75,-50 75,-50 75,53 -75,53
+  3700: -53,-75 50,-75 50,75 -53,75
+  6400: -53,-75 50,-75 50,75 -53,75
+  """
+
+fn cut_twisted(options: Str) -> CommandResult {
+  run_with_stock(twisted_log, "50,150,1800,4.50", options)
+}
+
+test "a given cut has to leave both pieces some length" with scenarios {
+  with_tool(() => {
+    for at in ["1000", "6397", "999.9", "6400", "0", "-5", "100000.1", "900000000000000000"] {
+      expect cut_twisted("--cut-at {at} --svg view.svg") == refusal(
+        "--cut-at must be 1000.1 to 6396.9 mm for this log and blade, to leave two pieces"
+      )
+    }
+
+    expect read_file("view.svg") is none
+    expect cut_twisted("--cut-at 1000.1").exit_code == 0
+    expect cut_twisted("--cut-at 6396.9").exit_code == 0
+  })
+}
+
+test "a log may be too short for any given cut" with scenarios {
+  with_tool(() => {
+    write_file("log", "0: 0,0 9,0 0,9\n3.4: 0,0 9,0 0,9")
+    expect run_command("{usual} --cut-at 0.1").exit_code == 0
+    expect run_command("log --prices prices --kerf {each("3.3", "3.4", "100")} --cut-at 0.1")
+      == refusal("--cut-at: this log is too short for this blade to leave two pieces")
+  })
+}
+
+test "a cut's position is written like other distances" with scenarios {
+  with_tool(() => {
+    for at in ["1000.25", "1e3", "1,000", "1000mm", "middle", ""] {
+      expect is_refusal_naming(run_command("{usual} --cut-at={at}"), ["--cut-at"])
+    }
+
+    expect is_refusal_naming(run_command("{usual} --cut-at 1.000"), ["--cut-at", "thousands"])
+    expect run_command("{usual} --cut-at 1000.00") == run_command("{usual} --cut-at 1000")
+  })
+}
+
+test "a given cut is refused at full length" with scenarios {
+  with_tool(() => {
+    result = cut_twisted("--cut-at 2400 --full-length")
+    expect is_refusal_naming(result, ["--cut-at", "--full-length"])
+  })
+}
+
+test "a given cut is made if it pays, and otherwise only priced" with scenarios {
+  with_tool(() => {
+    expect cut_twisted("--cut-at 3000").stdout.starts_with("""
+      Cut the log in two, for 2 boards worth 18.00.
+      The blade takes from 3000 to 3003 mm along it.
+      """)
+
+    expect cut_twisted("--lengths 2400 --cut-at 2000").stdout.starts_with("""
+      Saw the log at full length, for 2 boards worth 21.60.
+      Cut in two, it would be worth 21.60.
+      """)
+
+    expect cut_twisted("--lengths 2400 --cut-at 2000 --svg view.svg").exit_code == 0
+    expect read_file("view.svg")?.count("<g ") == 1
+    expect cut_twisted("--cut-at 2000").stdout
+      == "No board on the price list can be sawn from this log.\n"
+  })
+}

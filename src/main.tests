@@ -867,3 +867,306 @@ test "a given cut is made if it pays, and otherwise only priced" with scenarios 
       == "No board on the price list can be sawn from this log.\n"
   })
 }
+
+test "a given cut may be at a section, which then limits the second piece too" with scenarios {
+  with_tool(() => {
+    log = """
+      0: -75,-50 75,-50 75,53 -75,53
+      2400: -75,-50 75,-50 75,53 -75,53
+      2500: -53,-75 50,-75 50,75 -53,75
+      5000: -53,-75 50,-75 50,75 -53,75
+      """
+    result = run_with_stock(log, "50,150,1800,4.50\n50,100,1800,2.80", "--cut-at 2400")
+    expect result == CommandResult {
+      stdout: """
+        Cut the log in two, for 4 boards worth 36.14.
+        The blade takes from 2400 to 2403 mm along it.
+        At full length, the log would be worth 28.00.
+
+        Directions compared at full length
+        degrees  boards  value
+              0       2  28.00
+             90       2  28.00
+
+        == 0 to 2400 mm: 2 boards worth 21.60 ==
+        Its sections have 154.5 sq cm of wood in common.
+        Saw it as it was measured, with level cuts.
+
+        Blade positions, in mm above the axis
+        cut  top face  bottom face  frees slab
+          1        56           53
+          2         3            0           1
+          3       -50          -53           2
+
+        Boards, with their edges in mm to the right of the axis
+        board  slab  thickness  width  length  left  right  value
+            1     1         50    150    2400   -75     75  10.80
+            2     2         50    150    2400   -75     75  10.80
+
+        End view after turning, with the common wood dotted
+        +---------------------------------------------------------------+
+        |                                                               |
+        |                                                               |
+        |                                                               |
+        |                                                               |
+        |                               1                               |
+        |                                                               |
+        |                                                               |
+        |                                                               |
+        |                                                               |
+        |                                                               |
+        +---------------------------------------------------------------+
+        |                                                               |
+        |                                                               |
+        |                                                               |
+        |                                                               |
+        |                               2                               |
+        |                                                               |
+        |                                                               |
+        |                                                               |
+        |                                                               |
+        |                                                               |
+        +---------------------------------------------------------------+
+
+        == 2403 to 5000 mm: 2 boards worth 14.54 ==
+        Its sections have 106.1 sq cm of wood in common.
+        Saw it as it was measured, with level cuts.
+
+        Blade positions, in mm above the axis
+        cut  top face  bottom face  frees slab
+          1        56           53
+          2         3            0           1
+          3       -50          -53           2
+
+        Boards, with their edges in mm to the right of the axis
+        board  slab  thickness  width  length   left  right  value
+            1     1         50    100    2597  -51.5   48.5   7.27
+            2     2         50    100    2597  -51.5   48.5   7.27
+
+        End view after turning, with the common wood dotted
+         +-----------------------------------------------------------+
+         |                                                           |
+         |                                                           |
+         |                                                           |
+         |                                                           |
+         |                                                           |
+         |                                                           |
+         |                                                           |
+         |                             1                             |
+         |                                                           |
+         |                                                           |
+         |                                                           |
+         |                                                           |
+         |                                                           |
+         |                                                           |
+         |                                                           |
+         +-----------------------------------------------------------+
+         |                                                           |
+         |                                                           |
+         |                                                           |
+         |                                                           |
+         |                                                           |
+         |                                                           |
+         |                             2                             |
+         |                                                           |
+         |                                                           |
+         |                                                           |
+         |                                                           |
+         |                                                           |
+         |                                                           |
+         |                                                           |
+         +-----------------------------------------------------------+
+
+        """,
+    }
+  })
+}
+
+test "a given cut may be between sections, and each panel dashes the one beyond it" with scenarios {
+  with_tool(() => {
+    log = """
+      0: -75,-103 75,-103 75,106 -75,106
+      1900: -75,-103 75,-103 75,106 -75,106
+      2500: -75,-50 75,-50 75,106 -75,106
+      4300: -75,-50 75,-50 75,53 -75,53
+      """
+    result = run_with_stock(log, "50,150,1800,4.50", "--cut-at 2000 --svg view.svg")
+    expect result == CommandResult {
+      stdout: """
+        Cut the log in two, for 5 boards worth 47.66.
+        The blade takes from 2000 to 2003 mm along it.
+        At full length, the log would be worth 38.70.
+
+        Directions compared at full length
+        degrees  boards  value
+              0       2  38.70
+             90       0   0.00
+
+        == 0 to 2000 mm: 3 boards worth 27.00 ==
+        Its sections have 234.0 sq cm of wood in common.
+        Saw it as it was measured, with level cuts.
+
+        Blade positions, in mm above the axis
+        cut  top face  bottom face  frees slab
+          1       109          106
+          2        56           53           1
+          3         3            0           2
+          4       -50          -53           3
+
+        Boards, with their edges in mm to the right of the axis
+        board  slab  thickness  width  length  left  right  value
+            1     1         50    150    2000   -75     75   9.00
+            2     2         50    150    2000   -75     75   9.00
+            3     3         50    150    2000   -75     75   9.00
+
+        End view after turning, with the common wood dotted
+        +------------------------------------------------------------+
+        |                                                            |
+        |                                                            |
+        |                                                            |
+        |                                                            |
+        |                             1                              |
+        |                                                            |
+        |                                                            |
+        |                                                            |
+        |                                                            |
+        |                                                            |
+        +------------------------------------------------------------+
+        |                                                            |
+        |                                                            |
+        |                                                            |
+        |                                                            |
+        |                             2                              |
+        |                                                            |
+        |                                                            |
+        |                                                            |
+        |                                                            |
+        +------------------------------------------------------------+
+        |                                                            |
+        |                                                            |
+        |                                                            |
+        |                                                            |
+        |                             3                              |
+        |                                                            |
+        |                                                            |
+        |                                                            |
+        |                                                            |
+        |                                                            |
+        +------------------------------------------------------------+
+
+        == 2003 to 4300 mm: 2 boards worth 20.66 ==
+        Its sections have 154.5 sq cm of wood in common.
+        Saw it as it was measured, with level cuts.
+
+        Blade positions, in mm above the axis
+        cut  top face  bottom face  frees slab
+          1        56           53
+          2         3            0           1
+          3       -50          -53           2
+
+        Boards, with their edges in mm to the right of the axis
+        board  slab  thickness  width  length  left  right  value
+            1     1         50    150    2297   -75     75  10.33
+            2     2         50    150    2297   -75     75  10.33
+
+        End view after turning, with the common wood dotted
+        +---------------------------------------------------------------+
+        |                                                               |
+        |                                                               |
+        |                                                               |
+        |                                                               |
+        |                               1                               |
+        |                                                               |
+        |                                                               |
+        |                                                               |
+        |                                                               |
+        |                                                               |
+        +---------------------------------------------------------------+
+        |                                                               |
+        |                                                               |
+        |                                                               |
+        |                                                               |
+        |                               2                               |
+        |                                                               |
+        |                                                               |
+        |                                                               |
+        |                                                               |
+        |                                                               |
+        +---------------------------------------------------------------+
+
+        """,
+    }
+
+    picture = read_file("view.svg") else panic("it's saved")
+    [_, first, second] = picture.split_text("<g ").list() else panic("there are two pieces")
+    expect first.count("stroke-dasharray") == 1 and first.contains("Dashed: the section at 2500 mm")
+    expect second.count("stroke-dasharray") == 1 and second.contains("the section at 1900 mm")
+  })
+}
+
+test "a given cut may leave an offcut" with scenarios {
+  with_tool(() => {
+    log = """
+      0: -40,-20 40,-20 40,20 -40,20
+      600: -75,-50 75,-50 75,53 -75,53
+      3600: -75,-50 75,-50 75,53 -75,53
+      """
+    result = run_with_stock(log, "50,150,1800,4.50", "--cut-at 1196.5")
+    expect result == CommandResult {
+      stdout: """
+        Cut the log in two, for 2 boards worth 21.60.
+        The blade takes from 1196.5 to 1199.5 mm along it.
+        At full length, the log would be worth 0.00.
+
+        Directions compared at full length
+        degrees  boards  value
+              0       0   0.00
+             90       0   0.00
+
+        == 0 to 1196.5 mm: 0 boards worth 0.00 ==
+        This piece is an offcut.
+
+        == 1199.5 to 3600 mm: 2 boards worth 21.60 ==
+        Its sections have 154.5 sq cm of wood in common.
+        Saw it as it was measured, with level cuts.
+
+        Blade positions, in mm above the axis
+        cut  top face  bottom face  frees slab
+          1        56           53
+          2         3            0           1
+          3       -50          -53           2
+
+        Boards, with their edges in mm to the right of the axis
+        board  slab  thickness  width  length  left  right  value
+            1     1         50    150  2400.5   -75     75  10.80
+            2     2         50    150  2400.5   -75     75  10.80
+
+        End view after turning, with the common wood dotted
+        +---------------------------------------------------------------+
+        |                                                               |
+        |                                                               |
+        |                                                               |
+        |                                                               |
+        |                               1                               |
+        |                                                               |
+        |                                                               |
+        |                                                               |
+        |                                                               |
+        |                                                               |
+        +---------------------------------------------------------------+
+        |                                                               |
+        |                                                               |
+        |                                                               |
+        |                                                               |
+        |                               2                               |
+        |                                                               |
+        |                                                               |
+        |                                                               |
+        |                                                               |
+        |                                                               |
+        +---------------------------------------------------------------+
+
+        """,
+    }
+  })
+}

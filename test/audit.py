@@ -12,7 +12,7 @@ from collections import Counter
 from itertools import combinations
 
 from jobs import PRICES, Job, angle_error, board_values, cents, counted, crooked_log, cross
-from jobs import edges, mill_job, mm, outlines_to_fit, run, stock_job, turned
+from jobs import edges, mill_job, mm, outlines_to_fit, run, stock_job, turned, with_given_cut
 
 
 def clearance(boards, degrees, corners):
@@ -72,6 +72,7 @@ def audit(job):
     else:
         first, second = pieces
         assert total > full_length and first.end + job.kerf == second.start
+        assert job.cut_at in (None, first.end)
         assert report.summary[0].startswith("Cut the log in two")
         assert report.summary[1:] == [
             f"The blade takes from {mm(first.end)} to {mm(second.start)} mm along it.",
@@ -127,3 +128,9 @@ if __name__ == "__main__":
     audit(Job(crooked_log(rng, 300, 120, 3000, 62_000), PRICES, 32, lengths=eight, trim=500))
     longest = [1000, 500_000, 990_000, 1_000_000]
     audit(Job([(0, square), (1_000_000, square)], PRICES, 1000, 45, lengths=longest, trim=10_000))
+
+    # A given cut in the largest logs.
+    scanned = Job(crooked_log(rng, 300, 120, 3000, 62_000), PRICES, 32)
+    audit(with_given_cut(rng, scanned))
+    audit(with_given_cut(rng, scanned._replace(lengths=eight, trim=500)))
+    audit(Job([(0, square), (1_000_000, square)], PRICES, 1000, 45, cut_at=998_999))

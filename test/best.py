@@ -9,7 +9,7 @@ from functools import cache
 
 from audit import audit
 from jobs import Job, Price, angle_error, board_values, cents, crooked_log, edges, mill_job
-from jobs import outlines_to_fit, run, sections_to_fit, stock_job, turned
+from jobs import outlines_to_fit, run, sections_to_fit, stock_job, turned, with_given_cut
 
 # The greater is the better. `minus_cuts` is the number of slab cuts, negated.
 Score = namedtuple("Score", "value minus_cuts")
@@ -123,10 +123,10 @@ class Search:
 
     def crosscuts(self, doubt):
         """What the log is worth for each place where the first piece could end."""
-        kerf = self.job.kerf
+        kerf, given = self.job.kerf, self.job.cut_at
         return {
             at: self.value(self.start, at, doubt) + self.value(at + kerf, self.end, doubt)
-            for at in range(self.start, self.end - kerf + 1)
+            for at in (range(self.start, self.end - kerf + 1) if given is None else [given])
         }
 
 
@@ -243,3 +243,10 @@ if __name__ == "__main__":
     for _ in range(3):
         job = stock_job(rng)._replace(step=100)
         check_pieces(Search(job), audit(job))
+
+    # Nor is anything allowed for a given cut, which is made just when it beats the whole log.
+    for make_job in (lambda: small_job(rng, is_rounded=True), lambda: small_stock_job(rng)):
+        seen = Counter()
+        for _ in range(200):
+            seen.update(check_small(with_given_cut(rng, make_job()), is_rounded=False))
+        assert len(seen) == 3 and min(seen.values()) >= 5, seen

@@ -8,7 +8,7 @@ from collections import Counter
 
 from best import SURELY, spans
 from jobs import area, clipped, cross, edges, mill_job, mm, outlines_to_fit, run, sections_to_fit
-from jobs import stock_job, turned
+from jobs import stock_job, turned, with_given_cut
 
 # Pixels are written to 0.01, and the scale and the origin are worked out from such numbers.
 PIXEL_ERROR = 0.03
@@ -194,3 +194,12 @@ if __name__ == "__main__":
         check_svg(job, pieces)
         for piece in pieces:
             check_sketch(job, piece)
+
+    # A given cut can fall where the search would never put one.
+    counts = Counter()
+    for make_job in [mill_job, stock_job] * 20:
+        job = with_given_cut(rng, make_job(rng))
+        pieces = run(job, "--svg", "end.svg").pieces
+        check_svg(job, pieces)
+        counts[len(pieces)] += 1
+    assert min(counts[1], counts[2]) >= 5, counts

@@ -11,7 +11,7 @@ from decimal import Decimal
 
 # A log is a list of (position, counterclockwise corners). `lengths` are the stock lengths, if any.
 Job = namedtuple(
-    "Job", "log prices kerf step full_length lengths trim", defaults=(15, False, (), 0)
+    "Job", "log prices kerf step full_length lengths trim cut_at", defaults=(15, False, (), 0, None)
 )
 Price = namedtuple("Price", "thickness width min_length per_meter")
 
@@ -138,6 +138,14 @@ def stock_job(rng):
     return mill_job(rng)._replace(lengths=lengths, trim=rng.choice([0, 505, 1000]))
 
 
+def with_given_cut(rng, job):
+    """The job with a --cut-at that's anywhere, or puts a face of the blade at or by a section."""
+    allowed = range(job.log[0][0] + 1, job.log[-1][0] - job.kerf)
+    near = [at - face + off for at, _ in job.log for face in (0, job.kerf) for off in (-1, 0, 1)]
+    near = [at for at in near if at in allowed]
+    return job._replace(cut_at=rng.choice(rng.choice([allowed, near])))
+
+
 def mm(distance):
     return str(Decimal(distance) / 10)
 
@@ -178,6 +186,8 @@ def run(job, *options):
     command += ["--step", str(job.step), *["--full-length"] * job.full_length, *options]
     if job.lengths:
         command += ["--lengths", ",".join(map(mm, job.lengths)), "--trim", mm(job.trim)]
+    if job.cut_at is not None:
+        command += ["--cut-at", mm(job.cut_at)]
     done = subprocess.run(command, capture_output=True, text=True)
     if done.returncode == 2 and not done.stdout:
         raise Refused(done.stderr)

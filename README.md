@@ -19,6 +19,7 @@ The report begins:
 | `--kerf MM` | The width of the blade's cut. Required. |
 | `--step DEGREES` | Try directions this far apart, from 0 up to 180. It's 15 by default. |
 | `--full-length` | Never cut the log in two. |
+| `--cut-at MM` | Try the crosscut at this position and no other. It can't be used with `--full-length`. |
 | `--lengths MM,MM` | Saw to these stock lengths, each 100 to 100000, in any order. |
 | `--trim MM` | The extra length for squaring a board's ends, both together: 0 (the default) to 1000. It needs `--lengths`. |
 | `--svg FILE` | Save a drawing to scale. The report always has a sketch in characters. |
@@ -96,12 +97,33 @@ This leaves the log whole, for 7 boards worth 130.68. `length` is the stock leng
   `min_length`. If no run yields a board, the report says that no board can be sawn.
 - Slabs, runs and boards are chosen together, for the most value. "Full length" means no crosscut,
   and allows short runs. The log is cut in two only if that's worth more, and then in exactly the
-  best place.
+  best place, unless `--cut-at` gives one.
 - If a slab is worth the same several ways, it gets the longest stock length, then the earliest
   start, then the widest boards. Spare wood is shared evenly, measured along each slab's own run.
 - The area, the sketch's dots and the SVG's brown wood are still what the whole piece's sections
   share, so a shorter board may reach outside them. The SVG's labels add the stock length, as in
   "7: 25 × 100 × 1800".
+
+## Choosing the crosscut
+`--cut-at` says where the crosscut goes, such as at a ring of knots. No other place is tried. It's a
+position along the log, counted as the sections' are, and may fall between two of them. The first
+piece ends there, and the second begins one blade's width later.
+
+    tmp/sawplan examples/crooked.txt --prices examples/prices.csv --kerf 3.2 --cut-at 2400
+
+    Cut the log in two, for 16 boards worth 135.01.
+    The blade takes from 2400 to 2403.2 mm along it.
+    At full length, the log would be worth 132.00.
+
+Each piece gets its own direction and is sawn for the most value, and one with no boards is an
+offcut. With `--lengths`, runs are chosen within the two pieces. A position that doesn't leave both
+pieces some length is refused, and the message gives the first and last that are allowed.
+
+**The cut is still made only if it's worth more than the whole log.** Otherwise the plan is for the
+full length, and says what your cut would have been worth. With `--cut-at 3500`:
+
+    Saw the log at full length, for 6 boards worth 132.00.
+    Cut in two, it would be worth 106.75.
 
 ## How sure it is
 **Proved** of every plan that's made:
@@ -124,6 +146,9 @@ This leaves the log whole, for 7 boards worth 130.68. `length` is the stock leng
   each height. Those are only tested.
 - If a crosscut is allowed and the log is at least as long as the blade is wide, one is tried. That
   it's in the best place is only tested.
+- With `--cut-at`, the one that's tried is at that position, and the log is cut nowhere else. It's
+  made if it's worth more than the whole log. Made or not, its two pieces couldn't be sawn for more,
+  again taking the measure of the wood as given.
 
 The proofs begin with the numbers that were read, and end with the plan that's handed to the report
 and the drawing. They don't show that a run ends with a plan, and not with a crash.
@@ -135,12 +160,13 @@ covers every point of a board. For an outline with dents, "inside" means that th
 each point within the board's edges.
 
 **Only tested:**
-- The measure of the wood, the place of the crosscut, how ties are settled, and that spare wood is
+- The measure of the wood, the search for the crosscut, how ties are settled, and that spare wood is
   shared evenly. Each is compared with a slow model, on small logs. Without `--lengths`, the
-  crosscut may miss the best place by up to a cent a board.
+  search may miss the best place by up to a cent a board.
 - Reading the files and the options, and that each direction is within 0.0001 degrees of its printed
   angle.
 - Which outlines are accepted, the corner that a refusal names, and how much a dent costs.
+- Which positions `--cut-at` accepts, and the limits that its refusal gives.
 - That `--svg` never replaces an input, and the exit codes.
 - What's printed and drawn. Four scripts run the built program, with geometry of their own:
   - test/audit.py checks printed boards, runs, blades and values against the log and the price list,

@@ -24,15 +24,15 @@ type StockLengths = Text
 
 // Plans the saw cuts that get the most valuable boards from a crooked log.
 data Options {
-  log: cli.File,  // a line for each section, as in "500: 0,0 200,0 100,180"
-  prices: cli.File,  // CSV with thickness, width, min_length and price_per_meter
-  kerf: BladeWidth,  // the width of the blade's cut
-  svg: cli.File?,  // also save the end view as an SVG picture
-  full_length: Bool,  // never cut the log in two
-  cut_at: Millimeters?,  // crosscut only at this position along the log, if that beats full length
+  log: cli.File,               // a line for each section, as in "500: 0,0 200,0 100,180"
+  prices: cli.File,            // CSV with thickness, width, min_length and price_per_meter
+  kerf: BladeWidth,            // the width of the blade's cut
+  svg: cli.File?,              // also save the end view as an SVG picture
+  full_length: Bool,           // never cut the log in two
+  cut_at: Millimeters?,        // crosscut only at this position, if that beats full length
   step: directions.Step = 15,  // the angle between the sawing directions to try
-  lengths: StockLengths?,  // saw to these stock lengths, as in 1800,2400,4200
-  trim: Trim?,  // the extra length for squaring a board's two ends, 0 by default
+  lengths: StockLengths?,      // saw to these stock lengths, as in 1800,2400,4200
+  trim: Trim?,                 // the extra length for squaring a board's two ends, 0 by default
 }
   where trim is none or lengths is not none, "--trim needs --lengths",
     cut_at is none or not full_length, "--cut-at can't be used with --full-length"

@@ -126,43 +126,41 @@ full length, and says what your cut would have been worth. With `--cut-at 3500`:
     Cut in two, it would be worth 106.75.
 
 ## How sure it is
-**Proved** of every plan that's made:
-- It's made from the log and the whole price list that were read, and the blade that was given. The
-  directions that are tried are every multiple of `--step` below 180 degrees.
-- An outline's edges join the corners that were read, in order, and no corner is lost. One that's
-  taken to have no dent is convex and counterclockwise, and a point that's inside its edges is never
-  beyond its corners.
+**Proved** of every plan:
+- It's made from the log, the whole price list and the blade, as they were read. No corner of an
+  outline is lost or moved.
 - Boards are at least the blade's width apart: side by side, slab to slab, and across a crosscut.
-- The log is cut in two only if that's allowed, and is worth more than each full-length plan found.
-  No plan is worth less than one of those, and there's one for each direction.
-- Every board is a size on the price list, and gets the best price that its length earns.
-- Every slab's run is within its piece. It's a stock length plus the trim, or without `--lengths`
-  the whole piece.
 - The blade positions cut both faces of every slab, and none runs through a slab.
-- No other slabs and boards on the grid, in any direction and any runs that are tried, are worth
-  more for a piece or for the whole log. A run is only skipped for one of the same length that has
-  no more sections to fit. This takes the program's measure of the wood as given: which sections
-  limit a run, what's given up for their dents, what they have in common, and how wide that is at
-  each height. Those are only tested.
-- If a crosscut is allowed and the log is at least as long as the blade is wide, one is tried. That
-  it's in the best place is only tested.
-- With `--cut-at`, the one that's tried is at that position, and the log is cut nowhere else. It's
-  made if it's worth more than the whole log. Made or not, its two pieces couldn't be sawn for more,
-  again taking the measure of the wood as given.
+- Every board is a size on the price list, and gets the best price that its length earns, rounded
+  down to a cent.
+- Every board is as long as its piece. With `--lengths`, it's a stock length, and its run, trim
+  included, is within its piece.
+- Every multiple of `--step` below 180 degrees is tried at full length, and the plan is worth at
+  least as much as each. The log is cut in two only if that's worth more than all of them, and never
+  with `--full-length`.
+- A crosscut is tried unless you give `--full-length`, or the log is too short for the blade. It's
+  made if it's worth more than the whole log. Finding the best place for it is only tested.
+- With `--cut-at`, the crosscut is tried at that position, and the log is cut nowhere else.
+- No other choice of slabs, runs and boards gets more from **the wood that the program found**. That
+  goes for each piece, for the whole log, and for the two pieces of a `--cut-at` that isn't made. It
+  covers the directions that are tried, with cuts on a 0.1 mm grid and one run to a slab. Finding
+  the wood is only tested, so a slip there could miss boards, or even report that none fits.
 
 The proofs begin with the numbers that were read, and end with the plan that's handed to the report
-and the drawing. They don't show that a run ends with a plan, and not with a crash.
+and the drawing. They don't rule out a crash.
 
-**Checked on every run,** in exact arithmetic, before anything is printed: every board is inside
-every section along its run as it was measured, dents and all, and inside the next one if it ends
-between two. The program would stop if one weren't. It's proved that the check is made, and that it
-covers every point of a board. For an outline with dents, "inside" means that the outline goes round
-each point within the board's edges.
+**Checked each time,** in exact arithmetic, before anything is printed: every board of the plan is
+inside every section along its length as it was measured, dents and all. If it ends between two
+sections, it's inside the one beyond too. The program would stop if one weren't. It's proved that
+the check is made, and that it covers the whole board and not just its corners.
 
 **Only tested:**
-- The measure of the wood, the search for the crosscut, how ties are settled, and that spare wood is
+- Finding the wood: which sections limit a board, what they have in common, and how wide that is at
+  each height. Also the best place for the crosscut, how ties are settled, and that spare wood is
   shared evenly. Each is compared with a slow model, on small logs. Without `--lengths`, the
   search may miss the best place by up to a cent a board.
+- That the values given for ways that weren't chosen, such as "Cut in two, it would be worth", could
+  really be had. Their boards don't go through the check above.
 - Reading the files and the options, and that each direction is within 0.0001 degrees of its printed
   angle.
 - Which outlines are accepted, the corner that a refusal names, and how much a dent costs.

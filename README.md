@@ -170,8 +170,8 @@ the check is made, and that it covers the whole board and not just its corners.
   - test/audit.py checks printed boards, runs, blades and values against the log and the price list,
     including the section beyond a board's end.
   - test/best.py searches for a better plan than the printed one. It tries every run, but every
-    crosscut only on logs a few millimeters long, or up to 350 mm with stock lengths. On logs of
-    real size, it takes the printed crosscut as given.
+    crosscut only on logs up to 350 mm long. On logs of real size, it takes the printed crosscut as
+    given.
   - test/drawings.py compares the SVG's boards, blades and outlines with the report and the log, to
     0.03 pixels, and the sketch to within about two characters.
   - test/dents.py gives it rounded, notched and crossed outlines, and checks each refusal, or else

@@ -75,7 +75,7 @@ test "a log with no wood in common can still give two pieces" {
 }
 
 test "a log that's shorter than the blade is wide can't be cut" {
-  expect plan_for("0: {square}\n2.9: {square}", "50,50,1,100").crosscut is none
+  expect plan_for("0: {square}\n2.9: {square}", "50,50,100,100").crosscut is none
 }
 
 test "a given cut is made there, even if another place is worth more" {

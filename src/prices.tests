@@ -25,19 +25,19 @@ test "a board sells from its minimum length up, and its value is rounded down" {
 }
 
 test "a board that's worth less than a cent isn't offered" {
-  expect offers(parse("{header}25,100,1,0.01"), 9_999).is_empty()
+  expect offers(parse("{header}25,100,100,0.01"), 9_999).is_empty()
 }
 
 test "a bad price list is explained" {
   expect refusal(header) == "the price list has no boards"
   expect refusal("thickness,width\n25,100")
     == "min_length: there's no column with this name, on line 1"
-  expect refusal("{header}0,100,1,1") == "thickness: must be 1 to 10000 mm, on line 2"
+  expect refusal("{header}0,100,100,1") == "thickness: must be 1 to 10000 mm, on line 2"
   expect refusal("{header}1,100,0,1") == "min_length: must be 0.1 to 100000 mm, on line 2"
-  expect refusal("{header}1,100,1,-1") == "price_per_meter: must be 0.01 to 1000000, on line 2"
-  expect refusal("{header}1,100,1,1.001").contains("thousands")
-  expect refusal("{header}1,100,1,1.0001").contains("at most 2 decimal places")
-  expect refusal("{header}1,100,1").contains("a different number of cells")
+  expect refusal("{header}1,100,100,-1") == "price_per_meter: must be 0.01 to 1000000, on line 2"
+  expect refusal("{header}1,100,100,1.001").contains("thousands")
+  expect refusal("{header}1,100,100,1.0001").contains("at most 2 decimal places")
+  expect refusal("{header}1,100,100").contains("a different number of cells")
 }
 
 test "each limit is accepted, and the next number isn't" {
@@ -51,13 +51,13 @@ test "each limit is accepted, and the next number isn't" {
     },
   ]
   row = each(
-    "0.9,1,1,1",
-    "1,0.9,1,1",
-    "10000.1,1,1,1",
-    "1,10000.1,1,1",
+    "0.9,1,100,1",
+    "1,0.9,100,1",
+    "10000.1,1,100,1",
+    "1,10000.1,100,1",
     "1,1,100000.1,1",
-    "1,1,1,0",
-    "1,1,1,1000000.01",
+    "1,1,100,0",
+    "1,1,100,1000000.01",
   )
   expect refusal("{header}{row}").contains(": must be ")
 }

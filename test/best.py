@@ -5,7 +5,7 @@ way NOTES.md says, against a search of its own that tries every tenth of a milli
 import math
 import random
 from collections import Counter, defaultdict, namedtuple
-from functools import cache
+from functools import cache, cached_property
 
 from audit import audit
 from jobs import Job, Price, angle_error, board_values, cents, crooked_log, edges, mill_job
@@ -44,7 +44,7 @@ class Search:
         self.start, self.end = job.log[0][0], job.log[-1][0]
         self.spans = cache(spans)
         self.edging = cache(self.edging)
-        self.crosscuts = cache(self.crosscuts)
+        self.rate = cache(self.rate)
         self.yields = cache(self.yields)
         self.best_slabs = cache(self.best_slabs)
 
@@ -121,12 +121,41 @@ class Search:
     def value(self, start, end, doubt):
         return max(self.score(start, end, degrees, doubt).value for degrees in self.directions)
 
-    def crosscuts(self, doubt):
-        """What the log is worth for each place where the first piece could end."""
-        kerf, given = self.job.kerf, self.job.cut_at
+    @cached_property
+    def unrounded(self):
+        """The same search at 10,000 times the prices, where every board is worth whole cents."""
+        prices = [price._replace(per_meter=10_000 * price.per_meter) for price in self.job.prices]
+        return Search(self.job._replace(prices=prices))
+
+    def rate(self, stretch, doubt):
+        """The most that the stretch yields, in cents a meter."""
+        only = frozenset([stretch])
+        scores = [self.unrounded.best_slabs(only, degrees, doubt) for degrees in self.directions]
+        return max(scores).value // stretch[0]
+
+    def ceiling(self, start, end, doubt):
+        """A quick limit on `value`: what the piece would be worth if nothing were rounded down."""
+        if self.job.lengths:
+            return math.inf
+        earned = [price.min_length for price in self.job.prices if price.min_length <= end - start]
+        if not earned:
+            return 0
+        return self.rate(self.stretch(start, end, max(earned)), doubt) * (end - start) // 10_000
+
+    def places(self):
+        """Where the first piece could end."""
+        given = self.job.cut_at
+        return range(self.start, self.end - self.job.kerf + 1) if given is None else [given]
+
+    def crosscut(self, at, worth, doubt):
+        return worth(self.start, at, doubt) + worth(at + self.job.kerf, self.end, doubt)
+
+    def crosscuts(self, doubt, at_least):
+        """What the log is worth at each place that might give `at_least`, and at least a cent."""
         return {
-            at: self.value(self.start, at, doubt) + self.value(at + kerf, self.end, doubt)
-            for at in (range(self.start, self.end - kerf + 1) if given is None else [given])
+            at: self.crosscut(at, self.value, doubt)
+            for at in self.places()
+            if self.crosscut(at, self.ceiling, doubt) >= max(at_least, 1)
         }
 
 
@@ -147,19 +176,22 @@ def check_pieces(search, report):
 
 
 def check_crosscut(search, report, is_rounded):
-    """No other place to cut is better, and an earlier one isn't as good."""
-    surely = search.crosscuts(SURELY)
+    """No other place to cut is better, and an earlier one isn't as good. Names any tie."""
     if len(report.pieces) == 2:
         found = sum(piece.value for piece in report.pieces)
-        cut = report.pieces[0].end
+        cut, surely = report.pieces[0].end, search.crosscuts(SURELY, found)
         assert is_rounded or all(value < found for at, value in surely.items() if at < cut)
     else:
         found = cents(report.summary[1].removeprefix("Cut in two, it would be worth ")[:-1])
         assert found <= report.pieces[0].value
+        surely = search.crosscuts(SURELY, found)
 
     # Rounding may cost a cent a board.
     allowance = sum(piece.count for piece in report.pieces) if is_rounded else 0
-    assert max(surely.values()) - allowance <= found <= max(search.crosscuts(POSSIBLY).values())
+    assert all(value - allowance <= found for value in surely.values())
+    assert found <= max(search.crosscuts(POSSIBLY, found).values(), default=0)
+    if len(report.pieces) == 2 and not is_rounded and list(surely.values()).count(found) > 1:
+        yield "tied crosscuts"
 
 
 def mirrored(job):
@@ -169,7 +201,7 @@ def mirrored(job):
 
 
 def small_job(rng, is_rounded):
-    """A log that's a few millimeters long, so that every crosscut can be tried."""
+    """A log that's a few millimeters long, so that sections, minimums and the blade often meet."""
     length = rng.randint(12, 30)
     log = crooked_log(rng, rng.randint(2, 5), rng.randint(3, 8), rng.randint(14, 36), length)
     prices = [
@@ -184,6 +216,26 @@ def small_job(rng, is_rounded):
     return Job(log, prices, rng.randint(0, 6), rng.choice([50, 90, 180]))
 
 
+def lengthened(rng, job):
+    """Makes a small job long enough to sell, with its sections and minimums as crowded as before.
+
+    Each minimum gains 100 mm. So does each end of the log, and then a cut in the middle leaves
+    pieces that fit the same sections and earn the same prices as they did. Or else just one place
+    does, which keeps sections close to the ends.
+    """
+    start, end = job.log[0][0], job.log[-1][0]
+    places = [start, end - 1] if rng.random() < 0.7 else [rng.randrange(start, end)]
+
+    def moved(at):
+        return at + 1000 * sum(place < at for place in places)
+
+    return job._replace(
+        log=[(moved(at), outline) for at, outline in job.log],
+        prices=[price._replace(min_length=1000 + price.min_length) for price in job.prices],
+        cut_at=None if job.cut_at is None else moved(job.cut_at),
+    )
+
+
 def small_stock_job(rng):
     """A thin log that's a few of the shortest stock lengths long. Its prices get rounded."""
     length = rng.randint(2000, 3500)
@@ -192,7 +244,7 @@ def small_stock_job(rng):
         Price(
             thickness=rng.choice([10, 12, 17, 23]),
             width=rng.choice([10, 13, 20, 31]),
-            min_length=rng.randint(900, 1500),
+            min_length=max(1000, rng.randint(900, 1500)),
             per_meter=rng.randint(10, 200),
         )
         for _ in range(rng.randint(1, 5))
@@ -207,26 +259,23 @@ def check_small(job, is_rounded):
     search = Search(job)
     if run(job) is None:
         assert search.value(search.start, search.end, SURELY) == 0
-        assert not any(search.crosscuts(SURELY).values())
+        assert not any(search.crosscuts(SURELY, 1).values())
         yield "no boards"
         return
     report = audit(job)
     check_pieces(search, report)
-    check_crosscut(search, report, is_rounded)
+    yield from check_crosscut(search, report, is_rounded)
     yield f"{len(report.pieces)} pieces"
-    if len(report.pieces) == 2 and not is_rounded:
-        values = list(search.crosscuts(SURELY).values())
-        if values.count(max(values)) > 1:
-            yield "tied crosscuts"
 
 
 if __name__ == "__main__":
     rng = random.Random(2)
     seen = Counter()
-    for index in range(200):
+    for index in range(300):
         is_rounded = index % 3 == 0
         job = small_job(rng, is_rounded)
-        seen.update(check_small(mirrored(job) if index % 4 == 0 else job, is_rounded))
+        job = lengthened(rng, mirrored(job) if index % 4 == 0 else job)
+        seen.update(check_small(job, is_rounded))
     assert len(seen) == 4 and min(seen.values()) >= 5, seen
 
     # Real logs are too long to try every crosscut.
@@ -245,8 +294,11 @@ if __name__ == "__main__":
         check_pieces(Search(job), audit(job))
 
     # Nor is anything allowed for a given cut, which is made just when it beats the whole log.
-    for make_job in (lambda: small_job(rng, is_rounded=True), lambda: small_stock_job(rng)):
+    for make_job in (
+        lambda: lengthened(rng, with_given_cut(rng, small_job(rng, is_rounded=True))),
+        lambda: with_given_cut(rng, small_stock_job(rng)),
+    ):
         seen = Counter()
         for _ in range(200):
-            seen.update(check_small(with_given_cut(rng, make_job()), is_rounded=False))
+            seen.update(check_small(make_job(), is_rounded=False))
         assert len(seen) == 3 and min(seen.values()) >= 5, seen

@@ -171,10 +171,8 @@ def notched(rng, outline):
 def notched_job(rng):
     """A thin log, and boards that are small enough to fit in its dents."""
     log = crooked_log(rng, rng.randint(2, 3), rng.randint(3, 7), rng.randint(80, 160), 10_000)
-    prices = [
-        Price(rng.randint(10, 30), rng.randint(10, 50), rng.randint(1, 9000), rng.randint(100, 900))
-        for _ in range(3)
-    ]
+    sizes = [(rng.randint(10, 30), rng.randint(10, 50)) for _ in range(3)]
+    prices = [Price(*size, rng.randint(1000, 9000), rng.randint(100, 900)) for size in sizes]
     log = [(at, notched(rng, outline)) for at, outline in log]
     return Job(log, prices, rng.randint(0, 4), rng.choice([50, 90]))
 
@@ -189,7 +187,7 @@ if __name__ == "__main__":
     # A scanner's worth of sections, and then the widest outline that's accepted.
     many = [(400 * i, oval(360, 2000 - 5 * i, 0.9, rng.random())) for i in range(100)]
     wide = [(at, oval(20_000, 50_000)) for at in (0, 1_000_000)]
-    for job in Job(many, PRICES, 32), Job(wide, [Price(20_000, 30_000, 1, 100)], 1000, 45):
+    for job in Job(many, PRICES, 32), Job(wide, [Price(20_000, 30_000, 1000, 100)], 1000, 45):
         for piece in run(job).pieces:
             check_inside(job, piece)
 

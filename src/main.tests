@@ -1368,3 +1368,19 @@ test "a run may begin just after a given cut, but not reach back across it" with
     }
   })
 }
+
+// A log with a square of this size at each position.
+fn squares(sections: [(Str, Int)]) -> Text {
+  sections.map(((at, size)) => "{at}: 0,0 {size},0 {size},{size} 0,{size}\n").join("")
+}
+
+const square_log = squares([("0", 103), ("3000", 103)])
+
+test "a minimum length in meters is refused, and so is any other under 100 mm" with scenarios {
+  with_tool(() => {
+    rows = "50,50,100,2\n50,50,{each("1.8", "4.2", "2.44", "99.9")},2.40"
+    expect is_refusal_naming(run_with_stock(square_log, rows, ""), [
+      "min_length", "line 3", "millimeters",
+    ])
+  })
+}

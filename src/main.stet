@@ -120,6 +120,13 @@ fn run(options: Options) {
     }
   }
 
+  // The sawyer is never told to saw a board that's under 100 mm long.
+  claim before report.write(plan, _) {
+    every piece in plan.pieces() {
+      every slab in piece.best.slabs { slab.boards.all(_ => slab.run.length >= 1000) }
+    }
+  }
+
   if options.svg is some(file) {
     refuse_to_overwrite(options.log, file)
     refuse_to_overwrite(options.prices, file)

@@ -82,6 +82,11 @@ pub data PriceListError { message: Text }
 
 // Reads CSV whose header names each field of a Row once, in any order. Other columns are ignored.
 pub fn parse(text: Str) -> List<Price> {
+  // No row sells a board that's under 100 mm long, as one in meters would.
+  claim if succeeds {
+    every price in result { price.min_length >= 1000 }
+  }
+
   repeated = find_repeated_column(text) catch e { fail PriceListError { message: "{e}" } }
   if repeated is some(name) {
     fail PriceListError { message: "{name}: two columns have this name" }

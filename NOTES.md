@@ -59,7 +59,7 @@
   edges cross. Repeated corners, and corners on a straight side, are fine. So is going round twice,
   if there's no dent.
 - To keep the arithmetic exact, corners must be within 5 m of the axis in x and y, positions 0 to
-  100 m, board sizes 1 mm to 10 m, minimum lengths 0.1 mm to 100 m, the blade 0 to 100 mm, and
+  100 m, board sizes 1 mm to 10 m, minimum lengths up to 100 m, the blade 0 to 100 mm, and
   prices 0.01 to 1,000,000 a meter.
 - Extra columns in the price list are ignored, whatever their names. A column that's used is refused
   if it appears twice.

@@ -61,6 +61,10 @@ size again to pay more for long boards.
     50,150,1800,4.50
     50,150,4200,5.20
 
+A `min_length` is in millimeters, from 100 to 100000. One under 100 is refused, since it was
+probably written in meters. Larger numbers are always taken as millimeters, even if you meant
+centimeters or inches.
+
 ## Reading the plan
 Look at each piece from the end that it was measured from, and turn it about the axis as the report
 says. Blade positions are then heights above the axis, for both faces of each cut, from the top
@@ -132,7 +136,7 @@ full length, and says what your cut would have been worth. With `--cut-at 3500`:
 - Boards are at least the blade's width apart: side by side, slab to slab, and across a crosscut.
 - The blade positions cut both faces of every slab, and none runs through a slab.
 - Every board is a size on the price list, and gets the best price that its length earns, rounded
-  down to a cent.
+  down to a cent. None is under 100 mm long.
 - Every board is as long as its piece. With `--lengths`, it's a stock length, and its run, trim
   included, is within its piece.
 - Every multiple of `--step` below 180 degrees is tried at full length, and the plan is worth at

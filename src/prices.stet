@@ -1,6 +1,8 @@
 // The board sizes that the mill sells, and what a board of each is worth.
 import csv
-import ./units { Millimeters, Money, cents, max_position, tenths, tenths_per_meter }
+import ./units {
+  Millimeters, Money, Numeral, cents, max_position, parse_mm, tenths, tenths_per_meter,
+}
 
 // A board's thickness or width, which is at least a millimeter.
 pub type Dimension = Int where 10 <= it <= 100_000
@@ -66,8 +68,13 @@ pub fn offers(prices: [Price], length: Length) -> List<Offer> {
 }
 
 type RowDimension = Millimeters where 10 <= tenths(it) <= 100_000, "must be 1 to 10000 mm"
-type RowLength = Millimeters where 0 < tenths(it) <= max_position, "must be 0.1 to 100000 mm"
 type RowPrice = Money where 0 < cents(it) <= 100_000_000, "must be 0.01 to 1000000"
+
+// One that's under 100 mm was probably written in meters. Those may have two decimal places, as in
+// 2.44, so there's one message for both mistakes.
+type RowLength = Numeral
+  where parse_mm(it) is some(length) and 1000 <= length <= max_position,
+    "must be in millimeters, 100 to 100000 mm, with at most 1 decimal place"
 
 data Row {
   thickness: RowDimension,

@@ -33,7 +33,8 @@ test "a bad price list is explained" {
   expect refusal("thickness,width\n25,100")
     == "min_length: there's no column with this name, on line 1"
   expect refusal("{header}0,100,100,1") == "thickness: must be 1 to 10000 mm, on line 2"
-  expect refusal("{header}1,100,0,1") == "min_length: must be 0.1 to 100000 mm, on line 2"
+  expect refusal("{header}1,100,0,1")
+    == "min_length: must be in millimeters, 100 to 100000 mm, with at most 1 decimal place, on line 2"
   expect refusal("{header}1,100,100,-1") == "price_per_meter: must be 0.01 to 1000000, on line 2"
   expect refusal("{header}1,100,100,1.001").contains("thousands")
   expect refusal("{header}1,100,100,1.0001").contains("at most 2 decimal places")
@@ -41,8 +42,8 @@ test "a bad price list is explained" {
 }
 
 test "each limit is accepted, and the next number isn't" {
-  expect parse("{header}1,1,0.1,0.01\n10000,10000,100000,1000000") == [
-    Price { thickness: 10, width: 10, min_length: 1, cents_per_meter: 1 },
+  expect parse("{header}1,1,100,0.01\n10000,10000,100000,1000000") == [
+    Price { thickness: 10, width: 10, min_length: 1000, cents_per_meter: 1 },
     Price {
       thickness: 100_000,
       width: 100_000,
@@ -55,6 +56,7 @@ test "each limit is accepted, and the next number isn't" {
     "1,0.9,100,1",
     "10000.1,1,100,1",
     "1,10000.1,100,1",
+    "1,1,99.9,1",
     "1,1,100000.1,1",
     "1,1,100,0",
     "1,1,100,1000000.01",

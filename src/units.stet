@@ -43,7 +43,7 @@ pub fn money(cents: Int) -> Text { TwoPlaces.units(cents).text() }
 
 // A number in an option or a cell of the price list. It's kept as it was written, since FromText
 // has only one message for all that it refuses.
-type Numeral = Text
+pub type Numeral = Text
   where not may_have_thousands_mark(it),
     "has three decimal places, so the point may be a thousands mark"
 

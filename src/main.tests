@@ -1384,3 +1384,22 @@ test "a minimum length in meters is refused, and so is any other under 100 mm" w
     ])
   })
 }
+
+fn no_board(tried: Str) -> CommandResult {
+  CommandResult { stdout: "No board on the price list can be sawn from this log {tried}.\n" }
+}
+
+fn run_squares(sections: [(Str, Int)], options: Str = "") -> CommandResult {
+  run_with_stock(squares(sections), "50,50,1800,2", options)
+}
+
+test "says what was tried when there's no board, so that a good log isn't scrapped" with scenarios {
+  with_tool(() => {
+    log = [("0", 103), ("2000", 103), ("3000", 40)]
+    expect run_squares(log, "--cut-at 1500") == no_board("at full length, or cut in two at 1500 mm")
+    expect run_squares(log, "--full-length") == no_board("at full length")
+    expect run_squares(log).stdout.starts_with("Cut the log in two, for 4 boards worth 16.00.")
+    expect run_squares([("0", 103), ("3000", 40)])
+      == no_board("at full length, or cut in two anywhere")
+  })
+}

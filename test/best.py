@@ -144,6 +144,8 @@ class Search:
 
     def places(self):
         """Where the first piece could end."""
+        if self.job.full_length:
+            return []
         given = self.job.cut_at
         return range(self.start, self.end - self.job.kerf + 1) if given is None else [given]
 
@@ -264,7 +266,10 @@ def check_small(job, is_rounded):
         return
     report = audit(job)
     check_pieces(search, report)
-    yield from check_crosscut(search, report, is_rounded)
+    if search.places():
+        yield from check_crosscut(search, report, is_rounded)
+    else:
+        assert len(report.summary) == 1
     yield f"{len(report.pieces)} pieces"
 
 
@@ -302,3 +307,10 @@ if __name__ == "__main__":
         for _ in range(200):
             seen.update(check_small(make_job(), is_rounded=False))
         assert len(seen) == 3 and min(seen.values()) >= 5, seen
+
+    # "No board" speaks for no crosscut unless one was tried.
+    seen = Counter()
+    for _ in range(40):
+        job = lengthened(rng, small_job(rng, is_rounded=True))
+        seen.update(check_small(job._replace(full_length=True), is_rounded=False))
+    assert len(seen) == 2 and min(seen.values()) >= 5, seen

@@ -172,8 +172,15 @@ class Refused(Exception):
     """The program ended with exit code 2 and this message."""
 
 
+def ways_tried(job):
+    if job.full_length:
+        return "at full length"
+    where = "anywhere" if job.cut_at is None else f"at {mm(job.cut_at)} mm"
+    return f"at full length, or cut in two {where}"
+
+
 def run(job, *options):
-    """Returns the report, or None if it says that no board can be sawn."""
+    """Returns the report, or None if it says that no board can be sawn in the job's ways."""
     with open("log", "w") as file:
         for index, (position, corners) in enumerate(job.log):
             either_way = corners[::-1] if index % 3 == 1 else corners
@@ -193,7 +200,8 @@ def run(job, *options):
         raise Refused(done.stderr)
     assert done.returncode == 0, done.stderr
     text = done.stdout
-    if text == "No board on the price list can be sawn from this log.\n":
+    if text.startswith("No board"):
+        assert text == f"No board on the price list can be sawn from this log {ways_tried(job)}.\n"
         return None
     directions = [
         Compared(int(degrees), int(count), cents(value))

@@ -36,8 +36,6 @@
 - `--cut-at` has to leave each piece at least 0.1 mm. A position that's off the log, even a negative
   one, gets the same refusal, with the first and last that are allowed. If the log is too short to
   allow any, the refusal says that.
-- With `--cut-at`, "No board on the price list can be sawn from this log" is about the whole log and
-  those two pieces. A cut somewhere else might still yield boards.
 - Ties go to the full-length log, the earliest crosscut, the lowest angle, the fewest slab cuts and
   then, for each slab, the longest stock length, the earliest start and the widest boards. Those
   three decide how a slab is docked and edged where it finally lies, and not which of two equally

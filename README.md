@@ -74,6 +74,11 @@ axis, or left of it.
 A piece that ends between two sections has to fit the one beyond its end too. The SVG draws that
 section dashed, and gives its position in the caption.
 
+If nothing fits, the report is one sentence, which says what was tried. Unless it ends with "cut in
+two anywhere", a crosscut somewhere else might still give boards.
+
+    No board on the price list can be sawn from this log at full length, or cut in two at 1500 mm.
+
 ## Stock lengths
 Without `--lengths`, every board is as long as its piece. With it, each slab is docked to one *run*,
 which is a stock length plus the trim, and is then edged. A run can be anywhere in its piece, so an

@@ -18,6 +18,10 @@ fn refusal(message: Str) -> CommandResult {
   CommandResult { exit_code: 2, stderr: "sawplan: {message}\n" }
 }
 
+fn no_board(tried: Str) -> CommandResult {
+  CommandResult { stdout: "No board on the price list can be sawn from this log {tried}.\n" }
+}
+
 test "prints the blade positions and the board list" with scenarios {
   with_tool(() => {
     expect run_command("{usual} --step 90") == CommandResult {
@@ -108,8 +112,7 @@ test "cuts off a bad end, unless it's told not to" with scenarios {
 test "says so if nothing fits" with scenarios {
   with_tool(() => {
     write_file("log", "0: 0,0 9,0 0,9\n2000: 0,0 9,0 0,9")
-    expect run_command(usual)
-      == CommandResult { stdout: "No board on the price list can be sawn from this log.\n" }
+    expect run_command(usual) == no_board("at full length, or cut in two anywhere")
   })
 }
 
@@ -140,7 +143,7 @@ test "a dent may be 2 mm deep, and no board reaches into it" with scenarios {
   with_tool(() => {
     plank = "0,0 150,0 150,51.9 0,51.9"
     expect run_between(plank, "0,0 150,0 150,51.9 80,51.9 75,49.9 70,51.9 0,51.9")
-      == CommandResult { stdout: "No board on the price list can be sawn from this log.\n" }
+      == no_board("at full length, or cut in two anywhere")
     expect run_between(plank, "0,0 150,0 150,51.9 80,51.9 75,49.8 70,51.9 0,51.9")
       == refusal("log: line 2: the outline isn't convex near 75,49.8")
   })
@@ -750,7 +753,7 @@ test "sections that share no wood can still yield boards" with scenarios {
 test "says so if no run yields a board" with scenarios {
   with_tool(() => {
     expect run_command("{usual} {each("--lengths 100,100000", "--lengths 2000 --trim 0.1")}")
-      == CommandResult { stdout: "No board on the price list can be sawn from this log.\n" }
+      == no_board("at full length, or cut in two anywhere")
   })
 }
 
@@ -863,8 +866,7 @@ test "a given cut is made if it pays, and otherwise only priced" with scenarios 
 
     expect cut_twisted("--lengths 2400 --cut-at 2000 --svg view.svg").exit_code == 0
     expect read_file("view.svg")?.count("<g ") == 1
-    expect cut_twisted("--cut-at 2000").stdout
-      == "No board on the price list can be sawn from this log.\n"
+    expect cut_twisted("--cut-at 2000") == no_board("at full length, or cut in two at 2000 mm")
   })
 }
 
@@ -1383,10 +1385,6 @@ test "a minimum length in meters is refused, and so is any other under 100 mm" w
       "min_length", "line 3", "millimeters",
     ])
   })
-}
-
-fn no_board(tried: Str) -> CommandResult {
-  CommandResult { stdout: "No board on the price list can be sawn from this log {tried}.\n" }
 }
 
 fn run_squares(sections: [(Str, Int)], options: Str = "") -> CommandResult {

@@ -6,8 +6,8 @@ import ./pieces { Mill, Piece }
 import ./slabbing
 import ./wood { Wood }
 
-// The best way found to saw the log whole, and the best way found to cut it in two first.
-pub data Plan { whole: Piece, crosscut: Crosscut? }
+// The best way found to saw the log whole, and the best way found to cut it in two at `place`.
+pub data Plan { whole: Piece, place: Place, crosscut: Crosscut? }
 
 // The crosscut, if it's worth making.
 pub fn Plan.chosen_crosscut(self) -> read Crosscut? {
@@ -63,6 +63,7 @@ pub fn make(log: MeasuredLog, mill: Mill, place: Place) -> Plan {
   claim result.pieces().size == 1 or result.value() > slabbing.worth(result.whole.best.slabs)
 
   // If a crosscut is allowed and the blade fits, one is tried, and the plan is worth at least that.
+  claim result.place == place
   claim (result.crosscut is not none)
     == (place != :nowhere and log.end() - log.start() >= mill.kerf)
   claim if result.crosscut is some(cut) { cut.value() <= result.value() }
@@ -90,6 +91,7 @@ pub fn make(log: MeasuredLog, mill: Mill, place: Place) -> Plan {
   for section in log.sections { wood.keep_inside(section.outline) }
   plan = Plan {
     whole: pieces.saw(log, mill, log.start(), log.end(), wood),
+    place,
     crosscut: match place {
       :nowhere => none
       :anywhere => crosscuts.best(log, mill)

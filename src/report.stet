@@ -9,12 +9,18 @@ import ./units { mm, money }
 
 pub fn write(plan: Plan, kerf: Kerf) -> Text {
   if plan.value() == 0 {
-    return "No board on the price list can be sawn from this log.\n"
+    return "No board on the price list can be sawn from this log {ways_tried(plan)}.\n"
   }
 
   var parts: List<Text> = [summary(plan), comparison(plan.whole)]
   for piece in plan.pieces() { parts.push(instructions(piece, kerf)) }
   parts.join("\n")
+}
+
+fn ways_tried(plan: Plan) -> Text {
+  if plan.crosscut is none { return "at full length" }
+  if plan.place is :only_at(at) { return "at full length, or cut in two at {mm(at)} mm" }
+  "at full length, or cut in two anywhere"
 }
 
 fn summary(plan: Plan) -> Text {

@@ -1401,3 +1401,20 @@ test "says what was tried when there's no board, so that a good log isn't scrapp
       == no_board("at full length, or cut in two anywhere")
   })
 }
+
+test "ditto marks are refused, since they'd hide a row" with scenarios {
+  with_tool(() => {
+    write_file("log", square_log)
+    write_file(
+      "prices",
+      """
+        thickness,width,min_length,price_per_meter,notes
+        50,50,1800,2,dry
+        25,50,1800,0.50,"
+        50,100,1800,6,"
+
+        """,
+    )
+    expect is_refusal_naming(run_command("log --prices prices --kerf 3 --step 90"), ["line 3"])
+  })
+}

@@ -91,3 +91,57 @@ test "a column that's used may not be repeated, since either could be the right 
   text = each("{repeat},{header}", "{header.trim()},{repeat}\n")
   expect refusal("{text}1,2,3,4,5") == "{name}: two columns have this name"
 }
+
+// What people type in a column of notes. An open one begins a quoted cell and doesn't end it.
+table Note | cell: Str       | is_valid: Bool | is_open: Bool {
+  empty    | ""              | true           | false
+  plain    | "dry"           | true           | false
+  quoted   | `"planed, dry"` | true           | false
+  escaped  | `"2"" thick"`   | true           | false
+  doubled  | `""`            | true           | false
+  ditto    | `"`             | false          | true
+  begun    | `"planed, and`  | false          | true
+  tripled  | `"""`           | false          | true
+  inches   | `2"`            | false          | false
+}
+
+table LineEnd | text: Str {
+  lf          | "\n"
+  cr_lf       | "\r\n"
+  blank_line  | "\n\n"
+  cr          | "\r"
+}
+
+// The first line is the header. Each row's price is its number, in whole units.
+fn with_notes(lines: [(Note, LineEnd)], column: Column) -> Text {
+  var text = ""
+  for row, (note, end) in lines {
+    line: Text = if row == 0 { header.trim() } else { "50,150,1800,{row}" }
+    var cells = line.split(',').list()
+    cells.insert(column, note.cell)
+    text.add("{cells.join(",")}{end.text}")
+  }
+
+  text
+}
+
+type LineIndex = Int where 0 <= it <= 3
+
+test "whatever the notes say, every row is read or the list is refused" (
+  changes: [(LineIndex, Note, LineEnd); 3],
+  column: Column,
+) {
+  var lines = List.filled(4, (Note.plain, LineEnd.lf))
+  for (at, note, end) in changes { lines[at] = (note, end) }
+  text = with_notes(lines, column)
+  fault = lines.find_where(((note, end)) => not note.is_valid or end == :cr) else {
+    expect parse(text).map(price => Int(price.cents_per_meter)) == [100, 200, 300]
+    return
+  }
+
+  expect refusal(text) != "accepted"
+  if lines[fault].0.is_open {
+    line = 1 + lines[..fault].sum(((_, end)) => end.text.count("\n"))
+    expect refusal(text).ends_with(", on line {line}")
+  }
+}

@@ -21,6 +21,7 @@
    wood that's left once dents are allowed for. With `--lengths`, nor is any other choice of runs
    and crosscut. With `--cut-at`, the only crosscut that counts is the one at my position.
 7. With `--cut-at`, the log is never crosscut anywhere but at my position.
+8. No price row that I give is dropped without a refusal.
 
 ## Other rules
 - "In two" is one cut across the log, and each piece gets its own sawing direction.
@@ -61,5 +62,6 @@
   prices 0.01 to 1,000,000 a meter.
 - Extra columns in the price list are ignored, whatever their names. A column that's used is refused
   if it appears twice.
+- A carriage return by itself counts as a line end inside a quoted cell, so that cell is refused.
 - `--svg` replaces an existing file, unless that's the log or the price list. If the report is
   redirected to that same file, the drawing replaces it.

@@ -65,6 +65,10 @@ A `min_length` is in millimeters, from 100 to 100000. One under 100 is refused, 
 probably written in meters. Larger numbers are always taken as millimeters, even if you meant
 centimeters or inches.
 
+Each row, the header too, has to be one line. A cell may be in quotes, as in `"planed, dry"`, but
+one that runs over a line end is refused, in any column, and the message names the line where it
+opens. That catches a lone `"` used as a ditto mark, and it refuses a real note of two lines too.
+
 ## Reading the plan
 Look at each piece from the end that it was measured from, and turn it about the axis as the report
 says. Blade positions are then heights above the axis, for both faces of each cut, from the top

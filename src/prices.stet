@@ -88,10 +88,17 @@ Row is csv.Csv
 pub data PriceListError { message: Text }
 
 // Reads CSV whose header names each field of a Row once, in any order. Other columns are ignored.
+// Each row is one line.
 pub fn parse(text: Str) -> List<Price> {
   // No row sells a board that's under 100 mm long, as one in meters would.
   claim if succeeds {
     every price in result { price.min_length >= 1000 }
+  }
+
+  if text.lines().find_where(line => leaves_quote_open(line)) is some(index) {
+    fail PriceListError {
+      message: "each row must be one line, but a quote is left open, on line {index + 1}",
+    }
   }
 
   repeated = find_repeated_column(text) catch e { fail PriceListError { message: "{e}" } }
@@ -115,6 +122,14 @@ pub fn parse(text: Str) -> List<Price> {
     min_length: tenths(row.min_length),
     cents_per_meter: cents(row.price_per_meter),
   })
+}
+
+// CSV lets such a cell run on to the next quote, which would hide the rows between two ditto marks.
+// A carriage return ends a line even by itself. Other mistakes are left for the decoder to report.
+fn leaves_quote_open(line: Str) -> Bool {
+  (first_line, _) = line.cut('\r')
+  _ = csv.rows(first_line, ',') catch e { return e.kind is :unclosed_quote }
+  false
 }
 
 // A field of a Row that the header names more than once.

@@ -1418,3 +1418,32 @@ test "ditto marks are refused, since they'd hide a row" with scenarios {
     expect is_refusal_naming(run_command("log --prices prices --kerf 3 --step 90"), ["line 3"])
   })
 }
+
+// Every option that takes a value, with two that it accepts.
+table Valued | option: Str | value: Str | other: Str {
+  prices     | "--prices"  | "prices"   | "./prices"
+  kerf       | "--kerf"    | "3"        | "3.2"
+  svg        | "--svg"     | "a.svg"    | "b.svg"
+  cut_at     | "--cut-at"  | "500"      | "1000"
+  step       | "--step"    | "15"       | "90"
+  lengths    | "--lengths" | "2400"     | "1800"
+  trim       | "--trim"    | "0"        | "50"
+}
+
+test "an option that takes a value may be given only once" with scenarios {
+  with_tool(() => {
+    once = Valued.all.map(one => "{one.option} {one.value}").join(" ")
+    repeated = each(Valued.all)
+    again = "{repeated.option}{each(" ", "=")}{each(repeated.value, repeated.other)}"
+    expect run_command(each("log {once} {again}", "{again} log {once}"))
+      == refusal("{repeated.option} was given twice (see --help)")
+    expect read_file("a.svg") is none and read_file("b.svg") is none
+  })
+}
+
+test "a flag may be repeated" with scenarios {
+  with_tool(() => {
+    result = run_command("{usual} --full-length --full-length")
+    expect result.exit_code == 0 and result == run_command("{usual} --full-length")
+  })
+}

@@ -21,7 +21,7 @@
    wood that's left once dents are allowed for. With `--lengths`, nor is any other choice of runs
    and crosscut. With `--cut-at`, the only crosscut that counts is the one at my position.
 7. With `--cut-at`, the log is never crosscut anywhere but at my position.
-8. No price row that I give is dropped without a refusal.
+8. No price row or option that I give is dropped without a refusal.
 
 ## Other rules
 - "In two" is one cut across the log, and each piece gets its own sawing direction.

@@ -24,6 +24,9 @@ The report begins:
 | `--trim MM` | The extra length for squaring a board's ends, both together: 0 (the default) to 1000. It needs `--lengths`. |
 | `--svg FILE` | Save a drawing to scale. The report always has a sketch in characters. |
 
+An option that takes a value is refused if it's given twice, even with the same value. So put all of
+the stock lengths in one `--lengths`, and all of the prices in one file.
+
 It exits with 0 after a report, even one that says that no board fits, with 2 for a bad option or
 input, and with 3 if its output can't be written. A closed pipe, as with `| head`, ends it with 141.
 

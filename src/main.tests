@@ -1447,3 +1447,26 @@ test "a flag may be repeated" with scenarios {
     expect result.exit_code == 0 and result == run_command("{usual} --full-length")
   })
 }
+
+test "a crosscut that's priced or made leaves two pieces" with scenarios {
+  with_tool(() => {
+    options = each("", "--lengths 1800")
+    expect run_squares([("0", 103), ("1803", 103)], options).stdout
+      .lines()[1]
+      .ends_with("it would be worth 0.00.")
+    expect not run_squares([("0", 60), ("2", 103), ("3000", 103)], options).stdout
+      .contains("== 0 to 0 mm")
+  })
+}
+
+test "a log that's too short to leave two pieces is planned as at full length" with scenarios {
+  with_tool(() => {
+    write_file("prices", "{price_list.lines()[0]}\n50,50,100,2\n")
+    (size, options) = (each(40, 103), "log --prices prices --kerf 100 {each("", "--lengths 100")}")
+    write_file("log", squares([("0", size), (each("99.9", "100", "100.1"), size)]))
+    expect run_command(options) == run_command("{options} --full-length")
+
+    write_file("log", squares([("0", size), ("100.2", size)]))
+    expect run_command(options).stdout.lower_ascii().contains("cut in two")
+  })
+}

@@ -11,9 +11,11 @@ pub data Crosscut { first: Piece, second: Piece }
 
 pub fn Crosscut.value(self) -> Int { @first.value() + @second.value() }
 
-// Whether the two pieces and the blade between them make up the log.
+// Whether both pieces have some length, and they and the blade between them make up the log.
 pub spec fn Crosscut.divides(self, log: MeasuredLog, kerf: Int) -> Bool {
-  @first.from == log.start() and @first.to + kerf == @second.from and @second.to == log.end()
+  log.start() == @first.from < @first.to
+    and @first.to + kerf == @second.from
+    and @second.from < @second.to == log.end()
 }
 
 // Where the log may be cut. The first piece ends at the position.
@@ -21,7 +23,7 @@ pub type Place = nowhere | anywhere | only_at(Position)
 
 // Ends the first piece at the position, and tries no other place.
 pub fn given(log: MeasuredLog, mill: Mill, at: Position) -> Crosscut {
-  require log.start() <= at <= log.end() - mill.kerf
+  require log.start() < at < log.end() - mill.kerf
   claim result.first.to == at and result.divides(log, mill.kerf)
   claim result.first.suits(mill) and result.second.suits(mill)
   claim every direction in mill.directions {
@@ -32,7 +34,7 @@ pub fn given(log: MeasuredLog, mill: Mill, at: Position) -> Crosscut {
   cut_at(at, log, Ends(log.sections), mill)
 }
 
-// Returns none if the log is shorter than the blade is wide. A tie goes to the earliest cut.
+// Returns none if the log is too short to leave two pieces. A tie goes to the earliest cut.
 pub fn best(log: MeasuredLog, mill: Mill) -> Crosscut? {
   claim if result is some(cut) {
     cut.divides(log, mill.kerf) and cut.first.suits(mill) and cut.second.suits(mill)
@@ -44,7 +46,7 @@ pub fn best(log: MeasuredLog, mill: Mill) -> Crosscut? {
     }
   }
 
-  claim (result is none) == (log.end() - log.start() < mill.kerf)
+  claim (result is none) == (log.end() - log.start() < mill.kerf + 2)
 
   ends = Ends(log.sections)
   at = try if mill.stock is some(stock) {

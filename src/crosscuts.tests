@@ -7,7 +7,7 @@ type Small = Int where 0 <= it <= 7
 // The value of the boards between two positions, from the wood of each stretch that they touch.
 fn model_value(log: MeasuredLog, mill: Mill, from: Int, to: Int) -> Int {
   wood = common_wood(outlines_along(log, from, to))
-  if from == to { 0 } else { pieces.saw(log, mill, from, to, wood).value() }
+  pieces.saw(log, mill, from, to, wood).value()
 }
 
 test "no other place to cut is worth more" (
@@ -27,7 +27,7 @@ test "no other place to cut is worth more" (
 
   mill = Mill { prices: price_list, kerf, directions: directions.spaced_by(60) }
   var values = List<Int>()
-  for at in log.start()..=log.end() - kerf {
+  for at in log.start() + 1..log.end() - kerf {
     values.push(
       model_value(log, mill, log.start(), at) + model_value(log, mill, at + kerf, log.end())
     )
@@ -54,7 +54,7 @@ test "with stock lengths, the cut is at the earliest of the best places, to the 
   stock = Stock(extra_lengths.map(extra => 1 + extra), trim / 2)
   mill = Mill { prices: price_list, kerf, directions: directions.spaced_by(60), stock }
   var cuts = List<(Int, Int)>()
-  for at in log.start()..=log.end() - kerf {
+  for at in log.start() + 1..log.end() - kerf {
     first = model_value(log, mill, log.start(), at)
     cuts.push((first + model_value(log, mill, at + kerf, log.end()), -at))
   }

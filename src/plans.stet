@@ -62,21 +62,24 @@ pub fn make(log: MeasuredLog, mill: Mill, place: Place) -> Plan {
   claim result.value() == result.pieces().sum(piece => slabbing.worth(piece.best.slabs))
   claim result.pieces().size == 1 or result.value() > slabbing.worth(result.whole.best.slabs)
 
-  // If a crosscut is allowed and the blade fits, one is tried, and the plan is worth at least that.
+  // Even a crosscut that's only priced leaves two pieces, and is what its position would give.
+  claim if result.crosscut is some(cut) {
+    cut.divides(log, mill.kerf) and cut == crosscuts.given(log, mill, cut.first.to)
+  }
+
+  // If a crosscut is allowed and there's room for the blade and a tenth on each side, one is tried,
+  // and the plan is worth at least that.
   claim result.place == place
   claim (result.crosscut is not none)
-    == (place != :nowhere and log.end() - log.start() >= mill.kerf)
+    == (place != :nowhere and log.end() - log.start() >= mill.kerf + 2)
   claim if result.crosscut is some(cut) { cut.value() <= result.value() }
 
   // If a position is given, the cut that's tried is there. Its pieces couldn't be sawn better, even
   // if the log is then left whole.
   claim if place is :only_at(at) {
-    result.crosscut is some(cut)
-      and cut.first.to == at
-      and cut.divides(log, mill.kerf)
-      and every direction in mill.directions {
-        cut.first.is_unbeaten(log, mill, direction) and cut.second.is_unbeaten(log, mill, direction)
-      }
+    result.crosscut is some(cut) and cut.first.to == at and every direction in mill.directions {
+      cut.first.is_unbeaten(log, mill, direction) and cut.second.is_unbeaten(log, mill, direction)
+    }
   }
 
   // No piece then ends or begins anywhere else, apart from at the log's own ends.

@@ -32,6 +32,7 @@ def clearance(boards, degrees, corners):
 
 
 def audit_piece(job, piece):
+    assert piece.start < piece.end
     assert piece.count == len(piece.boards)
     assert piece.value == sum(board.value for board in piece.boards)
     if not piece.boards:

@@ -8,8 +8,8 @@ from collections import Counter, defaultdict, namedtuple
 from functools import cache, cached_property
 
 from audit import audit
-from jobs import Job, Price, angle_error, board_values, cents, crooked_log, edges, mill_job
-from jobs import outlines_to_fit, run, sections_to_fit, stock_job, turned, with_given_cut
+from jobs import Job, Price, angle_error, board_values, cents, crooked_log, cut_positions, edges
+from jobs import mill_job, outlines_to_fit, run, sections_to_fit, stock_job, turned, with_given_cut
 
 # The greater is the better. `minus_cuts` is the number of slab cuts, negated.
 Score = namedtuple("Score", "value minus_cuts")
@@ -146,8 +146,7 @@ class Search:
         """Where the first piece could end."""
         if self.job.full_length:
             return []
-        given = self.job.cut_at
-        return range(self.start, self.end - self.job.kerf + 1) if given is None else [given]
+        return cut_positions(self.job) if self.job.cut_at is None else [self.job.cut_at]
 
     def crosscut(self, at, worth, doubt):
         return worth(self.start, at, doubt) + worth(at + self.job.kerf, self.end, doubt)

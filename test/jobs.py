@@ -138,9 +138,14 @@ def stock_job(rng):
     return mill_job(rng)._replace(lengths=lengths, trim=rng.choice([0, 505, 1000]))
 
 
+def cut_positions(job):
+    """Where the first piece may end, so that both pieces have some length."""
+    return range(job.log[0][0] + 1, job.log[-1][0] - job.kerf)
+
+
 def with_given_cut(rng, job):
     """The job with a --cut-at that's anywhere, or puts a face of the blade at or by a section."""
-    allowed = range(job.log[0][0] + 1, job.log[-1][0] - job.kerf)
+    allowed = cut_positions(job)
     near = [at - face + off for at, _ in job.log for face in (0, job.kerf) for off in (-1, 0, 1)]
     near = [at for at in near if at in allowed]
     return job._replace(cut_at=rng.choice(rng.choice([allowed, near])))
@@ -173,7 +178,7 @@ class Refused(Exception):
 
 
 def ways_tried(job):
-    if job.full_length:
+    if job.full_length or not cut_positions(job):
         return "at full length"
     where = "anywhere" if job.cut_at is None else f"at {mm(job.cut_at)} mm"
     return f"at full length, or cut in two {where}"

@@ -22,6 +22,8 @@
    and crosscut. With `--cut-at`, the only crosscut that counts is the one at my position.
 7. With `--cut-at`, the log is never crosscut anywhere but at my position.
 8. No price row or option that I give is dropped without a refusal.
+9. Every crosscut that a report names leaves two pieces, and `--cut-at` at that position gives the
+   same value.
 
 ## Other rules
 - "In two" is one cut across the log, and each piece gets its own sawing direction.
@@ -34,9 +36,8 @@
   up to a cent a board.
 - A crosscut takes the blade's width and costs nothing else. It may fall between sections, and may
   leave one piece as an offcut with no boards.
-- `--cut-at` has to leave each piece at least 0.1 mm. A position that's off the log, even a negative
-  one, gets the same refusal, with the first and last that are allowed. If the log is too short to
-  allow any, the refusal says that.
+- A `--cut-at` that's off the log, even a negative one, gets the same refusal as one that leaves a
+  piece no length. If the log is too short to allow any, the refusal says that.
 - Ties go to the full-length log, the earliest crosscut, the lowest angle, the fewest slab cuts and
   then, for each slab, the longest stock length, the earliest start and the widest boards. Those
   three decide how a slab is docked and edged where it finally lies, and not which of two equally

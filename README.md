@@ -121,6 +121,9 @@ This leaves the log whole, for 7 boards worth 130.68. `length` is the stock leng
   "7: 25 × 100 × 1800".
 
 ## Choosing the crosscut
+A crosscut leaves each piece at least 0.1 mm long. A log that's too short for that gets none, as
+with `--full-length`.
+
 `--cut-at` says where the crosscut goes, such as at a ring of knots. No other place is tried. It's a
 position along the log, counted as the sections' are, and may fall between two of them. The first
 piece ends there, and the second begins one blade's width later.
@@ -154,8 +157,9 @@ full length, and says what your cut would have been worth. With `--cut-at 3500`:
 - Every multiple of `--step` below 180 degrees is tried at full length, and the plan is worth at
   least as much as each. The log is cut in two only if that's worth more than all of them, and never
   with `--full-length`.
-- A crosscut is tried unless you give `--full-length`, or the log is too short for the blade. It's
-  made if it's worth more than the whole log. Finding the best place for it is only tested.
+- A crosscut is tried unless you give `--full-length`, or the log is too short to leave two pieces.
+  It's made if it's worth more than the whole log. Made or not, it leaves two pieces, and they're
+  the ones that a cut given at its position leaves. Finding the best place for it is only tested.
 - With `--cut-at`, the crosscut is tried at that position, and the log is cut nowhere else.
 - No other choice of slabs, runs and boards gets more from **the wood that the program found**. That
   goes for each piece, for the whole log, and for the two pieces of a `--cut-at` that isn't made. It

@@ -1,5 +1,6 @@
 // Cuts the log across, at the best place or a given one, into two pieces that are sawn separately.
 import parallel
+import ./edging { Kerf }
 import ./logs { MeasuredLog, Section }
 import ./pieces { Mill, Piece }
 import ./runs { Run, Stock }
@@ -20,6 +21,12 @@ pub spec fn Crosscut.divides(self, log: MeasuredLog, kerf: Int) -> Bool {
 
 // Where the log may be cut. The first piece ends at the position.
 pub type Place = nowhere | anywhere | only_at(Position)
+
+// The first and the last position that leave both pieces some length, if any does.
+pub fn allowed_range(log: MeasuredLog, kerf: Kerf) -> (Int, Int)? {
+  (first, last) = (log.start() + 1, log.end() - kerf - 1)
+  if first <= last { (first, last) } else { none }
+}
 
 // Ends the first piece at the position, and tries no other place.
 pub fn given(log: MeasuredLog, mill: Mill, at: Position) -> Crosscut {
@@ -47,35 +54,43 @@ pub fn best(log: MeasuredLog, mill: Mill) -> Crosscut? {
   }
 
   claim (result is none) == (log.end() - log.start() < mill.kerf + 2)
+  claim if result is some(cut) { cut == given(log, mill, cut.first.to) }
 
+  (first, last) = try allowed_range(log, mill.kerf)
   ends = Ends(log.sections)
   at = try if mill.stock is some(stock) {
-    best_place_with_stock(log, mill, stock)
+    best_place_with_stock(log, mill, stock, first, last)
   } else {
-    best_place(log, ends, mill)
+    best_place(log, ends, mill, first, last)
   }
 
   cut_at(at, log, ends, mill)
 }
 
-fn best_place(log: MeasuredLog, ends: Ends, mill: Mill) -> Int? {
-  positions = candidates(log, mill)
+fn best_place(log: MeasuredLog, ends: Ends, mill: Mill, first: Int, last: Int) -> Int? {
+  positions = candidates(log, mill, first, last)
   values = parallel.map(positions, at => cut_at(at, log, ends, mill).value())
   positions[try values.find_max_by(value => value)]
 }
 
 // As the cut moves along the log, the second piece can only lose value, and the first only gains
-// where another run comes to fit. So the earliest of the best places is the log's start, or the end
-// of such a run.
-fn best_place_with_stock(log: MeasuredLog, mill: Mill, stock: Stock) -> Int? {
+// where another run comes to fit. So the earliest of the best places is `first`, or the end of such
+// a run.
+fn best_place_with_stock(
+  log: MeasuredLog,
+  mill: Mill,
+  stock: Stock,
+  first: Int,
+  last: Int,
+) -> Int? {
   early = stock.early_runs(log, log.start(), log.end()).sorted_by(run => run.to)
   late = stock.late_runs(log).sorted_by(run => -run.from)
   (first_values, second_values) =
     (running_values(log, mill, early), running_values(log, mill, late))
 
-  var positions: List<Int> = [log.start()]
+  var positions: List<Int> = [first]
   for run in early { positions.push(run.to) }
-  positions.retain(at => at <= log.end() - mill.kerf)
+  positions.retain(at => first <= at <= last)
   try positions.max_by(at => {
     first_values[early.partition_point(run => run.to <= at)]
       + second_values[late.partition_point(run => run.from >= at + mill.kerf)]
@@ -95,24 +110,24 @@ fn running_values(log: MeasuredLog, mill: Mill, in_order: [Run]) -> List<Int> {
 // The positions where the first piece might best end. Between two of them, neither piece passes a
 // section or a price's minimum length. So each way of sawing them changes value at a steady rate,
 // and is worth most at one end, apart from the rounding of each board to a cent.
-fn candidates(log: MeasuredLog, mill: Mill) -> List<Int> {
-  claim every at in result { log.start() <= at <= log.end() - mill.kerf }
-  claim if log.start() <= log.end() - mill.kerf { result.has(log.start()) }
+fn candidates(log: MeasuredLog, mill: Mill, first: Int, last: Int) -> List<Int> {
+  claim every at in result { first <= at <= last }
+  claim if first <= last { result.has(first) }
 
-  var positions = List<Int>()
-  for i, section in log.sections {
-    invariant i == 0 or positions.has(log.start())
+  var positions: List<Int> = [first, last]
+  for section in log.sections {
+    invariant positions.has(first)
 
     positions.extend([section.position - mill.kerf, section.position])
   }
 
   for price in mill.prices {
-    invariant positions.has(log.start())
+    invariant positions.has(first)
 
     positions.extend([log.start() + price.min_length, log.end() - price.min_length - mill.kerf])
   }
 
-  positions.retain(at => log.start() <= at <= log.end() - mill.kerf)
+  positions.retain(at => first <= at <= last)
   positions.sort()
   positions.dedup()
   positions

@@ -59,10 +59,9 @@ type Failure = bad_input(Text) | write_failed(Text)
 // A position is refused unless it leaves both pieces some length.
 fn Options.place(self, log: MeasuredLog) -> Place {
   position = @cut_at else return if @full_length { :nowhere } else { :anywhere }
-  (first, last) = (log.start() + 1, log.end() - tenths(@kerf) - 1)
-  if first > last {
-    fail Failure.bad_input("--cut-at: this log is too short for this blade to leave two pieces")
-  }
+  (first, last) = crosscuts.allowed_range(log, tenths(@kerf)) else fail Failure.bad_input(
+    "--cut-at: this log is too short for this blade to leave two pieces"
+  )
 
   at = tenths(position)
   if at < first or at > last {

@@ -27,7 +27,7 @@ test "prints the blade positions and the board list" with scenarios {
     expect run_command("{usual} --step 90") == CommandResult {
       stdout: """
         Saw the log at full length, for 3 boards worth 14.00.
-        Cut in two, it would be worth 13.96.
+        Cut in two at 0.1 mm, it would be worth 13.96.
 
         Directions compared at full length
         degrees  boards  value
@@ -313,7 +313,7 @@ test "a board is priced at its stock length, and the trim doesn't count toward a
     expect result == CommandResult {
       stdout: """
         Saw the log at full length, for 2 boards worth 27.00.
-        Cut in two, it would be worth 27.00.
+        Cut in two at 0.1 mm, it would be worth 27.00.
 
         Directions compared at full length
         degrees  boards  value
@@ -376,7 +376,7 @@ test "an outer slab gives a shorter board" with scenarios {
     expect result == CommandResult {
       stdout: """
         Saw the log at full length, for 3 boards worth 48.96.
-        Cut in two, it would be worth 36.36.
+        Cut in two at 1900 mm, it would be worth 36.36.
 
         Directions compared at full length
         degrees  boards  value
@@ -451,7 +451,7 @@ test "a run that passes a section by a tenth has to fit the next one too" with s
     expect result == CommandResult {
       stdout: """
         Saw the log at full length, for 3 boards worth 47.64.
-        Cut in two, it would be worth 36.36.
+        Cut in two at 1900 mm, it would be worth 36.36.
 
         Directions compared at full length
         degrees  boards  value
@@ -523,7 +523,7 @@ test "a short run may be in the middle of the log" with scenarios {
     expect result == CommandResult {
       stdout: """
         Saw the log at full length, for 3 boards worth 47.64.
-        Cut in two, it would be worth 32.40.
+        Cut in two at 2000 mm, it would be worth 32.40.
 
         Directions compared at full length
         degrees  boards  value
@@ -861,7 +861,7 @@ test "a given cut is made if it pays, and otherwise only priced" with scenarios 
 
     expect cut_twisted("--lengths 2400 --cut-at 2000").stdout.starts_with("""
       Saw the log at full length, for 2 boards worth 21.60.
-      Cut in two, it would be worth 21.60.
+      Cut in two at 2000 mm, it would be worth 21.60.
       """)
 
     expect cut_twisted("--lengths 2400 --cut-at 2000 --svg view.svg").exit_code == 0
@@ -1468,5 +1468,67 @@ test "a log that's too short to leave two pieces is planned as at full length" w
 
     write_file("log", squares([("0", size), ("100.2", size)]))
     expect run_command(options).stdout.lower_ascii().contains("cut in two")
+  })
+}
+
+test "a cut that isn't made is priced at its position, counted as the sections' are"
+    with scenarios {
+  with_tool(() => {
+    log = squares([("500", 103), ("3500", 103)])
+    expect run_with_stock(log, "50,50,100,2", "--cut-at 2000").stdout.starts_with("""
+      Saw the log at full length, for 4 boards worth 24.00.
+      Cut in two at 2000 mm, it would be worth 23.96.
+
+      Directions compared at full length
+      degrees  boards  value
+            0       4  24.00
+           90       4  24.00
+
+      == 500 to 3500 mm: 4 boards worth 24.00 ==
+      """)
+
+    expect run_with_stock(log, "50,50,1800,2", "").stdout.lines()[1]
+      == "Cut in two at 500.1 mm, it would be worth 23.96."
+  })
+}
+
+test "if every cut gives nothing, the first is named" with scenarios {
+  with_tool(() => {
+    expect run_squares([("0", 103), ("1803", 103)]).stdout.starts_with("""
+      Saw the log at full length, for 4 boards worth 14.40.
+      Cut in two at 0.1 mm, it would be worth 0.00.
+
+      Directions compared at full length
+      degrees  boards  value
+            0       4  14.40
+           90       4  14.40
+
+      == 0 to 1803 mm: 4 boards worth 14.40 ==
+      """)
+  })
+}
+
+test "the best cut may be the first or the last that's allowed" with scenarios {
+  with_tool(() => {
+    expect run_squares([("0", 60), ("2", 103), ("3000", 103)]).stdout.starts_with("""
+      Cut the log in two, for 4 boards worth 23.96.
+      The blade takes from 0.1 to 3.1 mm along it.
+      At full length, the log would be worth 6.00.
+
+      Directions compared at full length
+      degrees  boards  value
+            0       1   6.00
+           90       1   6.00
+
+      == 0 to 0.1 mm: 0 boards worth 0.00 ==
+      This piece is an offcut.
+
+      == 3.1 to 3000 mm: 4 boards worth 23.96 ==
+      """)
+
+    expect run_squares([("0", 103), ("2998", 103), ("3000", 60)]).stdout.starts_with("""
+      Cut the log in two, for 4 boards worth 23.96.
+      The blade takes from 2996.9 to 2999.9 mm along it.
+      """)
   })
 }

@@ -12,7 +12,8 @@ from collections import Counter
 from itertools import combinations
 
 from jobs import PRICES, Job, angle_error, board_values, cents, counted, crooked_log, cross
-from jobs import edges, mill_job, mm, outlines_to_fit, run, stock_job, turned, with_given_cut
+from jobs import cut_positions, edges, mill_job, mm, outlines_to_fit, run, stock_job, tenths, turned
+from jobs import with_given_cut
 
 
 def clearance(boards, degrees, corners):
@@ -83,6 +84,24 @@ def audit(job):
     return report
 
 
+def named_cut(report):
+    """The position and the value of the report's crosscut, whether it's made or only priced."""
+    if len(report.pieces) == 2:
+        return report.pieces[0].end, sum(piece.value for piece in report.pieces)
+    found = re.fullmatch(r"Cut in two at (\S+) mm, it would be worth (\S+)\.", report.summary[1])
+    assert found, report.summary
+    return tenths(found[1]), cents(found[2])
+
+
+def audit_with_cut(job):
+    """Also asks for the crosscut that the report names, which has to give the same report."""
+    report = audit(job)
+    at, _ = named_cut(report)
+    assert at in cut_positions(job) and job.cut_at in (None, at)
+    assert job.cut_at == at or run(job._replace(cut_at=at)) == report
+    return report
+
+
 def situations(job, report):
     """Names what a job has tried, so that the jobs can't all become easy ones unnoticed."""
     yield f"{len(report.pieces)} pieces"
@@ -110,7 +129,7 @@ if __name__ == "__main__":
     seen = Counter()
     for _ in range(60):
         job = mill_job(rng)
-        seen.update(situations(job, audit(job)))
+        seen.update(situations(job, audit_with_cut(job)))
     assert len(seen) == 4 and min(seen.values()) >= 5, seen
 
     # A scanner's worth of sections, and then the widest and longest log that's accepted.
@@ -122,7 +141,7 @@ if __name__ == "__main__":
     seen = Counter()
     for _ in range(60):
         job = stock_job(rng)
-        seen.update(stock_situations(job, audit(job)))
+        seen.update(stock_situations(job, audit_with_cut(job)))
     assert len(seen) == 4 and min(seen.values()) >= 5, seen
 
     eight = range(18_000, 60_001, 6000)

@@ -7,8 +7,8 @@ import random
 from collections import Counter, defaultdict, namedtuple
 from functools import cache, cached_property
 
-from audit import audit
-from jobs import Job, Price, angle_error, board_values, cents, crooked_log, cut_positions, edges
+from audit import audit, audit_with_cut, named_cut
+from jobs import Job, Price, angle_error, board_values, crooked_log, cut_positions, edges
 from jobs import mill_job, outlines_to_fit, run, sections_to_fit, stock_job, turned, with_given_cut
 
 # The greater is the better. `minus_cuts` is the number of slab cuts, negated.
@@ -151,12 +151,12 @@ class Search:
     def crosscut(self, at, worth, doubt):
         return worth(self.start, at, doubt) + worth(at + self.job.kerf, self.end, doubt)
 
-    def crosscuts(self, doubt, at_least):
-        """What the log is worth at each place that might give `at_least`, and at least a cent."""
+    def crosscuts(self, at_least):
+        """What the log is surely worth at each place that might give `at_least`, and a cent."""
         return {
-            at: self.crosscut(at, self.value, doubt)
+            at: self.crosscut(at, self.value, SURELY)
             for at in self.places()
-            if self.crosscut(at, self.ceiling, doubt) >= max(at_least, 1)
+            if self.crosscut(at, self.ceiling, SURELY) >= max(at_least, 1)
         }
 
 
@@ -177,20 +177,20 @@ def check_pieces(search, report):
 
 
 def check_crosscut(search, report, is_rounded):
-    """No other place to cut is better, and an earlier one isn't as good. Names any tie."""
-    if len(report.pieces) == 2:
-        found = sum(piece.value for piece in report.pieces)
-        cut, surely = report.pieces[0].end, search.crosscuts(SURELY, found)
-        assert is_rounded or all(value < found for at, value in surely.items() if at < cut)
-    else:
-        found = cents(report.summary[1].removeprefix("Cut in two, it would be worth ")[:-1])
-        assert found <= report.pieces[0].value
-        surely = search.crosscuts(SURELY, found)
+    """The cut is worth what's said, no other place is better, and an earlier one isn't as good.
+
+    Names any tie.
+    """
+    cut, found = named_cut(report)
+    low, high = (search.crosscut(cut, search.value, doubt) for doubt in (SURELY, POSSIBLY))
+    assert low <= found <= high and found <= sum(piece.value for piece in report.pieces)
+    surely = search.crosscuts(at_least=found)
+    assert is_rounded or all(value < found for at, value in surely.items() if at < cut)
+    assert found > 0 or cut == search.places()[0]
 
     # Rounding may cost a cent a board.
     allowance = sum(piece.count for piece in report.pieces) if is_rounded else 0
     assert all(value - allowance <= found for value in surely.values())
-    assert found <= max(search.crosscuts(POSSIBLY, found).values(), default=0)
     if len(report.pieces) == 2 and not is_rounded and list(surely.values()).count(found) > 1:
         yield "tied crosscuts"
 
@@ -260,15 +260,16 @@ def check_small(job, is_rounded):
     search = Search(job)
     if run(job) is None:
         assert search.value(search.start, search.end, SURELY) == 0
-        assert not any(search.crosscuts(SURELY, 1).values())
+        assert not any(search.crosscuts(at_least=1).values())
         yield "no boards"
         return
-    report = audit(job)
-    check_pieces(search, report)
     if search.places():
+        report = audit_with_cut(job)
         yield from check_crosscut(search, report, is_rounded)
     else:
+        report = audit(job)
         assert len(report.summary) == 1
+    check_pieces(search, report)
     yield f"{len(report.pieces)} pieces"
 
 

@@ -33,7 +33,7 @@
 - A board may touch an outline. Nothing is allowed for bark, shrinkage or measuring error.
 - A board's value is rounded down to a cent, and the best price that its length earns is used.
   Without `--lengths`, the search for a crosscut ignores that rounding, so it may miss the best by
-  up to a cent a board.
+  up to a cent a board, or pass over an earlier place that ties only because of it.
 - A crosscut takes the blade's width and costs nothing else. It may fall between sections, and may
   leave one piece as an offcut with no boards.
 - A `--cut-at` that's off the log, even a negative one, gets the same refusal as one that leaves a

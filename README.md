@@ -142,7 +142,11 @@ pieces some length is refused, and the message gives the first and last that are
 full length, and says what your cut would have been worth. With `--cut-at 3500`:
 
     Saw the log at full length, for 6 boards worth 132.00.
-    Cut in two, it would be worth 106.75.
+    Cut in two at 3500 mm, it would be worth 106.75.
+
+Without `--cut-at`, that line gives the best place that was found, and the earliest if several tie.
+On a sound log, that often only shaves an end, as in "Cut in two at 0.1 mm". Give that position to
+`--cut-at`, and you get the same value.
 
 ## How sure it is
 **Proved** of every plan:
@@ -179,8 +183,8 @@ the check is made, and that it covers the whole board and not just its corners.
   each height. Also the best place for the crosscut, how ties are settled, and that spare wood is
   shared evenly. Each is compared with a slow model, on small logs. Without `--lengths`, the
   search may miss the best place by up to a cent a board.
-- That the values given for ways that weren't chosen, such as "Cut in two, it would be worth", could
-  really be had. Their boards don't go through the check above.
+- That the values given for ways that weren't chosen, such as that of a crosscut that isn't made,
+  could really be had. Their boards don't go through the check above.
 - Reading the files and the options, and that each direction is within 0.0001 degrees of its printed
   angle.
 - Which outlines are accepted, the corner that a refusal names, and how much a dent costs.
@@ -188,7 +192,8 @@ the check is made, and that it covers the whole board and not just its corners.
 - That `--svg` never replaces an input, and the exit codes.
 - What's printed and drawn. Four scripts run the built program, with geometry of their own:
   - test/audit.py checks printed boards, runs, blades and values against the log and the price list,
-    including the section beyond a board's end.
+    including the section beyond a board's end. It gives the report's crosscut to `--cut-at`, and
+    expects the same report.
   - test/best.py searches for a better plan than the printed one. It tries every run, but every
     crosscut only on logs up to 350 mm long. On logs of real size, it takes the printed crosscut as
     given.

@@ -1526,8 +1526,10 @@ test "the best cut may be the first or the last that's allowed" with scenarios {
       == 3.1 to 3000 mm: 4 boards worth 23.96 ==
       """)
 
-    expect run_squares([("0", 103), ("2998", 103), ("3000", 60)]).stdout.starts_with("""
-      Cut the log in two, for 4 boards worth 23.96.
+    // The price is high enough that the last 1.9 mm earn a cent.
+    log = squares([("0", 103), ("2998", 103), ("3000", 60)])
+    expect run_with_stock(log, "50,50,1800,20", "").stdout.starts_with("""
+      Cut the log in two, for 4 boards worth 239.72.
       The blade takes from 2996.9 to 2999.9 mm along it.
       """)
   })

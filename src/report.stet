@@ -36,7 +36,7 @@ fn summary(plan: Plan) -> Text {
 
   var text = "Saw the log at full length, for {yield_of(plan.whole.best)}.\n"
   if plan.crosscut is some(cut) {
-    text.add("Cut in two, it would be worth {money(cut.value())}.\n")
+    text.add("Cut in two at {mm(cut.first.to)} mm, it would be worth {money(cut.value())}.\n")
   }
 
   text

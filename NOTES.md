@@ -1,11 +1,7 @@
 # Notes
 
 ## Open questions
-- **Should `--cut-at` cut the log even when that loses money or breaks even?** The ticket says that
-  it "puts the crosscut at that position", but doesn't lift rule 3, which is from SPEC.md, and the
-  cut pays in all of its cases. So rule 3 stands: such a log is sawn at full length, and the report
-  says what the two pieces would be worth. To cut out a ring of knots at a loss, rule 3 would need
-  an exception.
+None.
 
 ## Rules that must always hold
 1. Every board lies inside every measured section along its length, as it was measured, dents and

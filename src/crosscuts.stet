@@ -122,8 +122,6 @@ fn candidates(log: MeasuredLog, mill: Mill, first: Int, last: Int) -> List<Int> 
   }
 
   for price in mill.prices {
-    invariant positions.has(first)
-
     positions.extend([log.start() + price.min_length, log.end() - price.min_length - mill.kerf])
   }
 

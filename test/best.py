@@ -217,7 +217,7 @@ def small_job(rng, is_rounded):
     return Job(log, prices, rng.randint(0, 6), rng.choice([50, 90, 180]))
 
 
-def lengthened(rng, job):
+def lengthened(rng, job, chance_of_ends=0.7):
     """Makes a small job long enough to sell, with its sections and minimums as crowded as before.
 
     Each minimum gains 100 mm. So does each end of the log, and then a cut in the middle leaves
@@ -225,7 +225,7 @@ def lengthened(rng, job):
     does, which keeps sections close to the ends.
     """
     start, end = job.log[0][0], job.log[-1][0]
-    places = [start, end - 1] if rng.random() < 0.7 else [rng.randrange(start, end)]
+    places = [start, end - 1] if rng.random() < chance_of_ends else [rng.randrange(start, end)]
 
     def moved(at):
         return at + 1000 * sum(place < at for place in places)
@@ -314,3 +314,13 @@ if __name__ == "__main__":
         job = lengthened(rng, small_job(rng, is_rounded=True))
         seen.update(check_small(job._replace(full_length=True), is_rounded=False))
     assert len(seen) == 2 and min(seen.values()) >= 5, seen
+
+    # A blade that's wider than the gaps between sections can take off a bad end by itself.
+    seen = Counter()
+    for _ in range(200):
+        job = small_job(rng, is_rounded=False)._replace(kerf=rng.randint(6, 10))
+        job = lengthened(rng, job, chance_of_ends=0)
+        seen.update(check_small(job, is_rounded=False))
+        if (report := run(job)) and named_cut(report)[0] == cut_positions(job)[-1]:
+            seen["last position"] += 1
+    assert seen["last position"] >= 5, seen

@@ -186,7 +186,7 @@ the check is made, and that it covers the whole board and not just its corners.
 - That the values given for ways that weren't chosen, such as that of a crosscut that isn't made,
   could really be had. Their boards don't go through the check above.
 - Reading the files and the options, and that each direction is within 0.0001 degrees of its printed
-  angle.
+  angle. That includes refusing a repeated option, or a row that's more than one line.
 - Which outlines are accepted, the corner that a refusal names, and how much a dent costs.
 - Which positions `--cut-at` accepts, and the limits that its refusal gives.
 - That `--svg` never replaces an input, and the exit codes.

@@ -124,7 +124,7 @@ pub fn parse(text: Str) -> List<Price> {
   })
 }
 
-// CSV lets such a cell run on to the next quote, which would hide the rows between two ditto marks.
+// CSV lets an open quote run on to the next one, which would hide the rows between two ditto marks.
 // A carriage return ends a line even by itself. Other mistakes are left for the decoder to report.
 fn leaves_quote_open(line: Str) -> Bool {
   (first_line, _) = line.cut('\r')

@@ -22,62 +22,17 @@ fn no_board(tried: Str) -> CommandResult {
   CommandResult { stdout: "No board on the price list can be sawn from this log {tried}.\n" }
 }
 
+const reports = embed "command/reports/"
+
+// The result of a run that prints exactly what reports/NAME.txt holds.
+fn saved_report(name: Str) -> CommandResult {
+  (_, bytes) = reports.first_where(((file, _)) => file == "{name}.txt") else panic("it's saved")
+  CommandResult { stdout: bytes.utf8_lossy() }
+}
+
 test "prints the blade positions and the board list" with scenarios {
   with_tool(() => {
-    expect run_command("{usual} --step 90") == CommandResult {
-      stdout: """
-        Saw the log at full length, for 3 boards worth 14.00.
-        Cut in two at 0.1 mm, it would be worth 13.96.
-
-        Directions compared at full length
-        degrees  boards  value
-              0       3  14.00
-             90       4   8.00
-
-        == 0 to 2000 mm: 3 boards worth 14.00 ==
-        Its sections have 88.0 sq cm of wood in common.
-        Saw it as it was measured, with level cuts.
-
-        Blade positions, in mm above the axis
-        cut  top face  bottom face  frees slab
-          1      82.3         79.1
-          2      54.1         50.9           1
-          3       0.9         -2.3           2
-
-        Boards, with their edges in mm to the right of the axis
-        board  slab  thickness  width  length  left  right  value
-            1     1         25     50    2000   3.4   53.4   2.00
-            2     1         25     50    2000  56.6  106.6   2.00
-            3     2         50    100    2000     5    105  10.00
-
-        End view after turning, with the common wood dotted
-          +----------------------------+-----------------------------+
-         .|                            |                             |.
-         .|                            |                             |.
-         .|                            |                             |.
-         .|             1              |              2              |.
-         .|                            |                             |.
-         .|                            |                             |.
-         .|                            |                             |.
-         .++---------------------------+----------------------------++.
-         ..|                                                        |..
-         ..|                                                        |..
-         ..|                                                        |..
-         ..|                                                        |..
-         ..|                                                        |..
-         ..|                                                        |..
-         ..|                           3                            |..
-         ..|                                                        |..
-         ..|                                                        |..
-         ..|                                                        |..
-         ..|                                                        |..
-         ..|                                                        |..
-         ..|                                                        |..
-         ..|                                                        |..
-           +--------------------------------------------------------+
-
-        """,
-    }
+    expect run_command("{usual} --step 90") == saved_report("plain")
   })
 }
 
@@ -310,58 +265,7 @@ test "a board is priced at its stock length, and the trim doesn't count toward a
       "50,150,1800,4.50\n50,150,3050,6.00",
       "--lengths 3000,2400,3600,2400 --trim 50",
     )
-    expect result == CommandResult {
-      stdout: """
-        Saw the log at full length, for 2 boards worth 27.00.
-        Cut in two at 0.1 mm, it would be worth 27.00.
-
-        Directions compared at full length
-        degrees  boards  value
-              0       2  27.00
-             90       0   0.00
-
-        == 0 to 3200 mm: 2 boards worth 27.00 ==
-        Its sections have 154.5 sq cm of wood in common.
-        Saw it as it was measured, with level cuts.
-
-        Blade positions, in mm above the axis
-        cut  top face  bottom face  frees slab
-          1        56           53
-          2         3            0           1
-          3       -50          -53           2
-
-        Boards, with their edges in mm to the right of the axis
-        board  slab  thickness  width  length  from    to  left  right  value
-            1     1         50    150    3000     0  3050   -75     75  13.50
-            2     2         50    150    3000     0  3050   -75     75  13.50
-
-        End view after turning, with the common wood dotted
-        +---------------------------------------------------------------+
-        |                                                               |
-        |                                                               |
-        |                                                               |
-        |                                                               |
-        |                               1                               |
-        |                                                               |
-        |                                                               |
-        |                                                               |
-        |                                                               |
-        |                                                               |
-        +---------------------------------------------------------------+
-        |                                                               |
-        |                                                               |
-        |                                                               |
-        |                                                               |
-        |                               2                               |
-        |                                                               |
-        |                                                               |
-        |                                                               |
-        |                                                               |
-        |                                                               |
-        +---------------------------------------------------------------+
-
-        """,
-    }
+    expect result == saved_report("trim")
   })
 }
 
@@ -373,66 +277,7 @@ test "an outer slab gives a shorter board" with scenarios {
       4300: -75,-50 75,-50 75,53 -75,53
       """
     result = run_with_stock(log, stock_prices, "--lengths 1800,2400,4200 --trim 100 --svg view.svg")
-    expect result == CommandResult {
-      stdout: """
-        Saw the log at full length, for 3 boards worth 48.96.
-        Cut in two at 1900 mm, it would be worth 36.36.
-
-        Directions compared at full length
-        degrees  boards  value
-              0       3  48.96
-             90       0   0.00
-
-        == 0 to 4300 mm: 3 boards worth 48.96 ==
-        Its sections have 154.5 sq cm of wood in common.
-        Saw it as it was measured, with level cuts.
-
-        Blade positions, in mm above the axis
-        cut  top face  bottom face  frees slab
-          1        84           81
-          2        56           53           1
-          3         3            0           2
-          4       -50          -53           3
-
-        Boards, with their edges in mm to the right of the axis
-        board  slab  thickness  width  length  from    to  left  right  value
-            1     1         25    150    2400     0  2500   -75     75   5.28
-            2     2         50    150    4200     0  4300   -75     75  21.84
-            3     3         50    150    4200     0  4300   -75     75  21.84
-
-        End view after turning, with the common wood dotted
-        +---------------------------------------------------------------+
-        |                                                               |
-        |                                                               |
-        |                               1                               |
-        |                                                               |
-        |                                                               |
-        +---------------------------------------------------------------+
-        |                                                               |
-        |                                                               |
-        |                                                               |
-        |                                                               |
-        |                               2                               |
-        |                                                               |
-        |                                                               |
-        |                                                               |
-        |                                                               |
-        |                                                               |
-        +---------------------------------------------------------------+
-        |                                                               |
-        |                                                               |
-        |                                                               |
-        |                                                               |
-        |                               3                               |
-        |                                                               |
-        |                                                               |
-        |                                                               |
-        |                                                               |
-        |                                                               |
-        +---------------------------------------------------------------+
-
-        """,
-    }
+    expect result == saved_report("outer_slab")
 
     picture = read_file("view.svg") else ""
     expect picture.contains(">1: 25 × 150 × 2400<") and picture.contains(">3: 50 × 150 × 4200<")
@@ -448,66 +293,7 @@ test "a run that passes a section by a tenth has to fit the next one too" with s
       4300: -75,-50 75,-50 75,53 -75,53
       """
     result = run_with_stock(log, stock_prices, "--lengths 1800,2400,4200 --trim 100")
-    expect result == CommandResult {
-      stdout: """
-        Saw the log at full length, for 3 boards worth 47.64.
-        Cut in two at 1900 mm, it would be worth 36.36.
-
-        Directions compared at full length
-        degrees  boards  value
-              0       3  47.64
-             90       0   0.00
-
-        == 0 to 4300 mm: 3 boards worth 47.64 ==
-        Its sections have 154.5 sq cm of wood in common.
-        Saw it as it was measured, with level cuts.
-
-        Blade positions, in mm above the axis
-        cut  top face  bottom face  frees slab
-          1        84           81
-          2        56           53           1
-          3         3            0           2
-          4       -50          -53           3
-
-        Boards, with their edges in mm to the right of the axis
-        board  slab  thickness  width  length  from    to  left  right  value
-            1     1         25    150    1800     0  1900   -75     75   3.96
-            2     2         50    150    4200     0  4300   -75     75  21.84
-            3     3         50    150    4200     0  4300   -75     75  21.84
-
-        End view after turning, with the common wood dotted
-        +---------------------------------------------------------------+
-        |                                                               |
-        |                                                               |
-        |                               1                               |
-        |                                                               |
-        |                                                               |
-        +---------------------------------------------------------------+
-        |                                                               |
-        |                                                               |
-        |                                                               |
-        |                                                               |
-        |                               2                               |
-        |                                                               |
-        |                                                               |
-        |                                                               |
-        |                                                               |
-        |                                                               |
-        +---------------------------------------------------------------+
-        |                                                               |
-        |                                                               |
-        |                                                               |
-        |                                                               |
-        |                               3                               |
-        |                                                               |
-        |                                                               |
-        |                                                               |
-        |                                                               |
-        |                                                               |
-        +---------------------------------------------------------------+
-
-        """,
-    }
+    expect result == saved_report("run_past_section")
   })
 }
 
@@ -520,66 +306,7 @@ test "a short run may be in the middle of the log" with scenarios {
       4400: -53,-75 50,-75 50,75 -53,75
       """
     result = run_with_stock(log, stock_prices, "--lengths 1800,4200")
-    expect result == CommandResult {
-      stdout: """
-        Saw the log at full length, for 3 boards worth 47.64.
-        Cut in two at 2000 mm, it would be worth 32.40.
-
-        Directions compared at full length
-        degrees  boards  value
-              0       0   0.00
-             90       3  47.64
-
-        == 200 to 4400 mm: 3 boards worth 47.64 ==
-        Its sections have 154.5 sq cm of wood in common.
-        Turn it 90 degrees clockwise, and saw with level cuts.
-
-        Blade positions, in mm above the axis
-        cut  top face  bottom face  frees slab
-          1        56           53
-          2         3            0           1
-          3       -50          -53           2
-          4       -78          -81           3
-
-        Boards, with their edges in mm to the right of the axis
-        board  slab  thickness  width  length  from    to  left  right  value
-            1     1         50    150    4200   200  4400   -75     75  21.84
-            2     2         50    150    4200   200  4400   -75     75  21.84
-            3     3         25    150    1800  1200  3000   -75     75   3.96
-
-        End view after turning, with the common wood dotted
-        +---------------------------------------------------------------+
-        |                                                               |
-        |                                                               |
-        |                                                               |
-        |                                                               |
-        |                               1                               |
-        |                                                               |
-        |                                                               |
-        |                                                               |
-        |                                                               |
-        |                                                               |
-        +---------------------------------------------------------------+
-        |                                                               |
-        |                                                               |
-        |                                                               |
-        |                                                               |
-        |                               2                               |
-        |                                                               |
-        |                                                               |
-        |                                                               |
-        |                                                               |
-        |                                                               |
-        +---------------------------------------------------------------+
-        |                                                               |
-        |                                                               |
-        |                               3                               |
-        |                                                               |
-        |                                                               |
-        +---------------------------------------------------------------+
-
-        """,
-    }
+    expect result == saved_report("run_in_middle")
   })
 }
 
@@ -593,99 +320,7 @@ test "the crosscut is at the earliest of its best places" with scenarios {
       4600: -53,-75 50,-75 50,75 -53,75
       """
     result = run_with_stock(log, "50,150,1800,4.50", "--lengths 1800,2400 --trim 50")
-    expect result == CommandResult {
-      stdout: """
-        Cut the log in two, for 4 boards worth 32.40.
-        The blade takes from 1850 to 1853 mm along it.
-        At full length, the log would be worth 16.20.
-
-        Directions compared at full length
-        degrees  boards  value
-              0       2  16.20
-             90       2  16.20
-
-        == 0 to 1850 mm: 2 boards worth 16.20 ==
-        Its sections have 154.5 sq cm of wood in common.
-        Saw it as it was measured, with level cuts.
-
-        Blade positions, in mm above the axis
-        cut  top face  bottom face  frees slab
-          1        56           53
-          2         3            0           1
-          3       -50          -53           2
-
-        Boards, with their edges in mm to the right of the axis
-        board  slab  thickness  width  length  from    to  left  right  value
-            1     1         50    150    1800     0  1850   -75     75   8.10
-            2     2         50    150    1800     0  1850   -75     75   8.10
-
-        End view after turning, with the common wood dotted
-        +---------------------------------------------------------------+
-        |                                                               |
-        |                                                               |
-        |                                                               |
-        |                                                               |
-        |                               1                               |
-        |                                                               |
-        |                                                               |
-        |                                                               |
-        |                                                               |
-        |                                                               |
-        +---------------------------------------------------------------+
-        |                                                               |
-        |                                                               |
-        |                                                               |
-        |                                                               |
-        |                               2                               |
-        |                                                               |
-        |                                                               |
-        |                                                               |
-        |                                                               |
-        |                                                               |
-        +---------------------------------------------------------------+
-
-        == 1853 to 4600 mm: 2 boards worth 16.20 ==
-        Its sections have 32.0 sq cm of wood in common.
-        Turn it 90 degrees clockwise, and saw with level cuts.
-
-        Blade positions, in mm above the axis
-        cut  top face  bottom face  frees slab
-          1        56           53
-          2         3            0           1
-          3       -50          -53           2
-
-        Boards, with their edges in mm to the right of the axis
-        board  slab  thickness  width  length  from    to  left  right  value
-            1     1         50    150    1800  2600  4450   -75     75   8.10
-            2     2         50    150    1800  2600  4450   -75     75   8.10
-
-        End view after turning, with the common wood dotted
-        +---------------------------------------------------------------+
-        |                                                               |
-        |                                                               |
-        |                                                               |
-        |                                                               |
-        |                               1                               |
-        |                                                               |
-        |                                                               |
-        |                                                               |
-        |                                                               |
-        |                                                               |
-        +---------------------------------------------------------------+
-        |                                                               |
-        |                                                               |
-        |                                                               |
-        |                                                               |
-        |                               2                               |
-        |                                                               |
-        |                                                               |
-        |                                                               |
-        |                                                               |
-        |                                                               |
-        +---------------------------------------------------------------+
-
-        """,
-    }
+    expect result == saved_report("earliest_crosscut")
   })
 }
 
@@ -702,51 +337,7 @@ test "sections that share no wood can still yield boards" with scenarios {
       "50,150,1800,4.50\n25,75,1800,0.90",
       "--lengths 1800 --trim 100 --full-length",
     )
-    expect result == CommandResult {
-      stdout: """
-        Saw the log at full length, for 3 boards worth 11.34.
-
-        Directions compared at full length
-        degrees  boards  value
-              0       3  11.34
-             90       0   0.00
-
-        == 0 to 4000 mm: 3 boards worth 11.34 ==
-        Its sections have 0.0 sq cm of wood in common.
-        Saw it as it was measured, with level cuts.
-
-        Blade positions, in mm above the axis
-        cut  top face  bottom face  frees slab
-          1        31           28
-          2         3            0           1
-          3       -50          -53           2
-
-        Boards, with their edges in mm to the right of the axis
-        board  slab  thickness  width  length  from    to  left  right  value
-            1     1         25     75    1800  2100  4000   -60     15   1.62
-            2     1         25     75    1800  2100  4000    18     93   1.62
-            3     2         50    150    1800     0  1900   -75     75   8.10
-
-        End view after turning, with the common wood dotted
-              +---------------------------+----------------------------+
-              |                           |                            |
-              |             1             |             2              |
-              |                           |                            |
-              |                           |                            |
-        +-----+---------------------------+----------------------+-----+
-        |                                                        |
-        |                                                        |
-        |                                                        |
-        |                                                        |
-        |                           3                            |
-        |                                                        |
-        |                                                        |
-        |                                                        |
-        |                                                        |
-        +--------------------------------------------------------+
-
-        """,
-    }
+    expect result == saved_report("no_common_wood")
   })
 }
 
@@ -879,108 +470,7 @@ test "a given cut may be at a section, which then limits the second piece too" w
       5000: -53,-75 50,-75 50,75 -53,75
       """
     result = run_with_stock(log, "50,150,1800,4.50\n50,100,1800,2.80", "--cut-at 2400")
-    expect result == CommandResult {
-      stdout: """
-        Cut the log in two, for 4 boards worth 36.14.
-        The blade takes from 2400 to 2403 mm along it.
-        At full length, the log would be worth 28.00.
-
-        Directions compared at full length
-        degrees  boards  value
-              0       2  28.00
-             90       2  28.00
-
-        == 0 to 2400 mm: 2 boards worth 21.60 ==
-        Its sections have 154.5 sq cm of wood in common.
-        Saw it as it was measured, with level cuts.
-
-        Blade positions, in mm above the axis
-        cut  top face  bottom face  frees slab
-          1        56           53
-          2         3            0           1
-          3       -50          -53           2
-
-        Boards, with their edges in mm to the right of the axis
-        board  slab  thickness  width  length  left  right  value
-            1     1         50    150    2400   -75     75  10.80
-            2     2         50    150    2400   -75     75  10.80
-
-        End view after turning, with the common wood dotted
-        +---------------------------------------------------------------+
-        |                                                               |
-        |                                                               |
-        |                                                               |
-        |                                                               |
-        |                               1                               |
-        |                                                               |
-        |                                                               |
-        |                                                               |
-        |                                                               |
-        |                                                               |
-        +---------------------------------------------------------------+
-        |                                                               |
-        |                                                               |
-        |                                                               |
-        |                                                               |
-        |                               2                               |
-        |                                                               |
-        |                                                               |
-        |                                                               |
-        |                                                               |
-        |                                                               |
-        +---------------------------------------------------------------+
-
-        == 2403 to 5000 mm: 2 boards worth 14.54 ==
-        Its sections have 106.1 sq cm of wood in common.
-        Saw it as it was measured, with level cuts.
-
-        Blade positions, in mm above the axis
-        cut  top face  bottom face  frees slab
-          1        56           53
-          2         3            0           1
-          3       -50          -53           2
-
-        Boards, with their edges in mm to the right of the axis
-        board  slab  thickness  width  length   left  right  value
-            1     1         50    100    2597  -51.5   48.5   7.27
-            2     2         50    100    2597  -51.5   48.5   7.27
-
-        End view after turning, with the common wood dotted
-         +-----------------------------------------------------------+
-         |                                                           |
-         |                                                           |
-         |                                                           |
-         |                                                           |
-         |                                                           |
-         |                                                           |
-         |                                                           |
-         |                             1                             |
-         |                                                           |
-         |                                                           |
-         |                                                           |
-         |                                                           |
-         |                                                           |
-         |                                                           |
-         |                                                           |
-         +-----------------------------------------------------------+
-         |                                                           |
-         |                                                           |
-         |                                                           |
-         |                                                           |
-         |                                                           |
-         |                                                           |
-         |                             2                             |
-         |                                                           |
-         |                                                           |
-         |                                                           |
-         |                                                           |
-         |                                                           |
-         |                                                           |
-         |                                                           |
-         +-----------------------------------------------------------+
-
-        """,
-    }
+    expect result == saved_report("cut_at_section")
   })
 }
 
@@ -993,111 +483,7 @@ test "a given cut may be between sections, and each panel dashes the one beyond 
       4300: -75,-50 75,-50 75,53 -75,53
       """
     result = run_with_stock(log, "50,150,1800,4.50", "--cut-at 2000 --svg view.svg")
-    expect result == CommandResult {
-      stdout: """
-        Cut the log in two, for 5 boards worth 47.66.
-        The blade takes from 2000 to 2003 mm along it.
-        At full length, the log would be worth 38.70.
-
-        Directions compared at full length
-        degrees  boards  value
-              0       2  38.70
-             90       0   0.00
-
-        == 0 to 2000 mm: 3 boards worth 27.00 ==
-        Its sections have 234.0 sq cm of wood in common.
-        Saw it as it was measured, with level cuts.
-
-        Blade positions, in mm above the axis
-        cut  top face  bottom face  frees slab
-          1       109          106
-          2        56           53           1
-          3         3            0           2
-          4       -50          -53           3
-
-        Boards, with their edges in mm to the right of the axis
-        board  slab  thickness  width  length  left  right  value
-            1     1         50    150    2000   -75     75   9.00
-            2     2         50    150    2000   -75     75   9.00
-            3     3         50    150    2000   -75     75   9.00
-
-        End view after turning, with the common wood dotted
-        +------------------------------------------------------------+
-        |                                                            |
-        |                                                            |
-        |                                                            |
-        |                                                            |
-        |                             1                              |
-        |                                                            |
-        |                                                            |
-        |                                                            |
-        |                                                            |
-        |                                                            |
-        +------------------------------------------------------------+
-        |                                                            |
-        |                                                            |
-        |                                                            |
-        |                                                            |
-        |                             2                              |
-        |                                                            |
-        |                                                            |
-        |                                                            |
-        |                                                            |
-        +------------------------------------------------------------+
-        |                                                            |
-        |                                                            |
-        |                                                            |
-        |                                                            |
-        |                             3                              |
-        |                                                            |
-        |                                                            |
-        |                                                            |
-        |                                                            |
-        |                                                            |
-        +------------------------------------------------------------+
-
-        == 2003 to 4300 mm: 2 boards worth 20.66 ==
-        Its sections have 154.5 sq cm of wood in common.
-        Saw it as it was measured, with level cuts.
-
-        Blade positions, in mm above the axis
-        cut  top face  bottom face  frees slab
-          1        56           53
-          2         3            0           1
-          3       -50          -53           2
-
-        Boards, with their edges in mm to the right of the axis
-        board  slab  thickness  width  length  left  right  value
-            1     1         50    150    2297   -75     75  10.33
-            2     2         50    150    2297   -75     75  10.33
-
-        End view after turning, with the common wood dotted
-        +---------------------------------------------------------------+
-        |                                                               |
-        |                                                               |
-        |                                                               |
-        |                                                               |
-        |                               1                               |
-        |                                                               |
-        |                                                               |
-        |                                                               |
-        |                                                               |
-        |                                                               |
-        +---------------------------------------------------------------+
-        |                                                               |
-        |                                                               |
-        |                                                               |
-        |                                                               |
-        |                               2                               |
-        |                                                               |
-        |                                                               |
-        |                                                               |
-        |                                                               |
-        |                                                               |
-        +---------------------------------------------------------------+
-
-        """,
-    }
+    expect result == saved_report("cut_between_sections")
 
     picture = read_file("view.svg") else panic("it's saved")
     [_, first, second] = picture.split_text("<g ").list() else panic("there are two pieces")
@@ -1114,260 +500,21 @@ test "a given cut may leave an offcut" with scenarios {
       3600: -75,-50 75,-50 75,53 -75,53
       """
     result = run_with_stock(log, "50,150,1800,4.50", "--cut-at 1196.5")
-    expect result == CommandResult {
-      stdout: """
-        Cut the log in two, for 2 boards worth 21.60.
-        The blade takes from 1196.5 to 1199.5 mm along it.
-        At full length, the log would be worth 0.00.
-
-        Directions compared at full length
-        degrees  boards  value
-              0       0   0.00
-             90       0   0.00
-
-        == 0 to 1196.5 mm: 0 boards worth 0.00 ==
-        This piece is an offcut.
-
-        == 1199.5 to 3600 mm: 2 boards worth 21.60 ==
-        Its sections have 154.5 sq cm of wood in common.
-        Saw it as it was measured, with level cuts.
-
-        Blade positions, in mm above the axis
-        cut  top face  bottom face  frees slab
-          1        56           53
-          2         3            0           1
-          3       -50          -53           2
-
-        Boards, with their edges in mm to the right of the axis
-        board  slab  thickness  width  length  left  right  value
-            1     1         50    150  2400.5   -75     75  10.80
-            2     2         50    150  2400.5   -75     75  10.80
-
-        End view after turning, with the common wood dotted
-        +---------------------------------------------------------------+
-        |                                                               |
-        |                                                               |
-        |                                                               |
-        |                                                               |
-        |                               1                               |
-        |                                                               |
-        |                                                               |
-        |                                                               |
-        |                                                               |
-        |                                                               |
-        +---------------------------------------------------------------+
-        |                                                               |
-        |                                                               |
-        |                                                               |
-        |                                                               |
-        |                               2                               |
-        |                                                               |
-        |                                                               |
-        |                                                               |
-        |                                                               |
-        |                                                               |
-        +---------------------------------------------------------------+
-
-        """,
-    }
+    expect result == saved_report("offcut")
   })
 }
 
 test "a run may end exactly at a given cut" with scenarios {
   with_tool(() => {
     result = cut_twisted("--lengths 1800,2400 --trim 50 --cut-at 3450")
-    expect result == CommandResult {
-      stdout: """
-        Cut the log in two, for 4 boards worth 43.20.
-        The blade takes from 3450 to 3453 mm along it.
-        At full length, the log would be worth 21.60.
-
-        Directions compared at full length
-        degrees  boards  value
-              0       2  21.60
-             90       2  21.60
-
-        == 1000 to 3450 mm: 2 boards worth 21.60 ==
-        Its sections have 154.5 sq cm of wood in common.
-        Saw it as it was measured, with level cuts.
-
-        Blade positions, in mm above the axis
-        cut  top face  bottom face  frees slab
-          1        56           53
-          2         3            0           1
-          3       -50          -53           2
-
-        Boards, with their edges in mm to the right of the axis
-        board  slab  thickness  width  length  from    to  left  right  value
-            1     1         50    150    2400  1000  3450   -75     75  10.80
-            2     2         50    150    2400  1000  3450   -75     75  10.80
-
-        End view after turning, with the common wood dotted
-        +---------------------------------------------------------------+
-        |                                                               |
-        |                                                               |
-        |                                                               |
-        |                                                               |
-        |                               1                               |
-        |                                                               |
-        |                                                               |
-        |                                                               |
-        |                                                               |
-        |                                                               |
-        +---------------------------------------------------------------+
-        |                                                               |
-        |                                                               |
-        |                                                               |
-        |                                                               |
-        |                               2                               |
-        |                                                               |
-        |                                                               |
-        |                                                               |
-        |                                                               |
-        |                                                               |
-        +---------------------------------------------------------------+
-
-        == 3453 to 6400 mm: 2 boards worth 21.60 ==
-        Its sections have 106.1 sq cm of wood in common.
-        Turn it 90 degrees clockwise, and saw with level cuts.
-
-        Blade positions, in mm above the axis
-        cut  top face  bottom face  frees slab
-          1        56           53
-          2         3            0           1
-          3       -50          -53           2
-
-        Boards, with their edges in mm to the right of the axis
-        board  slab  thickness  width  length  from    to  left  right  value
-            1     1         50    150    2400  3700  6150   -75     75  10.80
-            2     2         50    150    2400  3700  6150   -75     75  10.80
-
-        End view after turning, with the common wood dotted
-        +---------------------------------------------------------------+
-        |                                                               |
-        |                                                               |
-        |                                                               |
-        |                                                               |
-        |                               1                               |
-        |                                                               |
-        |                                                               |
-        |                                                               |
-        |                                                               |
-        |                                                               |
-        +---------------------------------------------------------------+
-        |                                                               |
-        |                                                               |
-        |                                                               |
-        |                                                               |
-        |                               2                               |
-        |                                                               |
-        |                                                               |
-        |                                                               |
-        |                                                               |
-        |                                                               |
-        +---------------------------------------------------------------+
-
-        """,
-    }
+    expect result == saved_report("run_ends_at_cut")
   })
 }
 
 test "a run may begin just after a given cut, but not reach back across it" with scenarios {
   with_tool(() => {
     result = cut_twisted("--lengths 1800,2400 --trim 50 --cut-at 3947.1")
-    expect result == CommandResult {
-      stdout: """
-        Cut the log in two, for 4 boards worth 37.80.
-        The blade takes from 3947.1 to 3950.1 mm along it.
-        At full length, the log would be worth 21.60.
-
-        Directions compared at full length
-        degrees  boards  value
-              0       2  21.60
-             90       2  21.60
-
-        == 1000 to 3947.1 mm: 2 boards worth 21.60 ==
-        Its sections have 106.1 sq cm of wood in common.
-        Saw it as it was measured, with level cuts.
-
-        Blade positions, in mm above the axis
-        cut  top face  bottom face  frees slab
-          1        56           53
-          2         3            0           1
-          3       -50          -53           2
-
-        Boards, with their edges in mm to the right of the axis
-        board  slab  thickness  width  length  from    to  left  right  value
-            1     1         50    150    2400  1000  3450   -75     75  10.80
-            2     2         50    150    2400  1000  3450   -75     75  10.80
-
-        End view after turning, with the common wood dotted
-        +---------------------------------------------------------------+
-        |                                                               |
-        |                                                               |
-        |                                                               |
-        |                                                               |
-        |                               1                               |
-        |                                                               |
-        |                                                               |
-        |                                                               |
-        |                                                               |
-        |                                                               |
-        +---------------------------------------------------------------+
-        |                                                               |
-        |                                                               |
-        |                                                               |
-        |                                                               |
-        |                               2                               |
-        |                                                               |
-        |                                                               |
-        |                                                               |
-        |                                                               |
-        |                                                               |
-        +---------------------------------------------------------------+
-
-        == 3950.1 to 6400 mm: 2 boards worth 16.20 ==
-        Its sections have 154.5 sq cm of wood in common.
-        Turn it 90 degrees clockwise, and saw with level cuts.
-
-        Blade positions, in mm above the axis
-        cut  top face  bottom face  frees slab
-          1        56           53
-          2         3            0           1
-          3       -50          -53           2
-
-        Boards, with their edges in mm to the right of the axis
-        board  slab  thickness  width  length    from      to  left  right  value
-            1     1         50    150    1800  3950.1  5800.1   -75     75   8.10
-            2     2         50    150    1800  3950.1  5800.1   -75     75   8.10
-
-        End view after turning, with the common wood dotted
-        +---------------------------------------------------------------+
-        |                                                               |
-        |                                                               |
-        |                                                               |
-        |                                                               |
-        |                               1                               |
-        |                                                               |
-        |                                                               |
-        |                                                               |
-        |                                                               |
-        |                                                               |
-        +---------------------------------------------------------------+
-        |                                                               |
-        |                                                               |
-        |                                                               |
-        |                                                               |
-        |                               2                               |
-        |                                                               |
-        |                                                               |
-        |                                                               |
-        |                                                               |
-        |                                                               |
-        +---------------------------------------------------------------+
-
-        """,
-    }
+    expect result == saved_report("run_begins_at_cut")
   })
 }
 

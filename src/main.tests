@@ -1,33 +1,8 @@
 // These tests run the real main on a simulated machine.
 import server/scenarios { CommandResult, read_file, run_command, start_command, write_file }
-
-const price_list = "thickness,width,min_length,price_per_meter\n25,50,1000,1\n50,100,1000,5\n"
-const straight_log = "0: 0,0 110,0 110,80 0,80\n2000: 0,0 110,0 110,80 0,80\n"
-const usual = "log --prices prices --kerf 3.2"
-
-fn with_tool(scene: fn()) {
-  scenarios.run(
-    main,
-    autostart: false,
-    files: [("log", straight_log), ("prices", price_list)],
-    scene,
-  )
-}
-
-fn refusal(message: Str) -> CommandResult {
-  CommandResult { exit_code: 2, stderr: "sawplan: {message}\n" }
-}
-
-fn no_board(tried: Str) -> CommandResult {
-  CommandResult { stdout: "No board on the price list can be sawn from this log {tried}.\n" }
-}
-
-const reports = embed "command/reports/"
-
-// The result of a run that prints exactly what reports/NAME.txt holds.
-fn saved_report(name: Str) -> CommandResult {
-  (_, bytes) = reports.first_where(((file, _)) => file == "{name}.txt") else panic("it's saved")
-  CommandResult { stdout: bytes.utf8_lossy() }
+import ./command/tool {
+  header, no_board, planks, posts, price_list, refusal, saved_report, saw, square_log, squares,
+  straight_log, usual, with_tool,
 }
 
 test "prints the blade positions and the board list" with scenarios {
@@ -71,12 +46,8 @@ test "says so if nothing fits" with scenarios {
   })
 }
 
-// Saws boards of 50 by 150 mm from a 3 m log with these two ends.
-fn run_between(near_end: Str, far_end: Str) -> CommandResult {
-  write_file("log", "0: {near_end}\n3000: {far_end}\n")
-  write_file("prices", "{price_list.lines()[0]}\n50,150,1800,4.50\n")
-  run_command("log --prices prices --kerf 3 --step 90")
-}
+// A 3 m log with these two outlines.
+fn between(near_end: Str, far_end: Str) -> Text { "0: {near_end}\n3000: {far_end}\n" }
 
 test "a round section may be rounded to whole millimeters" with scenarios {
   with_tool(() => {
@@ -86,21 +57,21 @@ test "a round section may be rounded to whole millimeters" with scenarios {
     })
 
     (circle, plank) = (corners.join(" "), "-80,-55 80,-55 80,55 -80,55")
-    expect run_between(circle, circle).stdout
+    expect saw(between(circle, circle), planks).stdout
       .starts_with("Saw the log at full length, for 4 boards")
-    result = run_between(plank, circle)
+    result = saw(between(plank, circle), planks)
     expect result.stdout.starts_with("Saw the log at full length, for 2 boards worth 27.00.")
-    expect result == run_between(plank, plank)
+    expect result == saw(between(plank, plank), planks)
   })
 }
 
 test "a dent may be 2 mm deep, and no board reaches into it" with scenarios {
   with_tool(() => {
     plank = "0,0 150,0 150,51.9 0,51.9"
-    expect run_between(plank, "0,0 150,0 150,51.9 80,51.9 75,49.9 70,51.9 0,51.9")
+    expect saw(between(plank, "0,0 150,0 150,51.9 80,51.9 75,49.9 70,51.9 0,51.9"), planks)
       == no_board("at full length, or cut in two anywhere")
-    expect run_between(plank, "0,0 150,0 150,51.9 80,51.9 75,49.8 70,51.9 0,51.9")
-      == refusal("log: line 2: the outline isn't convex near 75,49.8")
+    expect refusal(saw(between(plank, "0,0 150,0 150,51.9 80,51.9 75,49.8 70,51.9 0,51.9"), planks))
+      == "log: line 2: the outline isn't convex near 75,49.8"
   })
 }
 
@@ -110,9 +81,8 @@ test "a hollow outline is refused however thin its walls are, and so is a star" 
       "0,0 200,0 200,100 199,100 199,1 1,1 1,100 0,100",
       "0,150 -88,-121 143,46 -143,46 88,-121",
     )
-    result = run_between(outline, outline)
-    expect result.exit_code == 2 and result.stdout == ""
-    expect result.stderr.starts_with("sawplan: log: line 1: the outline isn't convex near ")
+    expect refusal(saw(between(outline, outline), planks))
+      .starts_with("log: line 1: the outline isn't convex near ")
   })
 }
 
@@ -125,8 +95,8 @@ test "saves the drawing, and prints the same report" with scenarios {
 
 test "the drawing never replaces an input" with scenarios {
   with_tool(() => {
-    expect run_command("{usual} --svg ./log") == refusal("--svg would overwrite log")
-    expect run_command("{usual} --svg prices") == refusal("--svg would overwrite prices")
+    expect refusal(run_command("{usual} --svg ./log")) == "--svg would overwrite log"
+    expect refusal(run_command("{usual} --svg prices")) == "--svg would overwrite prices"
     expect read_file("log") == straight_log and read_file("prices") == price_list
   })
 }
@@ -142,13 +112,13 @@ test "a drawing that can't be saved is reported" with scenarios {
 
 test "a bad file is named" with scenarios {
   with_tool(() => {
-    expect run_command("x --prices prices --kerf 3") == refusal("x: no such file or folder")
+    expect refusal(run_command("x --prices prices --kerf 3")) == "x: no such file or folder"
     write_file("bad", "0: 0,0 9,0 0,9")
-    expect run_command("bad --prices prices --kerf 3")
-      == refusal("bad: a log needs a section at each of its two ends")
+    expect refusal(run_command("bad --prices prices --kerf 3"))
+      == "bad: a log needs a section at each of its two ends"
     write_file("bad", price_list.replace("25,", "0,"))
-    expect run_command("log --prices bad --kerf 3")
-      == refusal("bad: thickness: must be 1 to 10000 mm, on line 2")
+    expect refusal(run_command("log --prices bad --kerf 3"))
+      == "bad: thickness: must be 1 to 10000 mm, on line 2"
   })
 }
 
@@ -156,23 +126,19 @@ test "a length with a point between its thousands isn't taken for a few millimet
     with scenarios {
   with_tool(() => {
     write_file("prices", "{price_list}50,100,4.200,9\n")
-    expect run_command(usual) == refusal(
-      "prices: min_length: has three decimal places, so the point may be a thousands mark, on line 4"
-    )
+    expect refusal(run_command(usual))
+      == "prices: min_length: has three decimal places, so the point may be a thousands mark, on line 4"
   })
 }
 
 test "numbers may end with zeros, as a spreadsheet saves them" with scenarios {
   with_tool(() => {
-    (header, far_end) = (price_list.lines()[0], "0,0 150,0 150,103.2 0,103.2")
-    write_file("log", "0: {far_end}\n3000: {far_end}")
-    write_file("prices", "{header}\n50,150,1800,4.5")
-    plain = run_command("{usual} --step 90")
+    outline = "0,0 150,0 150,103.2 0,103.2"
+    plain = saw("0: {outline}\n3000: {outline}", "50,150,1800,4.5", kerf: "3.2")
     expect plain.stdout.starts_with("Saw the log at full length, for 2 boards worth 27.00.")
 
-    write_file("log", "0.00: 0.00,0.00 150.00,0.00 150.00,103.20 0.00,103.20\n3000.0000: {far_end}")
-    write_file("prices", "{header}\n50.00,150.00,1800.00,4.5000")
-    expect run_command("log --prices prices --kerf 3.20 --step 90") == plain
+    padded = "0.00: 0.00,0.00 150.00,0.00 150.00,103.20 0.00,103.20\n3000.0000: {outline}"
+    expect saw(padded, "50.00,150.00,1800.00,4.5000", kerf: "3.20") == plain
   })
 }
 
@@ -193,9 +159,8 @@ fn run_with_ending(changed: Input, ending: Str) -> CommandResult {
   [position, x, y, thickness, width, min_length, price, kerf] = Input.all.map(
     input => "{input.number}{if input == changed { ending } else { "" }}"
   ) else panic("there are eight inputs")
-  write_file("log", "0: 0,0 110,0 110,80 0,80\n{position}: 0,0 110,0 {x},{y} 0,80\n")
-  write_file("prices", "{price_list.lines()[0]}\n{thickness},{width},{min_length},{price}\n")
-  run_command("log --prices prices --kerf {kerf} --step 90")
+  log = "0: 0,0 110,0 110,80 0,80\n{position}: 0,0 110,0 {x},{y} 0,80\n"
+  saw(log, "{thickness},{width},{min_length},{price}", kerf: kerf)
 }
 
 test "zeros at the end never change or spoil a number, unless they make three places"
@@ -206,8 +171,7 @@ test "zeros at the end never change or spoil a number, unless they make three pl
     result = run_with_ending(input, ".{digits}{"0".repeat(zeros)}")
     has_three_places = digits.size + zeros == 3
     if has_three_places or digits.size > input.max_places {
-      expect result.exit_code == 2 and result.stdout == ""
-      expect result.stderr.contains("thousands") == has_three_places
+      expect refusal(result).contains("thousands") == has_three_places
     } else {
       expect result.exit_code == 0
         and result == run_with_ending(input, ".{digits}".trim_suffix("."))
@@ -218,22 +182,21 @@ test "zeros at the end never change or spoil a number, unless they make three pl
 test "no number may have an exponent, which would move its decimal point" with scenarios {
   with_tool(() => {
     result = run_with_ending(each(Input.all), each("e0", "0e-1", ".0E0", ".00e0", ".5e00"))
-    expect result.exit_code == 2 and result.stdout == "" and not result.stderr.contains("thousands")
+    expect not refusal(result).contains("thousands")
   })
 }
 
 test "a bad option is refused" with scenarios {
   with_tool(() => {
-    options = each(
-      "",
-      "--kerf -1",
-      "--kerf 100.1",
-      "--kerf 3.25",
-      "--kerf 3 --step 0",
-      "--kerf 3 --step 181",
+    (options, message) = each(
+      ("", "--kerf is needed"),
+      ("--kerf -1", "--kerf: must be 0 to 100 mm"),
+      ("--kerf 100.1", "--kerf: must be 0 to 100 mm"),
+      ("--kerf 3.25", "--kerf: must be a number with at most 1 decimal place"),
+      ("--kerf 3 --step 0", "--step must be 1 to 180"),
+      ("--kerf 3 --step 181", "--step must be 1 to 180"),
     )
-    result = run_command("log --prices prices {options}")
-    expect result.exit_code == 2 and result.stdout == ""
+    expect refusal(run_command("log --prices prices {options}")) == "{message} (see --help)"
   })
 }
 
@@ -247,12 +210,6 @@ test "a reader that goes away ends the tool with 141" with scenarios {
 
 const stock_prices = "50,150,1800,4.50\n50,150,4200,5.20\n25,150,1800,2.20"
 
-fn run_with_stock(log: Str, price_rows: Str, options: Str) -> CommandResult {
-  write_file("log", log)
-  write_file("prices", "{price_list.lines()[0]}\n{price_rows}\n")
-  run_command("log --prices prices --kerf 3 --step 90 {options}")
-}
-
 test "a board is priced at its stock length, and the trim doesn't count toward a minimum"
     with scenarios {
   with_tool(() => {
@@ -260,11 +217,8 @@ test "a board is priced at its stock length, and the trim doesn't count toward a
       0: -75,-50 75,-50 75,53 -75,53
       3200: -75,-50 75,-50 75,53 -75,53
       """
-    result = run_with_stock(
-      log,
-      "50,150,1800,4.50\n50,150,3050,6.00",
-      "--lengths 3000,2400,3600,2400 --trim 50",
-    )
+    result =
+      saw(log, "50,150,1800,4.50\n50,150,3050,6.00", "--lengths 3000,2400,3600,2400 --trim 50")
     expect result == saved_report("trim")
   })
 }
@@ -276,7 +230,7 @@ test "an outer slab gives a shorter board" with scenarios {
       2500: -75,-50 75,-50 75,81 -75,81
       4300: -75,-50 75,-50 75,53 -75,53
       """
-    result = run_with_stock(log, stock_prices, "--lengths 1800,2400,4200 --trim 100 --svg view.svg")
+    result = saw(log, stock_prices, "--lengths 1800,2400,4200 --trim 100 --svg view.svg")
     expect result == saved_report("outer_slab")
 
     picture = read_file("view.svg") else ""
@@ -292,7 +246,7 @@ test "a run that passes a section by a tenth has to fit the next one too" with s
       2499.9: -75,-50 75,-50 75,81 -75,81
       4300: -75,-50 75,-50 75,53 -75,53
       """
-    result = run_with_stock(log, stock_prices, "--lengths 1800,2400,4200 --trim 100")
+    result = saw(log, stock_prices, "--lengths 1800,2400,4200 --trim 100")
     expect result == saved_report("run_past_section")
   })
 }
@@ -305,7 +259,7 @@ test "a short run may be in the middle of the log" with scenarios {
       3300: -53,-75 78,-75 78,75 -53,75
       4400: -53,-75 50,-75 50,75 -53,75
       """
-    result = run_with_stock(log, stock_prices, "--lengths 1800,4200")
+    result = saw(log, stock_prices, "--lengths 1800,4200")
     expect result == saved_report("run_in_middle")
   })
 }
@@ -319,7 +273,7 @@ test "the crosscut is at the earliest of its best places" with scenarios {
       2600: -53,-75 50,-75 50,75 -53,75
       4600: -53,-75 50,-75 50,75 -53,75
       """
-    result = run_with_stock(log, "50,150,1800,4.50", "--lengths 1800,2400 --trim 50")
+    result = saw(log, planks, "--lengths 1800,2400 --trim 50")
     expect result == saved_report("earliest_crosscut")
   })
 }
@@ -332,11 +286,8 @@ test "sections that share no wood can still yield boards" with scenarios {
       2100: -60,3 93,3 93,28 -60,28
       4000: -60,3 93,3 93,28 -60,28
       """
-    result = run_with_stock(
-      log,
-      "50,150,1800,4.50\n25,75,1800,0.90",
-      "--lengths 1800 --trim 100 --full-length",
-    )
+    result =
+      saw(log, "50,150,1800,4.50\n25,75,1800,0.90", "--lengths 1800 --trim 100 --full-length")
     expect result == saved_report("no_common_wood")
   })
 }
@@ -359,34 +310,30 @@ test "stock lengths are written like other distances, in any order, and there's 
   })
 }
 
-fn is_refusal_naming(result: CommandResult, words: [Str]) -> Bool {
-  result.exit_code == 2 and result.stdout == "" and words.all(word => result.stderr.contains(word))
-}
-
 test "a bad or empty stock length is refused, and so is a bad trim" with scenarios {
   with_tool(() => {
     for lengths in ["2,400", "99.9", "100000.1", "-1800", "1800.25", "18e2", "long", "", ","] {
-      expect is_refusal_naming(run_command("{usual} --lengths={lengths}"), ["--lengths"])
-      expect is_refusal_naming(run_command("{usual} --lengths=900,{lengths}"), ["--lengths"])
-      expect is_refusal_naming(run_command("{usual} --lengths={lengths},900"), ["--lengths"])
+      for list in ["{lengths}", "900,{lengths}", "{lengths},900"] {
+        expect refusal(run_command("{usual} --lengths={list}")).starts_with("--lengths: must be")
+      }
     }
 
     for trim in ["-0.1", "1000.1", "0.25", "1e1", "10,20", ""] {
-      expect is_refusal_naming(run_command("{usual} --lengths 900 --trim={trim}"), ["--trim"])
+      expect refusal(run_command("{usual} --lengths 900 --trim={trim}"))
+        .starts_with("--trim: must be")
     }
 
-    expect is_refusal_naming(run_command("{usual} --lengths 900,100.000"), [
-      "--lengths", "thousands",
-    ])
-    expect is_refusal_naming(run_command("{usual} --lengths 900 --trim 1.000"), [
-      "--trim", "thousands",
-    ])
+    expect refusal(run_command("{usual} --lengths 900,100.000"))
+      == "--lengths: has three decimal places, so the point may be a thousands mark (see --help)"
+    expect refusal(run_command("{usual} --lengths 900 --trim 1.000"))
+      == "--trim: has three decimal places, so the point may be a thousands mark (see --help)"
   })
 }
 
 test "a trim is refused without stock lengths" with scenarios {
   with_tool(() => {
-    expect is_refusal_naming(run_command("{usual} --trim {each(0, 50)}"), ["--trim", "--lengths"])
+    expect refusal(run_command("{usual} --trim {each(0, 50)}"))
+      == "--trim needs --lengths (see --help)"
   })
 }
 
@@ -398,21 +345,16 @@ const twisted_log = """
   6400: -53,-75 50,-75 50,75 -53,75
   """
 
-fn cut_twisted(options: Str) -> CommandResult {
-  run_with_stock(twisted_log, "50,150,1800,4.50", options)
-}
-
 test "a given cut has to leave both pieces some length" with scenarios {
   with_tool(() => {
     for at in ["1000", "6397", "999.9", "6400", "0", "-5", "100000.1", "900000000000000000"] {
-      expect cut_twisted("--cut-at {at} --svg view.svg") == refusal(
-        "--cut-at must be 1000.1 to 6396.9 mm for this log and blade, to leave two pieces"
-      )
+      expect refusal(saw(twisted_log, planks, "--cut-at {at} --svg view.svg"))
+        == "--cut-at must be 1000.1 to 6396.9 mm for this log and blade, to leave two pieces"
     }
 
     expect read_file("view.svg") is none
-    expect cut_twisted("--cut-at 1000.1").exit_code == 0
-    expect cut_twisted("--cut-at 6396.9").exit_code == 0
+    expect saw(twisted_log, planks, "--cut-at 1000.1").exit_code == 0
+    expect saw(twisted_log, planks, "--cut-at 6396.9").exit_code == 0
   })
 }
 
@@ -420,44 +362,48 @@ test "a log may be too short for any given cut" with scenarios {
   with_tool(() => {
     write_file("log", "0: 0,0 9,0 0,9\n3.4: 0,0 9,0 0,9")
     expect run_command("{usual} --cut-at 0.1").exit_code == 0
-    expect run_command("log --prices prices --kerf {each("3.3", "3.4", "100")} --cut-at 0.1")
-      == refusal("--cut-at: this log is too short for this blade to leave two pieces")
+    expect refusal(
+      run_command("log --prices prices --kerf {each("3.3", "3.4", "100")} --cut-at 0.1")
+    ) == "--cut-at: this log is too short for this blade to leave two pieces"
   })
 }
 
 test "a cut's position is written like other distances" with scenarios {
   with_tool(() => {
     for at in ["1000.25", "1e3", "1,000", "1000mm", "middle", ""] {
-      expect is_refusal_naming(run_command("{usual} --cut-at={at}"), ["--cut-at"])
+      expect refusal(run_command("{usual} --cut-at={at}"))
+        == "--cut-at: must be a number with at most 1 decimal place (see --help)"
     }
 
-    expect is_refusal_naming(run_command("{usual} --cut-at 1.000"), ["--cut-at", "thousands"])
+    expect refusal(run_command("{usual} --cut-at 1.000"))
+      == "--cut-at: has three decimal places, so the point may be a thousands mark (see --help)"
     expect run_command("{usual} --cut-at 1000.00") == run_command("{usual} --cut-at 1000")
   })
 }
 
 test "a given cut is refused at full length" with scenarios {
   with_tool(() => {
-    result = cut_twisted("--cut-at 2400 --full-length")
-    expect is_refusal_naming(result, ["--cut-at", "--full-length"])
+    result = saw(twisted_log, planks, "--cut-at 2400 --full-length")
+    expect refusal(result) == "--cut-at can't be used with --full-length (see --help)"
   })
 }
 
 test "a given cut is made if it pays, and otherwise only priced" with scenarios {
   with_tool(() => {
-    expect cut_twisted("--cut-at 3000").stdout.starts_with("""
+    expect saw(twisted_log, planks, "--cut-at 3000").stdout.starts_with("""
       Cut the log in two, for 2 boards worth 18.00.
       The blade takes from 3000 to 3003 mm along it.
       """)
 
-    expect cut_twisted("--lengths 2400 --cut-at 2000").stdout.starts_with("""
+    expect saw(twisted_log, planks, "--lengths 2400 --cut-at 2000").stdout.starts_with("""
       Saw the log at full length, for 2 boards worth 21.60.
       Cut in two at 2000 mm, it would be worth 21.60.
       """)
 
-    expect cut_twisted("--lengths 2400 --cut-at 2000 --svg view.svg").exit_code == 0
+    expect saw(twisted_log, planks, "--lengths 2400 --cut-at 2000 --svg view.svg").exit_code == 0
     expect read_file("view.svg")?.count("<g ") == 1
-    expect cut_twisted("--cut-at 2000") == no_board("at full length, or cut in two at 2000 mm")
+    expect saw(twisted_log, planks, "--cut-at 2000")
+      == no_board("at full length, or cut in two at 2000 mm")
   })
 }
 
@@ -469,7 +415,7 @@ test "a given cut may be at a section, which then limits the second piece too" w
       2500: -53,-75 50,-75 50,75 -53,75
       5000: -53,-75 50,-75 50,75 -53,75
       """
-    result = run_with_stock(log, "50,150,1800,4.50\n50,100,1800,2.80", "--cut-at 2400")
+    result = saw(log, "50,150,1800,4.50\n50,100,1800,2.80", "--cut-at 2400")
     expect result == saved_report("cut_at_section")
   })
 }
@@ -482,7 +428,7 @@ test "a given cut may be between sections, and each panel dashes the one beyond 
       2500: -75,-50 75,-50 75,106 -75,106
       4300: -75,-50 75,-50 75,53 -75,53
       """
-    result = run_with_stock(log, "50,150,1800,4.50", "--cut-at 2000 --svg view.svg")
+    result = saw(log, planks, "--cut-at 2000 --svg view.svg")
     expect result == saved_report("cut_between_sections")
 
     picture = read_file("view.svg") else panic("it's saved")
@@ -499,52 +445,40 @@ test "a given cut may leave an offcut" with scenarios {
       600: -75,-50 75,-50 75,53 -75,53
       3600: -75,-50 75,-50 75,53 -75,53
       """
-    result = run_with_stock(log, "50,150,1800,4.50", "--cut-at 1196.5")
+    result = saw(log, planks, "--cut-at 1196.5")
     expect result == saved_report("offcut")
   })
 }
 
 test "a run may end exactly at a given cut" with scenarios {
   with_tool(() => {
-    result = cut_twisted("--lengths 1800,2400 --trim 50 --cut-at 3450")
+    result = saw(twisted_log, planks, "--lengths 1800,2400 --trim 50 --cut-at 3450")
     expect result == saved_report("run_ends_at_cut")
   })
 }
 
 test "a run may begin just after a given cut, but not reach back across it" with scenarios {
   with_tool(() => {
-    result = cut_twisted("--lengths 1800,2400 --trim 50 --cut-at 3947.1")
+    result = saw(twisted_log, planks, "--lengths 1800,2400 --trim 50 --cut-at 3947.1")
     expect result == saved_report("run_begins_at_cut")
   })
 }
 
-// A log with a square of this size at each position.
-fn squares(sections: [(Str, Int)]) -> Text {
-  sections.map(((at, size)) => "{at}: 0,0 {size},0 {size},{size} 0,{size}\n").join("")
-}
-
-const square_log = squares([("0", 103), ("3000", 103)])
-
 test "a minimum length in meters is refused, and so is any other under 100 mm" with scenarios {
   with_tool(() => {
     rows = "50,50,100,2\n50,50,{each("1.8", "4.2", "2.44", "99.9")},2.40"
-    expect is_refusal_naming(run_with_stock(square_log, rows, ""), [
-      "min_length", "line 3", "millimeters",
-    ])
+    expect refusal(saw(square_log, rows))
+      == "prices: min_length: must be in millimeters, 100 to 100000 mm, with at most 1 decimal place, on line 3"
   })
-}
-
-fn run_squares(sections: [(Str, Int)], options: Str = "") -> CommandResult {
-  run_with_stock(squares(sections), "50,50,1800,2", options)
 }
 
 test "says what was tried when there's no board, so that a good log isn't scrapped" with scenarios {
   with_tool(() => {
-    log = [("0", 103), ("2000", 103), ("3000", 40)]
-    expect run_squares(log, "--cut-at 1500") == no_board("at full length, or cut in two at 1500 mm")
-    expect run_squares(log, "--full-length") == no_board("at full length")
-    expect run_squares(log).stdout.starts_with("Cut the log in two, for 4 boards worth 16.00.")
-    expect run_squares([("0", 103), ("3000", 40)])
+    log = squares([("0", 103), ("2000", 103), ("3000", 40)])
+    expect saw(log, posts, "--cut-at 1500") == no_board("at full length, or cut in two at 1500 mm")
+    expect saw(log, posts, "--full-length") == no_board("at full length")
+    expect saw(log, posts).stdout.starts_with("Cut the log in two, for 4 boards worth 16.00.")
+    expect saw(squares([("0", 103), ("3000", 40)]), posts)
       == no_board("at full length, or cut in two anywhere")
   })
 }
@@ -562,7 +496,8 @@ test "ditto marks are refused, since they'd hide a row" with scenarios {
 
         """,
     )
-    expect is_refusal_naming(run_command("log --prices prices --kerf 3 --step 90"), ["line 3"])
+    expect refusal(run_command("log --prices prices --kerf 3 --step 90"))
+      == "prices: each row must be one line, but a quote is left open, on line 3"
   })
 }
 
@@ -582,8 +517,8 @@ test "an option that takes a value may be given only once" with scenarios {
     once = Valued.all.map(one => "{one.option} {one.value}").join(" ")
     repeated = each(Valued.all)
     again = "{repeated.option}{each(" ", "=")}{each(repeated.value, repeated.other)}"
-    expect run_command(each("log {once} {again}", "{again} log {once}"))
-      == refusal("{repeated.option} was given twice (see --help)")
+    expect refusal(run_command(each("log {once} {again}", "{again} log {once}")))
+      == "{repeated.option} was given twice (see --help)"
     expect read_file("a.svg") is none and read_file("b.svg") is none
   })
 }
@@ -598,17 +533,17 @@ test "a flag may be repeated" with scenarios {
 test "a crosscut that's priced or made leaves two pieces" with scenarios {
   with_tool(() => {
     options = each("", "--lengths 1800")
-    expect run_squares([("0", 103), ("1803", 103)], options).stdout
+    expect saw(squares([("0", 103), ("1803", 103)]), posts, options).stdout
       .lines()[1]
       .ends_with("it would be worth 0.00.")
-    expect not run_squares([("0", 60), ("2", 103), ("3000", 103)], options).stdout
+    expect not saw(squares([("0", 60), ("2", 103), ("3000", 103)]), posts, options).stdout
       .contains("== 0 to 0 mm")
   })
 }
 
 test "a log that's too short to leave two pieces is planned as at full length" with scenarios {
   with_tool(() => {
-    write_file("prices", "{price_list.lines()[0]}\n50,50,100,2\n")
+    write_file("prices", "{header}50,50,100,2\n")
     (size, options) = (each(40, 103), "log --prices prices --kerf 100 {each("", "--lengths 100")}")
     write_file("log", squares([("0", size), (each("99.9", "100", "100.1"), size)]))
     expect run_command(options) == run_command("{options} --full-length")
@@ -622,7 +557,7 @@ test "a cut that isn't made is priced at its position, counted as the sections' 
     with scenarios {
   with_tool(() => {
     log = squares([("500", 103), ("3500", 103)])
-    expect run_with_stock(log, "50,50,100,2", "--cut-at 2000").stdout.starts_with("""
+    expect saw(log, "50,50,100,2", "--cut-at 2000").stdout.starts_with("""
       Saw the log at full length, for 4 boards worth 24.00.
       Cut in two at 2000 mm, it would be worth 23.96.
 
@@ -634,14 +569,13 @@ test "a cut that isn't made is priced at its position, counted as the sections' 
       == 500 to 3500 mm: 4 boards worth 24.00 ==
       """)
 
-    expect run_with_stock(log, "50,50,1800,2", "").stdout.lines()[1]
-      == "Cut in two at 500.1 mm, it would be worth 23.96."
+    expect saw(log, posts).stdout.lines()[1] == "Cut in two at 500.1 mm, it would be worth 23.96."
   })
 }
 
 test "if every cut gives nothing, the first is named" with scenarios {
   with_tool(() => {
-    expect run_squares([("0", 103), ("1803", 103)]).stdout.starts_with("""
+    expect saw(squares([("0", 103), ("1803", 103)]), posts).stdout.starts_with("""
       Saw the log at full length, for 4 boards worth 14.40.
       Cut in two at 0.1 mm, it would be worth 0.00.
 
@@ -657,7 +591,7 @@ test "if every cut gives nothing, the first is named" with scenarios {
 
 test "the best cut may be the first or the last that's allowed" with scenarios {
   with_tool(() => {
-    expect run_squares([("0", 60), ("2", 103), ("3000", 103)]).stdout.starts_with("""
+    expect saw(squares([("0", 60), ("2", 103), ("3000", 103)]), posts).stdout.starts_with("""
       Cut the log in two, for 4 boards worth 23.96.
       The blade takes from 0.1 to 3.1 mm along it.
       At full length, the log would be worth 6.00.
@@ -675,7 +609,7 @@ test "the best cut may be the first or the last that's allowed" with scenarios {
 
     // The price is high enough that the last 1.9 mm earn a cent.
     log = squares([("0", 103), ("2998", 103), ("3000", 60)])
-    expect run_with_stock(log, "50,50,1800,20", "").stdout.starts_with("""
+    expect saw(log, "50,50,1800,20").stdout.starts_with("""
       Cut the log in two, for 4 boards worth 239.72.
       The blade takes from 2996.9 to 2999.9 mm along it.
       """)

@@ -1,7 +1,9 @@
 // These tests run the real main on a simulated machine. Here are a plain run, --kerf, --step and
 // what goes for every option. The folder command/ has a file for each other option and input.
 import server/scenarios { read_file, run_command, start_command, write_file }
-import ./command/tool { no_board, price_list, refusal, saved_report, usual, with_tool }
+import ./command/tool {
+  header, no_board, posts, price_list, refusal, saved_report, saw, square_log, usual, with_tool,
+}
 
 test "prints the blade positions and the board list" with scenarios {
   with_tool(() => {
@@ -19,6 +21,47 @@ test "says how to turn the log" with scenarios {
   with_tool(() => {
     write_file("log", "0: 0,0 50,0 50,100 0,100\n2000: 0,0 50,0 50,100 0,100")
     expect run_command(usual).stdout.contains("Turn it 90 degrees clockwise")
+  })
+}
+
+test "a board may fit only on a slant" with scenarios {
+  with_tool(() => {
+    write_file("log", "0: 0,0 80,80 60,100 -20,20\n3000: 0,0 80,80 60,100 -20,20\n")
+    write_file("prices", "{header}25,110,1800,2\n")
+    expect run_command("log --prices prices --kerf 3") == saved_report("slant")
+  })
+}
+
+test "one thick slab is sawn if two thin ones are worth no more" with scenarios {
+  with_tool(() => {
+    expect saw(square_log, "50,100,1800,2\n103,100,1800,4", "--full-length")
+      == saved_report("fewest_cuts")
+  })
+}
+
+test "with a blade of no width, boards touch" with scenarios {
+  with_tool(() => {
+    write_file("log", "0: 0,0 104,0 104,106 0,106\n3000: 0,0 104,0 104,106 0,106\n")
+    write_file("prices", "{header}{posts}\n")
+    expect run_command("log --prices prices --kerf 0 --step 180") == saved_report("no_kerf")
+  })
+}
+
+test "files may have comments, Windows line ends, spare corners and extra columns" with scenarios {
+  with_tool(() => {
+    lines = [
+      "# oak, butt first",
+      "0: 0,103 103,103 103,0 0,0 # clockwise",
+      "",
+      "2998: 0,0 50,0 103,0 103,103 0,103 0,0",
+      "3000: 0,0 60,0 60,60 0,60",
+    ]
+    write_file("log", "{lines.join("\r\n")}\r\n")
+    write_file(
+      "prices",
+      "notes,price_per_meter,width,min_length,thickness\r\n\"planed, dry\",20,50,1800,50\r\n",
+    )
+    expect run_command("log --prices prices --kerf 3 --step 90") == saved_report("untidy_files")
   })
 }
 

@@ -101,6 +101,13 @@ test "a log that's too short to leave two pieces is planned as at full length" w
   })
 }
 
+test "the report for a log that's too short to cut names no crosscut" with scenarios {
+  with_tool(() => {
+    expect saw(squares([("0", 50), ("100.1", 50)]), "50,50,100,20", kerf: "100")
+      == saved_report("too_short_to_cut")
+  })
+}
+
 test "says what was tried when there's no board, so that a good log isn't scrapped" with scenarios {
   with_tool(() => {
     log = squares([("0", 103), ("2000", 103), ("3000", 40)])

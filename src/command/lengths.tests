@@ -82,6 +82,19 @@ test "sections that share no wood can still yield boards" with scenarios {
   })
 }
 
+test "slabs with a gap between them each get their own cuts" with scenarios {
+  with_tool(() => {
+    log = """
+      0: -75,-50 75,-50 75,0 -75,0
+      1800: -75,-50 75,-50 75,0 -75,0
+      2000: -75,30 75,30 75,55 -75,55
+      3800: -75,30 75,30 75,55 -75,55
+      """
+    result = saw(log, "50,150,1800,4.50\n25,150,1800,2.20", "--lengths 1800 --full-length")
+    expect result == saved_report("gap_between_slabs")
+  })
+}
+
 test "says so if no run yields a board" with scenarios {
   with_tool(() => {
     expect run_command("{usual} {each("--lengths 100,100000", "--lengths 2000 --trim 0.1")}")

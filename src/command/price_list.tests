@@ -27,3 +27,12 @@ test "ditto marks are refused, since they'd hide a row" with scenarios {
       == "prices: each row must be one line, but a quote is left open, on line 3"
   })
 }
+
+test "a column that's used may not be repeated" with scenarios {
+  with_tool(() => {
+    write_file("log", square_log)
+    write_file("prices", "thickness,width,min_length,price_per_meter,width\n50,50,1800,2,100\n")
+    expect refusal(run_command("log --prices prices --kerf 3 --step 90"))
+      == "prices: width: two columns have this name"
+  })
+}

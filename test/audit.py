@@ -11,9 +11,11 @@ import xml.etree.ElementTree as xml
 from collections import Counter
 from itertools import combinations
 
-from jobs import PRICES, Job, angle_error, board_values, cents, counted, crooked_log, cross
-from jobs import cut_positions, edges, mill_job, mm, outlines_to_fit, run, stock_job, tenths, turned
-from jobs import with_given_cut
+from support.geometry import angle_error, cross, edges, turned
+from support.jobs import Job, board_values, cut_positions, outlines_to_fit
+from support.program import run
+from support.samples import PRICES, crooked_log, mill_job, stock_job, with_given_cut
+from support.units import cents, counted, mm, tenths
 
 
 def clearance(boards, degrees, corners):

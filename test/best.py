@@ -8,8 +8,10 @@ from collections import Counter, defaultdict, namedtuple
 from functools import cache, cached_property
 
 from audit import audit, audit_with_cut, named_cut
-from jobs import Job, Price, angle_error, board_values, crooked_log, cut_positions, edges
-from jobs import mill_job, outlines_to_fit, run, sections_to_fit, stock_job, turned, with_given_cut
+from support.geometry import angle_error, edges, turned
+from support.jobs import Job, Price, board_values, cut_positions, outlines_to_fit, sections_to_fit
+from support.program import run
+from support.samples import crooked_log, mill_job, stock_job, with_given_cut
 
 # The greater is the better. `minus_cuts` is the number of slab cuts, negated.
 Score = namedtuple("Score", "value minus_cuts")

@@ -14,8 +14,11 @@ from itertools import combinations
 
 from best import POSSIBLY, SURELY, Search
 from drawings import assert_same_polygon, bounds, common_wood, points
-from jobs import PRICES, Job, Price, Refused, angle_error, area, clipped, crooked_log, cross, edges
-from jobs import hull, outlines_to_fit, run, tenths, turned
+from support.geometry import angle_error, area, clipped, cross, edges, hull, turned
+from support.jobs import Job, Price, outlines_to_fit
+from support.program import Refused, run
+from support.samples import PRICES, crooked_log
+from support.units import tenths
 
 MAX_DENT, SPARE_RIM = 20, 5
 

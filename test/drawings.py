@@ -7,8 +7,11 @@ import xml.etree.ElementTree as xml
 from collections import Counter
 
 from best import SURELY, spans
-from jobs import area, clipped, cross, edges, mill_job, mm, outlines_to_fit, run, sections_to_fit
-from jobs import stock_job, turned, with_given_cut
+from support.geometry import area, clipped, cross, edges, turned
+from support.jobs import outlines_to_fit, sections_to_fit
+from support.program import run
+from support.samples import mill_job, stock_job, with_given_cut
+from support.units import mm
 
 # Pixels are written to 0.01, and the scale and the origin are worked out from such numbers.
 PIXEL_ERROR = 0.03

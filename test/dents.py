@@ -12,19 +12,16 @@ from collections import Counter
 from fractions import Fraction
 from itertools import combinations
 
-from best import POSSIBLY, SURELY, Search
-from drawings import assert_same_polygon, bounds, common_wood, points
-from support.geometry import angle_error, area, clipped, cross, edges, hull, turned
+from support.geometry import POSSIBLY, SURELY, angle_error, area, bounds, clipped, common_wood
+from support.geometry import cross, distinct, edges, hull, turned
 from support.jobs import Job, Price, outlines_to_fit
 from support.program import Refused, run
 from support.samples import PRICES, crooked_log
+from support.search import Search
+from support.svg import assert_same_polygon, points
 from support.units import tenths
 
 MAX_DENT, SPARE_RIM = 20, 5
-
-
-def distinct(corners):
-    return [a for a, b in edges(corners) if a != b]
 
 
 def crossing_corners(outline):

@@ -6,49 +6,12 @@ import re
 import xml.etree.ElementTree as xml
 from collections import Counter
 
-from best import SURELY, spans
-from support.geometry import area, clipped, cross, edges, turned
+from support.geometry import SURELY, area, bounds, common_wood, depth, spans, turned
 from support.jobs import outlines_to_fit, sections_to_fit
 from support.program import run
 from support.samples import mill_job, stock_job, with_given_cut
+from support.svg import assert_near, assert_same_polygon, numbers, points
 from support.units import mm
-
-# Pixels are written to 0.01, and the scale and the origin are worked out from such numbers.
-PIXEL_ERROR = 0.03
-
-
-def common_wood(outlines):
-    return clipped(outlines[0], [edge for outline in outlines[1:] for edge in edges(outline)])
-
-
-def depth(corners, point):
-    """How far inside the point is. It's negative if the point is outside."""
-    return min(cross(a, b, point) / math.dist(a, b) for a, b in edges(corners))
-
-
-def bounds(points):
-    xs, ys = zip(*points)
-    return min(xs), min(ys), max(xs), max(ys)
-
-
-def assert_near(drawn, expected):
-    for a, b in zip(drawn, expected, strict=True):
-        assert abs(a - b) <= PIXEL_ERROR, (drawn, expected)
-
-
-def assert_same_polygon(drawn, expected):
-    """The corners must come in the same order, but may start anywhere."""
-    first = min(range(len(drawn)), key=lambda i: math.dist(drawn[i], expected[0]))
-    for corner, other in zip(drawn[first:] + drawn[:first], expected, strict=True):
-        assert_near(corner, other)
-
-
-def points(polygon):
-    return [tuple(map(float, pair.split(","))) for pair in polygon.get("points").split()]
-
-
-def numbers(element, *names):
-    return [float(element.get(name)) for name in names]
 
 
 def check_panel(job, piece, panel, panel_size):

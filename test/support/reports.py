@@ -54,3 +54,12 @@ def read_piece(job, text):
         boards.append(Board(*columns, *heights))
     sketch = rest.split("with the common wood dotted\n")[1].rstrip().splitlines()
     return Piece(*totals, heading, advice, degrees, area, cuts, boards, sketch)
+
+
+def named_cut(report):
+    """The position and the value of the report's crosscut, whether it's made or only priced."""
+    if len(report.pieces) == 2:
+        return report.pieces[0].end, sum(piece.value for piece in report.pieces)
+    found = re.fullmatch(r"Cut in two at (\S+) mm, it would be worth (\S+)\.", report.summary[1])
+    assert found, report.summary
+    return tenths(found[1]), cents(found[2])

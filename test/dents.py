@@ -12,13 +12,13 @@ from collections import Counter
 from fractions import Fraction
 from itertools import combinations
 
-from support.geometry import POSSIBLY, SURELY, angle_error, area, bounds, clipped, common_wood
-from support.geometry import cross, distinct, edges, hull, turned
+from support.geometry import POSSIBLY, SURELY, angle_error, area, clipped, common_wood, cross
+from support.geometry import distinct, edges, hull, turned
 from support.jobs import Job, Price, outlines_to_fit
 from support.program import Refused, run
 from support.samples import PRICES, crooked_log
 from support.search import Search
-from support.svg import assert_same_polygon, points
+from support.svg import Panel, check_outlines
 from support.units import tenths
 
 MAX_DENT, SPARE_RIM = 20, 5
@@ -87,19 +87,6 @@ def check_inside(job, piece):
             assert abs(area(clipped(corners, edges(box)))) > area(box) - 1e-6, board
 
 
-def check_drawn(job, piece, panel):
-    """The outlines are drawn as they were measured."""
-    measured = outlines_to_fit(job.log, piece.start, piece.end)
-    outlines = [turned(distinct(outline), piece.degrees or 0) for outline in measured]
-    gray = [points(one) for one in panel.findall("{*}polygon") if one.get("stroke") == "#999"]
-    left, _, right, top = bounds(sum(outlines, []))
-    x0, y0, x1, _ = bounds(sum(gray, []))
-    scale = (x1 - x0) / (right - left)
-    for drawn, corners in zip(gray, outlines, strict=True):
-        pixels = [(x0 + (x - left) * scale, y0 + (top - y) * scale) for x, y in corners]
-        assert_same_polygon(drawn, pixels if area(corners) > 0 else pixels[::-1])
-
-
 def check_plan(job):
     report = run(job, "--svg", "end.svg")
 
@@ -114,10 +101,10 @@ def check_plan(job):
     if report is None:
         assert low.value(low.start, low.end, SURELY) == 0
         return
-    for piece, panel in zip(report.pieces, xml.parse("end.svg").findall("{*}g"), strict=True):
+    for piece, group in zip(report.pieces, xml.parse("end.svg").findall("{*}g"), strict=True):
         span = piece.start, piece.end
         assert low.value(*span, SURELY) <= piece.value <= high.value(*span, POSSIBLY), piece.heading
-        check_drawn(job, piece, panel)
+        check_outlines(Panel(job, piece, group))
         if piece.boards:
             check_inside(job, piece)
             wood = common_wood(outlines_to_fit(most.log, *span))

@@ -6,91 +6,102 @@ import re
 import xml.etree.ElementTree as xml
 from collections import Counter
 
-from support.geometry import SURELY, area, bounds, common_wood, depth, spans, turned
+from support.geometry import SURELY, area, common_wood, depth, spans, turned
 from support.jobs import outlines_to_fit, sections_to_fit
 from support.program import run
 from support.samples import mill_job, stock_job, with_given_cut
-from support.svg import assert_near, assert_same_polygon, numbers, points
+from support.svg import Panel, assert_near, assert_same_polygon, check_outlines, numbers, points
 from support.units import mm
 
 
-def check_panel(job, piece, panel, panel_size):
-    def painted(tag, **paint):
-        return [one for one in panel.findall("{*}" + tag) if paint.items() <= one.attrib.items()]
+def check_frame(panel, panel_width, panel_height):
+    """The outlines are within the panel, and 600 pixels across their longer side."""
+    x0, y0, x1, y1 = panel.box
+    assert 0 <= x0 and 0 <= y0 and x1 <= panel_width and y1 <= panel_height
+    assert_near([max(x1 - x0, y1 - y0)], [600])
 
-    degrees = piece.degrees or 0
-    sections = sections_to_fit(job.log, piece.start, piece.end)
-    outlines = [turned(corners, degrees) for _, corners in sections]
-    gray = [points(polygon) for polygon in painted("polygon", stroke="#999")]
-    assert len(gray) == len(outlines), f"{len(outlines)} sections limit {piece.heading}"
 
-    # Just the one beyond the piece's end is dashed, and the caption says where it is.
-    beyond = [at for at, _ in sections if not piece.start <= at <= piece.end]
-    is_dashed = ["stroke-dasharray" in one.attrib for one in painted("polygon", stroke="#999")]
-    assert is_dashed == [at in beyond for at, _ in sections]
-    captions = [text for text in painted("text") if "dashed" in text.text.lower()]
+def check_dashes(job, panel, panel_height):
+    """Just the section beyond the piece's end is dashed, and a caption says where it is."""
+    piece = panel.piece
+    positions = [at for at, _ in sections_to_fit(job.log, piece.start, piece.end)]
+    beyond = [at for at in positions if not piece.start <= at <= piece.end]
+    is_dashed = ["stroke-dasharray" in polygon.attrib for polygon in panel.gray]
+    assert is_dashed == [at in beyond for at in positions]
+    captions = [text for text in panel.painted("text") if "dashed" in text.text.lower()]
     for caption, at in zip(captions, beyond, strict=True):
-        assert f" {mm(at)} mm" in caption.text and float(caption.get("y")) < panel_size[1]
+        assert f" {mm(at)} mm" in caption.text and float(caption.get("y")) < panel_height
 
-    # With stock lengths it explains the short boards. Its lines are below the view, and apart.
-    captions = painted("text", fill="#555")
+
+def check_words(job, panel):
+    """The headings are the report's. The captions are below the view, and apart."""
+    headings = [text.text for text in panel.painted("text")[:2]]
+    assert headings == [panel.piece.heading, panel.piece.advice]
+    captions = panel.painted("text", fill="#555")
     assert any("outside the brown wood" in text.text for text in captions) == bool(job.lengths)
     baselines = sorted(float(text.get("y")) for text in captions)
     assert all(b - a >= 16 for a, b in zip([680] + baselines, baselines))
 
-    # The outlines' width gives the one scale and origin that everything else has to share.
-    left, _, right, top = bounds(sum(outlines, []))
-    x0, y0, x1, y1 = bounds(sum(gray, []))
-    scale = (x1 - x0) / (right - left)
-    assert 0 <= x0 and 0 <= y0 and x1 <= panel_size[0] and y1 <= panel_size[1]
-    assert_near([max(x1 - x0, y1 - y0)], [600])
 
-    def pixel(across, height):
-        return x0 + (across - left) * scale, y0 + (top - height) * scale
+def check_wood(job, panel):
+    """The brown wood is what the outlines that are drawn share."""
+    piece = panel.piece
+    wood = turned(common_wood(outlines_to_fit(job.log, piece.start, piece.end)), piece.degrees or 0)
+    [brown] = panel.painted("polygon", fill="#c99a62")
+    assert_same_polygon(points(brown), [panel.pixel(*corner) for corner in wood])
 
-    for drawn, corners in zip(gray, outlines, strict=True):
-        assert_same_polygon(drawn, [pixel(*corner) for corner in corners])
 
-    # The brown wood is what the outlines that are drawn share.
-    wood = common_wood([corners for _, corners in sections])
-    [brown] = painted("polygon", fill="#c99a62")
-    assert_same_polygon(points(brown), [pixel(*corner) for corner in turned(wood, degrees)])
-
-    boxes, labels = painted("rect", fill="#fbeccb"), painted("text", **{"text-anchor": "middle"})
-    for board, box, label in zip(piece.boards, boxes, labels, strict=True):
+def check_boards(job, panel):
+    boxes = panel.painted("rect", fill="#fbeccb")
+    labels = panel.painted("text", **{"text-anchor": "middle"})
+    for board, box, label in zip(panel.piece.boards, boxes, labels, strict=True):
         x, y, width, height = numbers(box, "x", "y", "width", "height")
-        assert_near((x, y), pixel(board.left, board.top))
-        assert_near((x + width, y + height), pixel(board.right, board.bottom))
+        assert_near((x, y), panel.pixel(board.left, board.top))
+        assert_near((x + width, y + height), panel.pixel(board.right, board.bottom))
         size = [board.thickness, board.width] + [board.length] * bool(job.lengths)
         assert label.text == f"{board.number}: {' × '.join(map(mm, size))}"
         label_x, label_y = numbers(label, "x", "y")
         assert x < label_x < x + width and y < label_y < y + height
 
-    labels = painted("text", fill="#a3231c")
-    for cut, blade, label in zip(piece.cuts, painted("rect", fill="#d0342c"), labels, strict=True):
+
+def check_blades(job, panel):
+    x0, _, x1, _ = panel.box
+    blades, labels = panel.painted("rect", fill="#d0342c"), panel.painted("text", fill="#a3231c")
+    for cut, blade, label in zip(panel.piece.cuts, blades, labels, strict=True):
         x, y, width, height = numbers(blade, "x", "y", "width", "height")
-        assert_near((y, height), (pixel(0, cut.top)[1], max(job.kerf * scale, 0.5)))
+        assert_near((y, height), (panel.pixel(0, cut.top)[1], max(job.kerf * panel.scale, 0.5)))
         assert x <= x0 and x1 <= x + width
         assert label.text == f"{mm(cut.top)} to {mm(cut.bottom)}"
         assert abs(float(label.get("y")) - (y + height / 2)) < 6
 
-    # The axis is marked if it's in the square around the outlines.
-    axis_x, axis_y = pixel(0, 0)
+
+def check_axis(panel):
+    """The axis is marked if it's in the square around the outlines."""
+    x0, y0, x1, y1 = panel.box
+    axis_x, axis_y = panel.pixel(0, 0)
     is_shown = abs(axis_x - (x0 + x1) / 2) <= 300 and abs(axis_y - (y0 + y1) / 2) <= 300
-    assert len(painted("path")) == is_shown
-    for mark in painted("path"):
+    assert len(panel.painted("path")) == is_shown
+    for mark in panel.painted("path"):
         x, y = map(float, re.fullmatch(r"M(\S+) (\S+)h12m-6 -6v12", mark.get("d")).groups())
         assert_near((x + 6, y), (axis_x, axis_y))
-    assert [text.text for text in painted("text")[:2]] == [piece.heading, piece.advice]
 
 
 def check_svg(job, pieces):
     picture = xml.parse("end.svg").getroot()
     width, height = numbers(picture, "width", "height")
     assert picture.get("viewBox") == f"0 0 {width:g} {height:g}"
-    for index, (piece, panel) in enumerate(zip(pieces, picture.findall("{*}g"), strict=True)):
-        assert panel.get("transform") == f"translate(0 {index * height / len(pieces):g})"
-        check_panel(job, piece, panel, (width, height / len(pieces)))
+    panel_height = height / len(pieces)
+    for index, (piece, group) in enumerate(zip(pieces, picture.findall("{*}g"), strict=True)):
+        assert group.get("transform") == f"translate(0 {index * panel_height:g})"
+        panel = Panel(job, piece, group)
+        check_frame(panel, width, panel_height)
+        check_outlines(panel)
+        check_dashes(job, panel, panel_height)
+        check_words(job, panel)
+        check_wood(job, panel)
+        check_boards(job, panel)
+        check_blades(job, panel)
+        check_axis(panel)
 
 
 def check_sketch(job, piece):

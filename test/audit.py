@@ -6,57 +6,83 @@ from collections import Counter
 from support.audits import audit, audit_with_cut, clearance
 from support.jobs import Job, outlines_to_fit
 from support.samples import PRICES, crooked_log, mill_job, stock_job, with_given_cut
+from support.situations import CUT, WHOLE, expect_seen, outcome
+
+NEAR_START = "boards within 2 mm of the section beyond their start"
+NEAR_END = "boards within 2 mm of the section beyond their end"
+OUTSIDE = "boards outside the common wood"
+LATE_RUN = "runs that start later than their piece"
+
+EIGHT_LENGTHS = range(18_000, 60_001, 6000)
+
+# The widest and longest log that's accepted, with the widest blade.
+SQUARE = [(-50_000, -50_000), (50_000, -50_000), (50_000, 50_000), (-50_000, 50_000)]
+LARGEST = Job([(0, SQUARE), (1_000_000, SQUARE)], PRICES, 1000, 45)
 
 
 def situations(job, report):
-    """Names what a job has tried, so that the jobs can't all become easy ones unnoticed."""
-    yield f"{len(report.pieces)} pieces"
+    yield outcome(report.pieces)
     positions = [position for position, _ in job.log]
     for piece in report.pieces:
         outlines = outlines_to_fit(job.log, piece.start, piece.end)
-        for name, at, beyond in (("start", piece.start, 0), ("end", piece.end, -1)):
+        for name, at, beyond in ((NEAR_START, piece.start, 0), (NEAR_END, piece.end, -1)):
             if piece.boards and at not in positions:
                 if clearance(piece.boards, piece.degrees, outlines[beyond]) < 20:
-                    yield f"boards within 2 mm of the section beyond their {name}"
+                    yield name
 
 
 def stock_situations(job, report):
-    yield f"{len(report.pieces)} pieces"
+    yield outcome(report.pieces)
     for piece in report.pieces:
         outlines = outlines_to_fit(job.log, piece.start, piece.end)
         if any(clearance(piece.boards, piece.degrees, corners) < 0 for corners in outlines):
-            yield "boards outside the common wood"
+            yield OUTSIDE
         if any(board.start > piece.start for board in piece.boards):
-            yield "runs that start later than their piece"
+            yield LATE_RUN
 
 
-if __name__ == "__main__":
-    rng = random.Random(1)
+def scanned_job(rng, count, length):
+    """A scanner's worth of detailed sections."""
+    return Job(crooked_log(rng, count, 120, 3000, length), PRICES, 32)
+
+
+def test_mill_logs(rng):
     seen = Counter()
     for _ in range(60):
         job = mill_job(rng)
         seen.update(situations(job, audit_with_cut(job)))
-    assert len(seen) == 4 and min(seen.values()) >= 5, seen
+    expect_seen(seen, [WHOLE, CUT, NEAR_START, NEAR_END])
 
-    # A scanner's worth of sections, and then the widest and longest log that's accepted.
-    audit(Job(crooked_log(rng, 200, 120, 3000, 50_000), PRICES, 32))
-    square = [(-50_000, -50_000), (50_000, -50_000), (50_000, 50_000), (-50_000, 50_000)]
-    audit(Job([(0, square), (1_000_000, square)], PRICES, 1000, 45))
 
-    # The same with stock lengths.
+def test_largest_logs(rng):
+    audit(scanned_job(rng, 200, 50_000))
+    audit(LARGEST)
+
+
+def test_mill_logs_with_stock(rng):
     seen = Counter()
     for _ in range(60):
         job = stock_job(rng)
         seen.update(stock_situations(job, audit_with_cut(job)))
-    assert len(seen) == 4 and min(seen.values()) >= 5, seen
+    expect_seen(seen, [WHOLE, CUT, OUTSIDE, LATE_RUN])
 
-    eight = range(18_000, 60_001, 6000)
-    audit(Job(crooked_log(rng, 300, 120, 3000, 62_000), PRICES, 32, lengths=eight, trim=500))
-    longest = [1000, 500_000, 990_000, 1_000_000]
-    audit(Job([(0, square), (1_000_000, square)], PRICES, 1000, 45, lengths=longest, trim=10_000))
 
-    # A given cut in the largest logs.
-    scanned = Job(crooked_log(rng, 300, 120, 3000, 62_000), PRICES, 32)
-    audit(with_given_cut(rng, scanned))
-    audit(with_given_cut(rng, scanned._replace(lengths=eight, trim=500)))
-    audit(Job([(0, square), (1_000_000, square)], PRICES, 1000, 45, cut_at=998_999))
+def test_largest_logs_with_stock(rng):
+    audit(scanned_job(rng, 300, 62_000)._replace(lengths=EIGHT_LENGTHS, trim=500))
+    audit(LARGEST._replace(lengths=[1000, 500_000, 990_000, 1_000_000], trim=10_000))
+
+
+def test_largest_logs_with_given_cut(rng):
+    job = scanned_job(rng, 300, 62_000)
+    audit(with_given_cut(rng, job))
+    audit(with_given_cut(rng, job._replace(lengths=EIGHT_LENGTHS, trim=500)))
+    audit(LARGEST._replace(cut_at=998_999))
+
+
+if __name__ == "__main__":
+    rng = random.Random(1)
+    test_mill_logs(rng)
+    test_largest_logs(rng)
+    test_mill_logs_with_stock(rng)
+    test_largest_logs_with_stock(rng)
+    test_largest_logs_with_given_cut(rng)

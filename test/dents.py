@@ -18,6 +18,7 @@ from support.jobs import Job, Price, outlines_to_fit
 from support.program import Refused, run
 from support.samples import PRICES, crooked_log
 from support.search import Search
+from support.situations import expect_seen
 from support.svg import Panel, check_outlines
 from support.units import tenths
 
@@ -164,20 +165,31 @@ def notched_job(rng):
     return Job(log, prices, rng.randint(0, 4), rng.choice([50, 90]))
 
 
-if __name__ == "__main__":
-    rng = random.Random(4)
+def test_rounded_outlines(rng):
+    """Rounding each corner to a grid leaves shallow dents."""
     circle = oval(120, 1500, grid=10)
     check_plan(Job([(0, circle), (30_000, circle)], PRICES, 30, 90))
     for count, grid in [(360, 1), (120, 10), (720, 10)] * 2:
         check_plan(scanned_job(rng, count, grid))
 
-    # A scanner's worth of sections, and then the widest outline that's accepted.
+
+def test_largest_logs(rng):
+    """A scanner's worth of sections, and then the widest outline that's accepted."""
     many = [(400 * i, oval(360, 2000 - 5 * i, 0.9, rng.random())) for i in range(100)]
     wide = [(at, oval(20_000, 50_000)) for at in (0, 1_000_000)]
     for job in Job(many, PRICES, 32), Job(wide, [Price(20_000, 30_000, 1000, 100)], 1000, 45):
         for piece in run(job).pieces:
             check_inside(job, piece)
 
+
+def test_notched_outlines(rng):
     seen = Counter(check(notched_job(rng)) for _ in range(400))
     kinds = "crossed", "too deep", "dents of up to 1 mm", "dents of up to 2 mm"
-    assert all(seen[kind] >= 10 for kind in kinds), seen
+    expect_seen(seen, kinds, at_least=10)
+
+
+if __name__ == "__main__":
+    rng = random.Random(4)
+    test_rounded_outlines(rng)
+    test_largest_logs(rng)
+    test_notched_outlines(rng)

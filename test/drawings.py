@@ -10,6 +10,7 @@ from support.geometry import SURELY, area, common_wood, depth, spans, turned
 from support.jobs import outlines_to_fit, sections_to_fit
 from support.program import run
 from support.samples import mill_job, stock_job, with_given_cut
+from support.situations import CUT, WHOLE, expect_seen, outcome
 from support.svg import Panel, assert_near, assert_same_polygon, check_outlines, numbers, points
 from support.units import mm
 
@@ -86,7 +87,9 @@ def check_axis(panel):
         assert_near((x + 6, y), (axis_x, axis_y))
 
 
-def check_svg(job, pieces):
+def check_svg(job):
+    """Runs the job, and returns the pieces of its report."""
+    pieces = run(job, "--svg", "end.svg").pieces
     picture = xml.parse("end.svg").getroot()
     width, height = numbers(picture, "width", "height")
     assert picture.get("viewBox") == f"0 0 {width:g} {height:g}"
@@ -102,6 +105,7 @@ def check_svg(job, pieces):
         check_boards(job, panel)
         check_blades(job, panel)
         check_axis(panel)
+    return pieces
 
 
 def check_sketch(job, piece):
@@ -146,37 +150,48 @@ def check_sketch(job, piece):
     assert all(b.number in labeled for b in piece.boards if min(b.thickness, b.width) >= 4 * step)
 
 
-if __name__ == "__main__":
-    rng = random.Random(3)
+def situations(job, pieces):
+    for name, piece in zip(["first piece", "second piece"], pieces):
+        if {piece.start, piece.end} - {at for at, _ in job.log}:
+            yield f"{name} with a dashed section"
+        if piece.boards:
+            yield f"{name} slanting" if piece.degrees % 90 else f"{name} square"
+    if len(pieces) == 2 and pieces[0].degrees != pieces[1].degrees:
+        yield "pieces turned differently"
+
+
+def test_mill_logs(rng):
     seen = Counter()
     for _ in range(40):
         job = mill_job(rng)
-        pieces = run(job, "--svg", "end.svg").pieces
-        check_svg(job, pieces)
-        for index, piece in enumerate(pieces):
-            if {piece.start, piece.end} - {at for at, _ in job.log}:
-                seen[index, "dashed"] += 1
+        pieces = check_svg(job)
+        for piece in pieces:
             if piece.boards:
                 check_sketch(job, piece)
-                seen[index, piece.degrees % 90 != 0] += 1
-        if len(pieces) == 2 and pieces[0].degrees != pieces[1].degrees:
-            seen["turned differently"] += 1
+        seen.update(situations(job, pieces))
+    for name in "first piece", "second piece":
+        ways = [f"{name} with a dashed section", f"{name} slanting", f"{name} square"]
+        expect_seen(seen, ways, at_least=1)
+    expect_seen(seen, ["pieces turned differently"], at_least=1)
 
-    # First and second pieces were both drawn, slanting and not, and with a dashed section.
-    assert len(seen) == 7, seen
 
+def test_mill_logs_with_stock(rng):
     for _ in range(20):
         job = stock_job(rng)
-        pieces = run(job, "--svg", "end.svg").pieces
-        check_svg(job, pieces)
-        for piece in pieces:
+        for piece in check_svg(job):
             check_sketch(job, piece)
 
-    # A given cut can fall where the search would never put one.
-    counts = Counter()
+
+def test_given_cuts(rng):
+    """A given cut can fall where the search would never put one."""
+    seen = Counter()
     for make_job in [mill_job, stock_job] * 20:
-        job = with_given_cut(rng, make_job(rng))
-        pieces = run(job, "--svg", "end.svg").pieces
-        check_svg(job, pieces)
-        counts[len(pieces)] += 1
-    assert min(counts[1], counts[2]) >= 5, counts
+        seen[outcome(check_svg(with_given_cut(rng, make_job(rng))))] += 1
+    expect_seen(seen, [WHOLE, CUT])
+
+
+if __name__ == "__main__":
+    rng = random.Random(3)
+    test_mill_logs(rng)
+    test_mill_logs_with_stock(rng)
+    test_given_cuts(rng)

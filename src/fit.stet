@@ -42,10 +42,8 @@ pub spec fn holds_board(outline: Outline, direction: Direction, slab: Slab, boar
   }
 }
 
-pub spec fn holds_slabs(outline: Outline, direction: Direction, slabs: [Slab]) -> Bool {
-  every slab in slabs {
-    every board in slab.boards { holds_board(outline, direction, slab, board) }
-  }
+pub spec fn holds_slab(outline: Outline, direction: Direction, slab: Slab) -> Bool {
+  every board in slab.boards { holds_board(outline, direction, slab, board) }
 }
 
 // A convex outline that holds a board's four corners holds every point of it.
@@ -75,34 +73,28 @@ pub proof fn corners_are_enough(
   }
 }
 
-// Whether boards that run between two positions are inside both ends of every stretch of log that
-// they pass through, however briefly.
-pub spec fn stay_inside(
-  sections: [Section],
-  from: Int,
-  to: Int,
-  direction: Direction,
-  slabs: [Slab],
-) -> Bool {
+// Whether the slab's boards are inside each section along its run, and inside the sections at both
+// ends of every gap that the run enters, however briefly.
+pub spec fn stays_inside(sections: [Section], direction: Direction, slab: Slab) -> Bool {
+  (from, to) = (slab.run.from, slab.run.to)
   every i in 0..sections.size {
     is_along = from <= sections[i].position <= to
-    ends_stretch = i > 0 and sections[i - 1].position < to and from < sections[i].position
-    begins_stretch =
+    ends_gap = i > 0 and sections[i - 1].position < to and from < sections[i].position
+    begins_gap =
       i + 1 < sections.size and sections[i].position < to and from < sections[i + 1].position
-    if is_along or ends_stretch or begins_stretch {
-      holds_slabs(sections[i].outline, direction, slabs)
-    }
+    if is_along or ends_gap or begins_gap { holds_slab(sections[i].outline, direction, slab) }
   }
 }
 
-pub fn check(sections: [Section], from: Int, to: Int, direction: Direction, slabs: [Slab]) -> Bool {
-  claim if result { stay_inside(sections, from, to, direction, slabs) }
+pub fn check(sections: [Section], direction: Direction, slab: Slab) -> Bool {
+  claim if result { stays_inside(sections, direction, slab) }
 
+  (from, to) = (slab.run.from, slab.run.to)
   for i, section in sections {
     is_before =
       section.position < from and (i + 1 == sections.size or sections[i + 1].position <= from)
     is_after = section.position > to and (i == 0 or sections[i - 1].position >= to)
-    if not is_before and not is_after and not fits(section.outline, direction, slabs) {
+    if not is_before and not is_after and not fits(section.outline, direction, slab) {
       return false
     }
   }
@@ -110,17 +102,17 @@ pub fn check(sections: [Section], from: Int, to: Int, direction: Direction, slab
   true
 }
 
-fn fits(outline: Outline, direction: Direction, slabs: [Slab]) -> Bool {
-  claim if result { holds_slabs(outline, direction, slabs) }
-  claim if outline.is_convex { result == holds_slabs(outline, direction, slabs) }
+fn fits(outline: Outline, direction: Direction, slab: Slab) -> Bool {
+  claim if result { holds_slab(outline, direction, slab) }
+  claim if outline.is_convex { result == holds_slab(outline, direction, slab) }
 
-  if not outline.is_convex { return fits_dented(outline, direction, slabs) }
-  slabs.all(slab => slab.boards.all(board => outline.edges.all(edge => {
+  if not outline.is_convex { return fits_dented(outline, direction, slab) }
+  slab.boards.all(board => outline.edges.all(edge => {
     clears(edge, direction, board.left, slab.bottom)
       and clears(edge, direction, board.right(), slab.bottom)
       and clears(edge, direction, board.left, slab.top())
       and clears(edge, direction, board.right(), slab.top())
-  })))
+  }))
 }
 
 fn clears(edge: Edge, direction: Direction, across: Int, height: Int) -> Bool {
@@ -136,17 +128,17 @@ fn clears(edge: Edge, direction: Direction, across: Int, height: Int) -> Bool {
 }
 
 // A board may be to the right of a dent's edge, far from the dent, and still be inside the outline.
-fn fits_dented(outline: Outline, direction: Direction, slabs: [Slab]) -> Bool {
+fn fits_dented(outline: Outline, direction: Direction, slab: Slab) -> Bool {
   require not outline.is_convex
-  claim if result { holds_slabs(outline, direction, slabs) }
+  claim if result { holds_slab(outline, direction, slab) }
 
   path = turned_edges(outline, direction)
-  slabs.all(slab => slab.boards.all(board => enclosure.surrounds(path, Rectangle {
+  slab.boards.all(board => enclosure.surrounds(path, Rectangle {
     left: board.left * direction.scale,
     bottom: slab.bottom * direction.scale,
     right: board.right() * direction.scale,
     top: slab.top() * direction.scale,
-  })))
+  }))
 }
 
 fn turned_edges(outline: Outline, direction: Direction) -> List<Segment> {

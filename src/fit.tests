@@ -1,9 +1,8 @@
 import ./runs { Run }
 import ./samples { polygon, rectangle }
 
-fn one_board(left: Int, bottom: Int) -> List<Slab> {
-  run = Run.whole(0, 100)
-  [Slab { bottom, thickness: 20, run, boards: [Board { left, width: 100, value: 1 }] }]
+fn one_board(left: Int, bottom: Int, run: Run = Run.whole(0, 100)) -> Slab {
+  Slab { bottom, thickness: 20, run, boards: [Board { left, width: 100, value: 1 }] }
 }
 
 test "a board may touch the outline, but not pass it by a tenth" {
@@ -35,9 +34,10 @@ test "a thin section counts until a board ends at or before its neighbor" {
   (wide, thin) = (rectangle(0, 0, 100, 20), rectangle(0, 0, 99, 20))
   sections =
     List.filled_by(5, i => Section { position: 100 * i, outline: if i == 2 { thin } else { wide } })
-  slabs = one_board(0, 0)
-  expect check(sections, 0, 100, Direction(0), slabs)
-    and check(sections, 300, 400, Direction(0), slabs)
+  for run in [Run.whole(0, 100), Run.whole(300, 400)] {
+    expect check(sections, Direction(0), one_board(0, 0, run))
+  }
+
   (from, to) = each((0, 101), (0, 200), (0, 400), (150, 160), (200, 400), (299, 400))
-  expect not check(sections, from, to, Direction(0), slabs)
+  expect not check(sections, Direction(0), one_board(0, 0, Run.whole(from, to)))
 }

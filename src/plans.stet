@@ -24,9 +24,7 @@ pub fn Plan.value(self) -> Int { @pieces().sum(piece => piece.value()) }
 pub fn make(log: MeasuredLog, mill: Mill, place: Place) -> Plan {
   // Every board is inside the log. Boards are a blade apart, and get the best listed price.
   claim every piece in result.pieces() {
-    every slab in piece.best.slabs {
-      fit.stay_inside(log.sections, slab.run.from, slab.run.to, piece.best.direction, [slab])
-    }
+    every slab in piece.best.slabs { fit.stays_inside(log.sections, piece.best.direction, slab) }
   }
 
   claim every piece in result.pieces() { piece.suits(mill) }
@@ -104,7 +102,7 @@ pub fn make(log: MeasuredLog, mill: Mill, place: Place) -> Plan {
 
   for piece in plan.pieces() {
     for slab in piece.best.slabs {
-      if not fit.check(log.sections, slab.run.from, slab.run.to, piece.best.direction, [slab]) {
+      if not fit.check(log.sections, piece.best.direction, slab) {
         panic("the search put a board outside the log")
       }
     }

@@ -22,10 +22,15 @@ pub spec fn Crosscut.divides(self, log: MeasuredLog, kerf: Int) -> Bool {
 // Where the log may be cut. The first piece ends at the position.
 pub type Place = nowhere | anywhere | only_at(Position)
 
-// The first and the last position that leave both pieces some length, if any does.
+// Whether the log is long enough for the blade and two pieces, each at least a tenth long.
+pub spec fn can_be_cut(log: MeasuredLog, kerf: Int) -> Bool {
+  log.end() - log.start() >= 1 + kerf + 1
+}
+
+// The earliest and the latest position that leave both pieces some length, if any does.
 pub fn allowed_range(log: MeasuredLog, kerf: Kerf) -> (Int, Int)? {
-  (first, last) = (log.start() + 1, log.end() - kerf - 1)
-  if first <= last { (first, last) } else { none }
+  (earliest, latest) = (log.start() + 1, log.end() - kerf - 1)
+  if earliest <= latest { (earliest, latest) } else { none }
 }
 
 // Ends the first piece at the position, and tries no other place.
@@ -53,44 +58,44 @@ pub fn best(log: MeasuredLog, mill: Mill) -> Crosscut? {
     }
   }
 
-  claim (result is none) == (log.end() - log.start() < mill.kerf + 2)
+  claim (result is not none) == can_be_cut(log, mill.kerf)
   claim if result is some(cut) { cut == given(log, mill, cut.first.to) }
 
-  (first, last) = try allowed_range(log, mill.kerf)
+  (earliest, latest) = try allowed_range(log, mill.kerf)
   ends = Ends(log.sections)
   at = try if mill.stock is some(stock) {
-    best_place_with_stock(log, mill, stock, first, last)
+    best_position_with_stock(log, mill, stock, earliest, latest)
   } else {
-    best_place(log, ends, mill, first, last)
+    best_position(log, ends, mill, earliest, latest)
   }
 
   cut_at(at, log, ends, mill)
 }
 
-fn best_place(log: MeasuredLog, ends: Ends, mill: Mill, first: Int, last: Int) -> Int? {
-  positions = candidates(log, mill, first, last)
+fn best_position(log: MeasuredLog, ends: Ends, mill: Mill, earliest: Int, latest: Int) -> Int? {
+  positions = candidates(log, mill, earliest, latest)
   values = parallel.map(positions, at => cut_at(at, log, ends, mill).value())
   positions[try values.find_max_by(value => value)]
 }
 
 // As the cut moves along the log, the second piece can only lose value, and the first only gains
-// where another run comes to fit. So the earliest of the best places is `first`, or the end of such
-// a run.
-fn best_place_with_stock(
+// where another run comes to fit. So the search only has to try `earliest`, and the end of each
+// such run.
+fn best_position_with_stock(
   log: MeasuredLog,
   mill: Mill,
   stock: Stock,
-  first: Int,
-  last: Int,
+  earliest: Int,
+  latest: Int,
 ) -> Int? {
   early = stock.early_runs(log, log.start(), log.end()).sorted_by(run => run.to)
   late = stock.late_runs(log).sorted_by(run => -run.from)
   (first_values, second_values) =
     (running_values(log, mill, early), running_values(log, mill, late))
 
-  var positions: List<Int> = [first]
+  var positions: List<Int> = [earliest]
   for run in early { positions.push(run.to) }
-  positions.retain(at => first <= at <= last)
+  positions.retain(at => earliest <= at <= latest)
   try positions.max_by(at => {
     first_values[early.partition_point(run => run.to <= at)]
       + second_values[late.partition_point(run => run.from >= at + mill.kerf)]
@@ -110,13 +115,13 @@ fn running_values(log: MeasuredLog, mill: Mill, in_order: [Run]) -> List<Int> {
 // The positions where the first piece might best end. Between two of them, neither piece passes a
 // section or a price's minimum length. So each way of sawing them changes value at a steady rate,
 // and is worth most at one end, apart from the rounding of each board to a cent.
-fn candidates(log: MeasuredLog, mill: Mill, first: Int, last: Int) -> List<Int> {
-  claim every at in result { first <= at <= last }
-  claim if first <= last { result.has(first) }
+fn candidates(log: MeasuredLog, mill: Mill, earliest: Int, latest: Int) -> List<Int> {
+  claim every at in result { earliest <= at <= latest }
+  claim if earliest <= latest { result.has(earliest) }
 
-  var positions: List<Int> = [first, last]
+  var positions: List<Int> = [earliest, latest]
   for section in log.sections {
-    invariant positions.has(first)
+    invariant positions.has(earliest)
 
     positions.extend([section.position - mill.kerf, section.position])
   }
@@ -125,7 +130,7 @@ fn candidates(log: MeasuredLog, mill: Mill, first: Int, last: Int) -> List<Int> 
     positions.extend([log.start() + price.min_length, log.end() - price.min_length - mill.kerf])
   }
 
-  positions.retain(at => first <= at <= last)
+  positions.retain(at => earliest <= at <= latest)
   positions.sort()
   positions.dedup()
   positions

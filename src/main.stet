@@ -59,14 +59,15 @@ type Failure = bad_input(Text) | write_failed(Text)
 // A position is refused unless it leaves both pieces some length.
 fn Options.place(self, log: MeasuredLog) -> Place {
   position = @cut_at else return if @full_length { :nowhere } else { :anywhere }
-  (first, last) = crosscuts.allowed_range(log, tenths(@kerf)) else fail Failure.bad_input(
+  (earliest, latest) = crosscuts.allowed_range(log, tenths(@kerf)) else fail Failure.bad_input(
     "--cut-at: this log is too short for this blade to leave two pieces"
   )
 
   at = tenths(position)
-  if at < first or at > last {
+  if at < earliest or at > latest {
+    range = "{mm(earliest)} to {mm(latest)}"
     fail Failure.bad_input(
-      "--cut-at must be {mm(first)} to {mm(last)} mm for this log and blade, to leave two pieces"
+      "--cut-at must be {range} mm for this log and blade, to leave two pieces"
     )
   }
 

@@ -69,7 +69,7 @@ pub fn make(log: MeasuredLog, mill: Mill, place: Place) -> Plan {
   // and the plan is worth at least that.
   claim result.place == place
   claim (result.crosscut is not none)
-    == (place != :nowhere and log.end() - log.start() >= mill.kerf + 2)
+    == (place != :nowhere and crosscuts.can_be_cut(log, mill.kerf))
   claim if result.crosscut is some(cut) { cut.value() <= result.value() }
 
   // If a position is given, the cut that's tried is there. Its pieces couldn't be sawn better, even

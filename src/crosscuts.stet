@@ -1,12 +1,12 @@
 // Cuts the log across, at the best place or a given one, into two pieces that are sawn separately.
 import parallel
 import ./edging { Kerf }
-import ./logs { MeasuredLog, Section }
+import ./intersections { Ends }
+import ./logs { MeasuredLog }
 import ./pieces { Mill, Piece }
 import ./runs { Run, Stock }
 import ./slabbing { Slabber }
 import ./units { Position }
-import ./wood { Wood }
 
 pub data Crosscut { first: Piece, second: Piece }
 
@@ -43,7 +43,7 @@ pub fn given(log: MeasuredLog, mill: Mill, at: Position) -> Crosscut {
       and result.second.is_unbeaten(log, mill, direction)
   }
 
-  cut_at(at, log, Ends(log.sections), mill)
+  cut_at(at, log, Ends(log), mill)
 }
 
 // Returns none if the log is too short to leave two pieces. A tie goes to the earliest cut.
@@ -62,7 +62,7 @@ pub fn best(log: MeasuredLog, mill: Mill) -> Crosscut? {
   claim if result is some(cut) { cut == given(log, mill, cut.first.to) }
 
   (earliest, latest) = try allowed_range(log, mill.kerf)
-  ends = Ends(log.sections)
+  ends = Ends(log)
   at = try if mill.stock is some(stock) {
     best_position_with_stock(log, mill, stock, earliest, latest)
   } else {
@@ -136,27 +136,10 @@ fn candidates(log: MeasuredLog, mill: Mill, earliest: Int, latest: Int) -> List<
   positions
 }
 
-// For each section, the wood that runs from the log's start to it, and from it to the log's end.
-data Ends { up_to: List<Wood>, onward: List<Wood> }
-
-fn Ends.new(sections: [Section]) -> Ends {
-  Ends { up_to: running_wood(sections), onward: running_wood(sections.reversed()).reversed() }
-}
-
-fn running_wood(sections: [Section]) -> List<Wood> {
-  var wood = Wood.everywhere(), found = List<Wood>()
-  for section in sections {
-    wood.keep_inside(section.outline)
-    found.push(wood)
-  }
-
-  found
-}
-
 fn cut_at(at: Position, log: MeasuredLog, ends: Ends, mill: Mill) -> Crosscut {
   resume = at + mill.kerf
   Crosscut {
-    first: pieces.saw(log, mill, log.start(), at, ends.up_to[log.last_limiting(at)]),
-    second: pieces.saw(log, mill, resume, log.end(), ends.onward[log.first_limiting(resume)]),
+    first: pieces.saw(log, mill, log.start(), at, ends.before(log, at)),
+    second: pieces.saw(log, mill, resume, log.end(), ends.after(log, resume)),
   }
 }

@@ -1,10 +1,10 @@
 // Makes the plan for a whole log.
 import ./crosscuts { Crosscut, Place }
 import ./fit
+import ./intersections
 import ./logs { MeasuredLog }
 import ./pieces { Mill, Piece }
 import ./slabbing
-import ./wood { Wood }
 
 // The best way found to saw the log whole, and the best way found to cut it in two at `place`.
 pub data Plan { whole: Piece, place: Place, crosscut: Crosscut? }
@@ -88,10 +88,8 @@ pub fn make(log: MeasuredLog, mill: Mill, place: Place) -> Plan {
     }
   }
 
-  var wood = Wood.everywhere()
-  for section in log.sections { wood.keep_inside(section.outline) }
   plan = Plan {
-    whole: pieces.saw(log, mill, log.start(), log.end(), wood),
+    whole: pieces.saw(log, mill, log.start(), log.end(), intersections.whole(log)),
     place,
     crosscut: match place {
       :nowhere => none

@@ -1,6 +1,7 @@
 // Where along the log a slab's boards lie.
 import parallel
-import ./logs { MeasuredLog, Section }
+import ./intersections { Blocks }
+import ./logs { MeasuredLog }
 import ./prices { Length }
 import ./units { Position }
 import ./wood { Wood }
@@ -116,31 +117,6 @@ pub fn Stock.late_runs(self, log: MeasuredLog) -> List<Run> {
 pub fn stretches(log: MeasuredLog, runs: [Run]) -> List<Stretch> {
   claim result.size == runs.size and every i, run in runs { result[i].run == run }
 
-  blocks = Blocks(log.sections)
-  parallel.map(runs, run => Stretch {
-    run,
-    wood: blocks.wood_of(log.first_limiting(run.from), log.last_limiting(run.to) + 1),
-  })
-}
-
-// The wood of each section, of each two in a row, of each four, and so on. Any sections in a row
-// are covered by two of these blocks, which may overlap.
-data Blocks { levels: List<List<Wood>> }
-
-fn Blocks.new(sections: [Section]) -> Blocks {
-  var levels: List<List<Wood>> = [parallel.map(sections, section => Wood.of(section.outline))]
-  while 1 << levels.size <= sections.size {
-    (halves, half) = (levels[levels.size - 1], 1 << (levels.size - 1))
-    doubled = parallel.filled_by(halves.size - half, i => halves[i].shared_with(halves[i + half]))
-    levels.push(doubled)
-  }
-
-  Blocks { levels }
-}
-
-// The wood that the sections with indexes in first..end share.
-fn Blocks.wood_of(self, first: Int, end: Int) -> Wood {
-  var level = 0
-  while 2 << level <= end - first { level += 1 }
-  @levels[level][first].shared_with(@levels[level][end - (1 << level)])
+  blocks = Blocks(log)
+  parallel.map(runs, run => Stretch { run, wood: blocks.between(log, run.from, run.to) })
 }

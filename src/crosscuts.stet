@@ -38,10 +38,7 @@ pub fn given(log: MeasuredLog, mill: Mill, at: Position) -> Crosscut {
   require log.start() < at < log.end() - mill.kerf
   claim result.first.to == at and result.divides(log, mill.kerf)
   claim result.first.suits(mill) and result.second.suits(mill)
-  claim every direction in mill.directions {
-    result.first.is_unbeaten(log, mill, direction)
-      and result.second.is_unbeaten(log, mill, direction)
-  }
+  claim result.first.is_unbeaten(log, mill) and result.second.is_unbeaten(log, mill)
 
   cut_at(at, log, Ends(log), mill)
 }
@@ -53,9 +50,7 @@ pub fn best(log: MeasuredLog, mill: Mill) -> Crosscut? {
   }
 
   claim if result is some(cut) {
-    every direction in mill.directions {
-      cut.first.is_unbeaten(log, mill, direction) and cut.second.is_unbeaten(log, mill, direction)
-    }
+    cut.first.is_unbeaten(log, mill) and cut.second.is_unbeaten(log, mill)
   }
 
   claim (result is not none) == can_be_cut(log, mill.kerf)

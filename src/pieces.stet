@@ -75,9 +75,13 @@ pub spec fn Piece.suits(self, mill: Mill) -> Bool {
     and every slab in @best.slabs { mill.allows(slab.run, @from, @to) }
 }
 
-// Whether no slabs and boards in this direction are worth more than the piece's. It takes the
-// wood along each run as given, and how wide `Profile` finds that to be at each height.
-pub spec fn Piece.is_unbeaten(self, log: MeasuredLog, mill: Mill, direction: Direction) -> Bool {
+// Whether no slabs and boards, in any of the mill's directions, are worth more than the piece's. It
+// takes the wood along each run as given, and how wide `Profile` finds that to be at each height.
+pub spec fn Piece.is_unbeaten(self, log: MeasuredLog, mill: Mill) -> Bool {
+  every direction in mill.directions { @is_unbeaten_in(direction, log, mill) }
+}
+
+spec fn Piece.is_unbeaten_in(self, direction: Direction, log: MeasuredLog, mill: Mill) -> Bool {
   stretches = mill.stretches(log, @from, @to, @wood)
   every rival: List<Slab> {
     if slabbing.could_be_sawn(rival, stretches, direction, mill.prices, mill.kerf) {
@@ -92,8 +96,7 @@ pub fn saw(log: MeasuredLog, mill: Mill, from: Position, to: Position, wood: Woo
   claim result.from == from and result.to == to and result.suits(mill)
   claim result.tried.map(sawing => sawing.direction) == mill.directions
   claim every sawing in result.tried { sawing.value() <= result.value() }
-  claim result.wood == wood
-    and every direction in mill.directions { result.is_unbeaten(log, mill, direction) }
+  claim result.wood == wood and result.is_unbeaten(log, mill)
 
   slabber = Slabber(mill.stretches(log, from, to, wood), mill.prices, mill.kerf)
   tried =

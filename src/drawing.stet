@@ -5,8 +5,9 @@ import ./logs { MeasuredLog }
 import ./pieces { Piece }
 import ./plans { Plan }
 import ./report
-import ./slabbing { Slab }
+import ./slabs { Slab }
 import ./units { mm }
+import ./blades
 
 // Each piece has a panel, with its headings above a square view. These are in pixels.
 const panel_width = 780
@@ -90,9 +91,7 @@ fn panel(log: MeasuredLog, piece: Piece, kerf: Kerf) -> List<Html> {
     }
   }
 
-  for height in slabbing.blade_heights(piece.best.slabs, kerf) {
-    parts.push(view.blade(height, kerf))
-  }
+  for height in blades.heights(piece.best.slabs, kerf) { parts.push(view.blade(height, kerf)) }
 
   if view.shows(0.0, 0.0) { parts.push(view.axis()) }
   parts

@@ -5,7 +5,7 @@ import ./edging { Board }
 import ./enclosure { Rectangle, Segment, Spot }
 import ./logs { Section }
 import ./outlines { Edge, Outline, Point }
-import ./slabbing { Slab }
+import ./slabs { Slab }
 
 // Whether the point (across / parts, height / parts) of the turned log is on the wood's side of
 // the edge. With `parts`, claims cover the points between those of the grid too.

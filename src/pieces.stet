@@ -5,7 +5,8 @@ import ./edging { Kerf }
 import ./logs { MeasuredLog }
 import ./prices { Price }
 import ./runs { Run, Stock, Stretch }
-import ./slabbing { Slab, Slabber }
+import ./slabbing { Slabber }
+import ./slabs { Slab }
 import ./units { Position }
 import ./wood { Wood }
 
@@ -48,7 +49,7 @@ fn Mill.stretches(
 pub data Sawing { direction: Direction, slabs: List<Slab> }
 
 pub fn Sawing.value(self) -> Int {
-  claim result == slabbing.worth(@slabs)
+  claim result == slabs.worth(@slabs)
 
   @slabs.sum(slab => slab.value())
 }
@@ -70,8 +71,8 @@ pub fn Piece.value(self) -> Int { @best.value() }
 // Whether the boards are a blade apart, each has the best price that its size and length earn, and
 // each slab has a run that the mill allows.
 pub spec fn Piece.suits(self, mill: Mill) -> Bool {
-  slabbing.are_spaced(@best.slabs, mill.kerf)
-    and slabbing.have_best_prices(@best.slabs, mill.prices)
+  slabs.are_spaced(@best.slabs, mill.kerf)
+    and slabs.have_best_prices(@best.slabs, mill.prices)
     and every slab in @best.slabs { mill.allows(slab.run, @from, @to) }
 }
 
@@ -84,8 +85,8 @@ pub spec fn Piece.is_unbeaten(self, log: MeasuredLog, mill: Mill) -> Bool {
 spec fn Piece.is_unbeaten_in(self, direction: Direction, log: MeasuredLog, mill: Mill) -> Bool {
   stretches = mill.stretches(log, @from, @to, @wood)
   every rival: List<Slab> {
-    if slabbing.could_be_sawn(rival, stretches, direction, mill.prices, mill.kerf) {
-      slabbing.worth(rival) <= slabbing.worth(@best.slabs)
+    if slabs.could_be_sawn(rival, stretches, direction, mill.prices, mill.kerf) {
+      slabs.worth(rival) <= slabs.worth(@best.slabs)
     }
   }
 }

@@ -4,7 +4,7 @@ import ./fit
 import ./intersections
 import ./logs { MeasuredLog }
 import ./pieces { Mill, Piece }
-import ./slabbing
+import ./slabs
 
 // The best way found to saw the log whole, and the best way found to cut it in two at `place`.
 pub data Plan { whole: Piece, place: Place, crosscut: Crosscut? }
@@ -21,12 +21,12 @@ pub fn Plan.pieces(self) -> List<Piece> {
 
 pub fn Plan.value(self) -> Int {
   // A plan is worth what its boards are.
-  claim result == @pieces().sum(piece => slabbing.worth(piece.best.slabs))
+  claim result == @pieces().sum(piece => slabs.worth(piece.best.slabs))
 
   @pieces().sum(piece => piece.value())
 }
 
-// The claims follow the numbered rules in NOTES.md. `blade_heights` claims rule 5.
+// The claims follow the numbered rules in NOTES.md. `blades.heights` claims rule 5.
 pub fn make(log: MeasuredLog, mill: Mill, place: Place) -> Plan {
   // Rule 1: every board is inside the log. None reaches into the crosscut or off an end, or is sold
   // as longer than it's sawn.
@@ -49,7 +49,7 @@ pub fn make(log: MeasuredLog, mill: Mill, place: Place) -> Plan {
   claim result.pieces() == [result.whole]
     or (result.crosscut is some(cut)
       and result.pieces() == [cut.first, cut.second]
-      and result.value() > slabbing.worth(result.whole.best.slabs)
+      and result.value() > slabs.worth(result.whole.best.slabs)
       and every sawing in result.whole.tried { sawing.value() < result.value() })
 
   // Rule 3, on where: a crosscut is tried just if one is allowed and there's room for it, and the

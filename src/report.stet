@@ -4,8 +4,9 @@ import ./edging { Kerf }
 import ./pieces { Piece, Sawing }
 import ./plans { Plan }
 import ./sketch
-import ./slabbing { Slab }
+import ./slabs { Slab }
 import ./units { mm, money }
+import ./blades
 
 pub fn write(plan: Plan, kerf: Kerf) -> Text {
   if plan.value() == 0 {
@@ -81,7 +82,7 @@ fn instructions(piece: Piece, kerf: Kerf) -> Text {
 
 fn blade_positions(slabs: [Slab], kerf: Kerf) -> Text {
   var rows = List<List<Text>>()
-  for index, height in slabbing.blade_heights(slabs, kerf) {
+  for index, height in blades.heights(slabs, kerf) {
     var row: List<Text> = ["{index + 1}", mm(height + kerf), mm(height)]
     if slabs.find_where(slab => slab.bottom == height + kerf) is some(freed) {
       row.push("{freed + 1}")

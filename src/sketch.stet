@@ -2,7 +2,7 @@
 import ./edging { Kerf }
 import ./pieces { Piece }
 import ./profiles { Profile }
-import ./slabbing { Slab }
+import ./slabs { Slab }
 
 // The longer side of the wood and the boards takes about this many columns, or half as many rows.
 const columns = 64

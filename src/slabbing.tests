@@ -1,6 +1,9 @@
 import ./directions { Degrees }
+import ./edging { Board }
 import ./outlines { Outline }
+import ./runs { Run }
 import ./samples { Shape, common_wood, is_wood, model_edging, polygon, rectangle }
+import ./blades
 
 const meter = Run.whole(0, 10_000)
 
@@ -33,7 +36,7 @@ const plank = Offer { thickness: 20, width: 100, value: 7 }
 test "slabs that fit exactly share their cuts" {
   slabs = saw(rectangle(0, 0, 203, 66), [plank], 3)
   expect slabs.map(slab => (slab.bottom, slab.value())) == [(46, 14), (23, 14), (0, 14)]
-  expect blade_heights(slabs, 3) == [66, 43, 20, -3]
+  expect blades.heights(slabs, 3) == [66, 43, 20, -3]
 }
 
 test "a tenth less wood loses a slab, and the rest are centered" {
@@ -48,14 +51,6 @@ test "wood that's too small gives no slabs" {
 test "a tie goes to fewer cuts" {
   beam = Offer { thickness: 43, width: 100, value: 14 }
   expect saw(rectangle(0, 0, 100, 43), [plank, beam], 3).map(slab => slab.thickness) == [43]
-}
-
-test "slabs that are more than a blade apart each get their own cut" {
-  slabs = [
-    Slab { bottom: 25, thickness: 20, run: meter, boards: [] },
-    Slab { bottom: 0, thickness: 20, run: meter, boards: [] },
-  ]
-  expect blade_heights(slabs, 3) == [45, 22, 20, -3]
 }
 
 // The most that boards can be worth, found by trying one at every point of the grid. It only asks

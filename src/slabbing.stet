@@ -9,7 +9,8 @@ import ./runs { Stretch }
 import ./slabs {
   Slab, are_spaced, could_be_sawn, could_come_from, has_best_prices, have_best_prices, worth,
 }
-import ./yields { Column, Yield, Yields, room_width }
+import ./stacks { Slot, are_stacked, is_in_table, slots_worth, suits_yields }
+import ./yields { Yield, Yields, room_width }
 
 // What's worked out once for a piece of log, and then used in every direction. For each length of
 // board, there's an edger for each of the thicknesses.
@@ -91,7 +92,7 @@ pub fn Slabber.saw(self, direction: Direction) -> List<Slab> {
     yields_are_enough(self, rival, yields, direction)
   }
 
-  @center(stack_slabs(yields, @kerf), yields, direction)
+  @center(stacks.most_valuable(yields, @kerf), yields, direction)
 }
 
 // What `saw` would get if it had none of the stretches, just the first, the first two, and so on.
@@ -99,7 +100,7 @@ pub fn Slabber.running_values(self, direction: Direction) -> List<Int> {
   var yields = @no_yields(direction), values: List<Int> = [0]
   for source in 0..@stretches.size {
     @try_stretch(edit yields, source, direction)
-    values.push(stack_slabs(yields, @kerf).sum(place => place.yield_in(yields).value))
+    values.push(stacks.most_valuable(yields, @kerf).sum(slot => slot.yield_in(yields).value))
   }
 
   values
@@ -119,108 +120,6 @@ fn Slabber.try_stretch(self, edit yields: Yields, source: Int, direction: Direct
   yields.try_run(source, Profile(stretch.wood, direction), @edgers[stretch.run.length])
 }
 
-// Where a slab is in the table of yields.
-data Place { row: Int, column: Int }
-
-fn Place.yield_in(self, yields: Yields) -> Yield { yields.columns[@column].rows[@row] }
-
-// Slabs for another to go on. `top` is the row where the highest of them ends. `cuts` counts the
-// cut under that next slab, which it shares with the highest one if they're just a blade apart.
-data Stack { value: Int, cuts: Int, top: Int? }
-
-const no_slabs = Stack { value: 0, cuts: 1, top: none }
-
-fn Stack.beats(self, other: Stack) -> Bool {
-  @value > other.value or (@value == other.value and @cuts < other.cuts)
-}
-
-// Works up the rows, finding the best stack that ends at or below each. Then it reads the best of
-// all back from the top down.
-fn stack_slabs(yields: Yields, kerf: Kerf) -> List<Place> {
-  claim are_stacked(result, yields, kerf)
-  claim every rival: List<Slab> {
-    if suits_yields(rival, yields, kerf) { worth(rival) <= placed_worth(result, yields) }
-  }
-
-  var stacks = List<Stack>(), top_columns = List<Int>(), best = no_slabs
-  stacks.reserve(yields.size)
-  top_columns.reserve(yields.size)
-  for top in 0..yields.size {
-    invariant stacks.size == top and (best.top else 0) <= top
-    invariant every row, stack in stacks { (stack.top else 0) <= row }
-    invariant top_columns.size == top and best.value == value_at(stacks, top - 1)
-    invariant never_fall(stacks)
-
-    // No slab could improve on the stack of a lower row.
-    invariant every row in 0..top {
-      every column in yields.columns { is_unbeaten(stacks[row].value, row, column, stacks, kerf) }
-    }
-
-    // Each stack's value is that of real slabs.
-    invariant is_built(best, stacks, top_columns, yields, kerf)
-    invariant every stack in stacks { is_built(stack, stacks, top_columns, yields, kerf) }
-
-    var here = no_slabs, top_column = 0
-    for index, column in yields.columns {
-      invariant every done in yields.columns[..index] {
-        is_unbeaten(max(here.value, best.value), top, done, stacks, kerf)
-      }
-
-      invariant if here.top is some(end) {
-        end == top
-          and 0 <= top_column < yields.columns.size
-          and tops_with(here.value, top, yields.columns[top_column], stacks, kerf)
-      } else {
-        here == no_slabs
-      }
-
-      row = top - column.thickness
-      if row < 0 { continue }
-      value = column.rows[row].value
-      if value == 0 or value + value_below(stacks, row, kerf) < best.value { continue }
-      below = stack_below(stacks, row, kerf)
-      stack = Stack { value: below.value + value, cuts: below.cuts + 1, top }
-      if stack.beats(here) { (here, top_column) = (stack, index) }
-    }
-
-    stacks.push(if here.beats(best) { here } else { best })
-    top_columns.push(top_column)
-    with_gap = Stack { ..here, cuts: here.cuts + 1 }
-    if with_gap.beats(best) { best = with_gap }
-  }
-
-  prove every rival: List<Slab> {
-    if suits_yields(rival, yields, kerf) { worth(rival) <= best.value }
-  } by {
-    nothing_beats(stacks, rival, stacks.size - 1, yields, kerf)
-  }
-
-  var places = List<Place>(), rest = best
-  while rest.top is some(top) {
-    // What's left of the stack ends at least a blade below every slab that's been placed.
-    invariant if rest.top is some(next) {
-      every place in places { next + kerf <= place.row }
-    }
-
-    invariant is_built(rest, stacks, top_columns, yields, kerf)
-    invariant placed_worth(places, yields) + rest.value == best.value
-
-    row = top - yields.columns[top_columns[top]].thickness
-    places.push(Place { row, column: top_columns[top] })
-    rest = stack_below(stacks, row, kerf)
-  }
-
-  places
-}
-
-fn value_below(stacks: [Stack], row: Int, kerf: Kerf) -> Int {
-  if row >= kerf { stacks[row - kerf].value } else { 0 }
-}
-
-fn stack_below(stacks: [Stack], row: Int, kerf: Kerf) -> Stack {
-  if row >= kerf { stacks[row - kerf] } else { no_slabs }
-}
-
 // A slab and the boards that it'll yield. `source` is the index of its stretch, and `row` is where
 // its bottom is in that stretch's profile.
 data Pick { source: Int, row: Int, thickness: Dimension, chosen: List<Offer> }
@@ -230,66 +129,66 @@ data Pick { source: Int, row: Int, thickness: Dimension, chosen: List<Offer> }
 // then has other room, so they're centered again. No such change is ever undone, so this ends.
 fn Slabber.center(
   self,
-  take places: List<Place>,
+  take slots: List<Slot>,
   yields: Yields,
   direction: Direction,
 ) -> List<Slab> {
   proved require @has_tried(yields, @stretches.size, direction)
-    and are_stacked(places, yields, @kerf)
+    and are_stacked(slots, yields, @kerf)
   claim are_spaced(result, @kerf) and have_best_prices(result, @price_list)
   claim every slab in result {
     any stretch in @stretches { slab.run == stretch.run }
   }
 
-  claim worth(result) >= placed_worth(old places, yields)
+  claim worth(result) >= slots_worth(old slots, yields)
 
   // There may be thousands of stretches, so only those that are used have their profiles kept.
   var used = Map<Int, Profile>()
   loop {
-    invariant @are_profiles(used, direction) and are_stacked(places, yields, @kerf)
+    invariant @are_profiles(used, direction) and are_stacked(slots, yields, @kerf)
 
-    @add_profiles(edit used, places, yields, direction)
-    picks = places.map(place => @pick(place, yields, used))
+    @add_profiles(edit used, slots, yields, direction)
+    picks = slots.map(slot => @pick(slot, yields, used))
     lift = (leeway(picks, 1, used, @kerf) - leeway(picks, -1, used, @kerf)).floor_div(2)
     if lift == 0 {
       slabs = picks.map(pick => @lay_out(pick, used[pick.source]))
-      proof same_slabs(self, slabs, picks, places, yields, used, direction)
+      proof same_slabs(self, slabs, picks, slots, yields, used, direction)
       return slabs
     }
 
-    moved = places.map(place => Place { ..place, row: place.row + lift })
-    prove every i in 0..places.size { places[i].worth(yields) <= moved[i].worth(yields) } by {
-      moving_loses_nothing(self, picks[i], places[i], moved[i], yields, direction)
+    moved = slots.map(slot => Slot { ..slot, row: slot.row + lift })
+    prove every i in 0..slots.size { slots[i].worth(yields) <= moved[i].worth(yields) } by {
+      moving_loses_nothing(self, picks[i], slots[i], moved[i], yields, direction)
     }
 
-    places = moved
+    slots = moved
   }
 }
 
 fn Slabber.add_profiles(
   self,
   edit used: Map<Int, Profile>,
-  places: [Place],
+  slots: [Slot],
   yields: Yields,
   direction: Direction,
 ) {
   proved require @are_profiles(used, direction)
   claim @are_profiles(used, direction)
 
-  for place in places {
-    source = place.yield_in(yields).source
+  for slot in slots {
+    source = slot.yield_in(yields).source
     if not used.has(source) { used[source] = Profile(@stretches[source].wood, direction) }
   }
 }
 
-fn Slabber.pick(self, place: Place, yields: Yields, used: Map<Int, Profile>) -> Pick {
+fn Slabber.pick(self, slot: Slot, yields: Yields, used: Map<Int, Profile>) -> Pick {
   claim used.has(result.source)
-  claim @is_pick_for(result, place, yields, used[result.source])
+  claim @is_pick_for(result, slot, yields, used[result.source])
 
-  source = place.yield_in(yields).source
-  edger = @edgers[@stretches[source].run.length][place.column]
+  source = slot.yield_in(yields).source
+  edger = @edgers[@stretches[source].run.length][slot.column]
   profile = used[source]
-  row = yields.bottom + place.row - profile.bottom
+  row = yields.bottom + slot.row - profile.bottom
   chosen = edger.choose(profile.room(row, edger.thickness).width())
   Pick { source, row, thickness: edger.thickness, chosen }
 }

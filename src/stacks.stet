@@ -48,9 +48,9 @@ pub spec fn suits_column(slab: Slab, column: Column, yields: Yields) -> Bool {
     and edging.worth(slab.boards) <= value_in(column, slab.bottom - yields.bottom)
 }
 
-// Slabs for another to go on. `top` is the row where the highest of them ends. `cuts` counts the
-// cut under that next slab, which it shares with the highest one if they're just a blade apart.
-data Stack { value: Int, cuts: Int, top: Int? }
+// Slabs for another to go on. `top` is the highest of them. `cuts` counts the cut under that next
+// slab, which it shares with the highest one if they're just a blade apart.
+data Stack { value: Int, cuts: Int, top: Slot? }
 
 const no_slabs = Stack { value: 0, cuts: 1, top: none }
 
@@ -58,89 +58,105 @@ fn Stack.beats(self, other: Stack) -> Bool {
   @value > other.value or (@value == other.value and @cuts < other.cuts)
 }
 
-// Works up the rows, finding the best stack that ends at or below each. Then it reads the best of
-// all back from the top down.
+// The slabs that are worth most, from the top down. A tie goes to those that take the fewest cuts.
 pub fn most_valuable(yields: Yields, kerf: Kerf) -> List<Slot> {
   claim are_stacked(result, yields, kerf)
   claim every rival: List<Slab> {
     if suits_yields(rival, yields, kerf) { worth(rival) <= slots_worth(result, yields) }
   }
 
-  var stacks = List<Stack>(), top_columns = List<Int>(), best = no_slabs
-  stacks.reserve(yields.size)
-  top_columns.reserve(yields.size)
-  for top in 0..yields.size {
-    invariant stacks.size == top and (best.top else 0) <= top
-    invariant every row, stack in stacks { (stack.top else 0) <= row }
-    invariant top_columns.size == top and best.value == value_at(stacks, top - 1)
-    invariant never_fall(stacks)
-
-    // No slab could improve on the stack of a lower row.
-    invariant every row in 0..top {
-      every column in yields.columns { is_unbeaten(stacks[row].value, row, column, stacks, kerf) }
-    }
-
-    // Each stack's value is that of real slabs.
-    invariant is_built(best, stacks, top_columns, yields, kerf)
-    invariant every stack in stacks { is_built(stack, stacks, top_columns, yields, kerf) }
-
-    var here = no_slabs, top_column = 0
-    for index, column in yields.columns {
-      invariant every done in yields.columns[..index] {
-        is_unbeaten(max(here.value, best.value), top, done, stacks, kerf)
-      }
-
-      invariant if here.top is some(end) {
-        end == top
-          and 0 <= top_column < yields.columns.size
-          and tops_with(here.value, top, yields.columns[top_column], stacks, kerf)
-      } else {
-        here == no_slabs
-      }
-
-      row = top - column.thickness
-      if row < 0 { continue }
-      value = column.rows[row].value
-      if value == 0 or value + value_below(stacks, row, kerf) < best.value { continue }
-      below = stack_below(stacks, row, kerf)
-      stack = Stack { value: below.value + value, cuts: below.cuts + 1, top }
-      if stack.beats(here) { (here, top_column) = (stack, index) }
-    }
-
-    stacks.push(if here.beats(best) { here } else { best })
-    top_columns.push(top_column)
-    with_gap = Stack { ..here, cuts: here.cuts + 1 }
-    if with_gap.beats(best) { best = with_gap }
-  }
-
+  (best, stacks) = stack_up(yields, kerf)
   prove every rival: List<Slab> {
     if suits_yields(rival, yields, kerf) { worth(rival) <= best.value }
   } by {
     nothing_beats(stacks, rival, stacks.size - 1, yields, kerf)
   }
 
-  var slots = List<Slot>(), rest = best
-  while rest.top is some(top) {
-    // What's left of the stack ends at least a blade below every slab that's been placed.
-    invariant if rest.top is some(next) {
-      every slot in slots { next + kerf <= slot.row }
+  read_back(best, stacks, yields, kerf)
+}
+
+// Works up the rows. It returns the best stack of all, and for each row the best that ends at or
+// below it, to go under a slab that begins a blade above that row.
+fn stack_up(yields: Yields, kerf: Kerf) -> (Stack, List<Stack>) {
+  claim result.1.size == yields.size and result.0.value == value_at(result.1, yields.size - 1)
+  claim are_best(result.1, yields, kerf) and are_built(result.1, yields, kerf)
+  claim is_built(result.0, yields.size, result.1, yields, kerf)
+
+  var stacks = List<Stack>(), best = no_slabs
+  stacks.reserve(yields.size)
+  for end in 0..yields.size {
+    invariant stacks.size == end and best.value == value_at(stacks, end - 1)
+    invariant are_best(stacks, yields, kerf) and are_built(stacks, yields, kerf)
+    invariant is_built(best, end, stacks, yields, kerf)
+
+    here = best_ending_at(end, best.value, stacks, yields, kerf)
+    stacks.push(if here.beats(best) { here } else { best })
+
+    // `best` is for the rows above this one. A slab there is more than a blade above this stack, so
+    // it can't share the stack's top cut, and needs one of its own.
+    with_gap = Stack { ..here, cuts: here.cuts + 1 }
+    if with_gap.beats(best) { best = with_gap }
+  }
+
+  (best, stacks)
+}
+
+// The best stack whose top slab ends exactly at the row, or no slabs if none is worth `at_least`.
+// `stacks` has the best for each lower row.
+fn best_ending_at(end: Int, at_least: Int, stacks: [Stack], yields: Yields, kerf: Kerf) -> Stack {
+  proved require stacks.size == end and never_fall(stacks) and at_least == value_at(stacks, end - 1)
+  claim result == no_slabs or (result.top is not none and result.value >= at_least)
+  claim is_built(result, end, stacks, yields, kerf)
+  claim every column in yields.columns {
+    is_unbeaten(max(result.value, at_least), end, column, stacks, kerf)
+  }
+
+  var best = no_slabs
+  for index, column in yields.columns {
+    invariant is_built(best, end, stacks, yields, kerf)
+    invariant every done in yields.columns[..index] {
+      is_unbeaten(max(best.value, at_least), end, done, stacks, kerf)
     }
 
-    invariant is_built(rest, stacks, top_columns, yields, kerf)
-    invariant slots_worth(slots, yields) + rest.value == best.value
+    row = end - column.thickness
+    if row < 0 { continue }
+    value = column.rows[row].value
+    if value == 0 { continue }
+    below = stack_below(stacks, row, kerf)
+    if below.value + value < at_least { continue }
+    stack = Stack {
+      value: below.value + value,
+      cuts: below.cuts + 1,
+      top: Slot { row, column: index },
+    }
 
-    row = top - yields.columns[top_columns[top]].thickness
-    slots.push(Slot { row, column: top_columns[top] })
-    rest = stack_below(stacks, row, kerf)
+    if stack.beats(best) { best = stack }
+  }
+
+  best
+}
+
+// Lists the stack's slabs, from the top down.
+fn read_back(stack: Stack, stacks: [Stack], yields: Yields, kerf: Kerf) -> List<Slot> {
+  proved require are_built(stacks, yields, kerf)
+    and is_built(stack, stacks.size, stacks, yields, kerf)
+  claim are_stacked(result, yields, kerf) and slots_worth(result, yields) == stack.value
+
+  var slots = List<Slot>(), rest = stack
+  while rest.top is some(top) {
+    // What's left of the stack ends at least a blade below every slab that's been listed.
+    invariant is_built(rest, stacks.size, stacks, yields, kerf)
+    invariant every slot in slots { is_built(rest, slot.row - kerf, stacks, yields, kerf) }
+    invariant slots_worth(slots, yields) + rest.value == stack.value
+
+    slots.push(top)
+    rest = stack_below(stacks, top.row, kerf)
   }
 
   slots
 }
 
-fn value_below(stacks: [Stack], row: Int, kerf: Kerf) -> Int {
-  if row >= kerf { stacks[row - kerf].value } else { 0 }
-}
-
+// The best stack to go under a slab that begins at the row.
 fn stack_below(stacks: [Stack], row: Int, kerf: Kerf) -> Stack {
   if row >= kerf { stacks[row - kerf] } else { no_slabs }
 }

@@ -12,41 +12,36 @@ spec fn never_fall(stacks: [Stack]) -> Bool {
   }
 }
 
-// The value of the column's slab that ends at the row `top`, together with the stack below it.
-spec fn topped_value(top: Int, column: Column, stacks: [Stack], kerf: Int) -> Int {
-  row = top - column.thickness
-  value_in(column, row) + value_at(stacks, row - kerf)
+// Whether the value is at least that of the column's slab that ends at the row, together with the
+// stack below it.
+spec fn is_unbeaten(value: Int, end: Int, column: Column, stacks: [Stack], kerf: Int) -> Bool {
+  row = end - column.thickness
+  row < 0 or value_in(column, row) + value_at(stacks, row - kerf) <= value
 }
 
-spec fn is_unbeaten(value: Int, top: Int, column: Column, stacks: [Stack], kerf: Int) -> Bool {
-  top < column.thickness or topped_value(top, column, stacks, kerf) <= value
+// Whether no slab could improve on any row's stack.
+spec fn are_best(stacks: [Stack], yields: Yields, kerf: Int) -> Bool {
+  never_fall(stacks) and every row in 0..stacks.size {
+    every column in yields.columns { is_unbeaten(stacks[row].value, row, column, stacks, kerf) }
+  }
 }
 
-spec fn tops_with(value: Int, top: Int, column: Column, stacks: [Stack], kerf: Int) -> Bool {
-  value_in(column, top - column.thickness) > 0 and value == topped_value(top, column, stacks, kerf)
-}
-
-// Whether the stack's value is that of the slabs that will be read back from it.
-spec fn is_built(
-  stack: Stack,
-  stacks: [Stack],
-  top_columns: [Int],
-  yields: Yields,
-  kerf: Int,
-) -> Bool {
+// Whether the stack ends at or below the row, and its value is that of the slabs that will be read
+// back from it.
+spec fn is_built(stack: Stack, end: Int, stacks: [Stack], yields: Yields, kerf: Int) -> Bool {
   top = stack.top else return stack.value == 0
-  0 <= top < top_columns.size
-    and 0 <= top_columns[top] < yields.columns.size
-    and tops_with(stack.value, top, yields.columns[top_columns[top]], stacks, kerf)
+  top.worth(yields) > 0
+    and top.row + yields.columns[top.column].thickness <= end
+    and stack.value == top.worth(yields) + value_at(stacks, top.row - kerf)
+}
+
+spec fn are_built(stacks: [Stack], yields: Yields, kerf: Int) -> Bool {
+  every row, stack in stacks { is_built(stack, row, stacks, yields, kerf) }
 }
 
 // No slabs that end at or below the row `top` are worth more than its stack.
 proof fn nothing_beats(stacks: [Stack], slabs: [Slab], top: Int, yields: Yields, kerf: Kerf) {
-  require top < stacks.size, stacks.size == yields.size, never_fall(stacks)
-  require every row in 0..stacks.size {
-    every column in yields.columns { is_unbeaten(stacks[row].value, row, column, stacks, kerf) }
-  }
-
+  require top < stacks.size, stacks.size == yields.size, are_best(stacks, yields, kerf)
   require suits_yields(slabs, yields, kerf)
   require every slab in slabs { slab.bottom + slab.thickness - yields.bottom <= top }
   claim worth(slabs) <= value_at(stacks, top)

@@ -11,12 +11,11 @@ pub fn Span.width(self) -> Int { @right - @left }
 pub type Profile { pub readonly bottom: Int, pub readonly rows: List<Span> }
 
 pub fn Profile.new(wood: Wood, direction: Direction) -> Profile {
-  heights = wood.sides.map(side => height_of(side.from, direction))
-  bottom = heights.map(height => height.ceiling).min() else return Profile { bottom: 0, rows: [] }
-  top = heights.map(height => height.floor).max() else panic("there's a corner")
+  heights = corner_heights(wood, direction)
+  (bottom, size) = rows_within(heights)
 
   // Every row meets one side on its right and one on its left, so each of these is overwritten.
-  var rows = List.filled(top - bottom + 1, Span { left: 0, right: 0 })
+  var rows = List.filled(size, Span { left: 0, right: 0 })
   for i, side in wood.sides {
     (from, to) = (heights[i], heights[(i + 1) % heights.size])
 
@@ -62,13 +61,21 @@ pub fn Profile.room(self, row: Int, thickness: Int) -> Span {
 
 // The bottom and the count of rows that take in the profile of each of these woods.
 pub fn rows_around(woods: [read Wood], direction: Direction) -> (Int, Size) {
-  heights = woods.flat_map(wood => wood.sides.map(side => height_of(side.from, direction)))
+  rows_within(woods.flat_map(wood => corner_heights(wood, direction)))
+}
+
+// The bottom and the count of the rows from the lowest of the heights to the highest.
+fn rows_within(heights: [Height]) -> (Int, Size) {
   bottom = heights.map(height => height.ceiling).min() else return (0, 0)
   top = heights.map(height => height.floor).max() else panic("there's a corner")
   (bottom, top - bottom + 1)
 }
 
 data Height { floor: Int, ceiling: Int }
+
+fn corner_heights(wood: Wood, direction: Direction) -> List<Height> {
+  wood.sides.map(side => height_of(side.from, direction))
+}
 
 fn height_of(corner: Corner, direction: Direction) -> Height {
   height = i128(corner.y) * direction.cos - i128(corner.x) * direction.sin

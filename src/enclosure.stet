@@ -44,15 +44,15 @@ pub fn surrounds(path: [Segment], rectangle: Rectangle) -> Bool {
     winds_round(path, rectangle.left, rectangle.bottom, rectangle.right, rectangle.top)
   }
 
-  if path.any(segment => rectangle.place_of(segment) == :through) { return false }
+  if path.any(segment => rectangle.course_of(segment) == :through) { return false }
   proof winding_is_same_throughout(path, rectangle)
   path.sum(segment => rectangle.passes(segment)) != 0
 }
 
 // Where a segment is at the heights between the rectangle's bottom and its top.
-type Place = absent | left | right | through
+type Course = absent | left | right | through
 
-fn Rectangle.place_of(self, segment: Segment) -> Place {
+fn Rectangle.course_of(self, segment: Segment) -> Course {
   (from, to) = (segment.from, segment.to)
   (low, high) = if from.y <= to.y { (from, to) } else { (to, from) }
   if high.y <= @bottom or low.y >= @top { return :absent }
@@ -72,5 +72,5 @@ fn side(from: Spot, to: Spot, x: Scaled, y: Scaled) -> i128 {
 // 1 if the segment rises above the rectangle's bottom on its right, and -1 if it falls back there.
 fn Rectangle.passes(self, segment: Segment) -> Int {
   (was_above, is_above) = (segment.from.y > @bottom, segment.to.y > @bottom)
-  if @place_of(segment) != :right or was_above == is_above { 0 } else if is_above { 1 } else { -1 }
+  if @course_of(segment) != :right or was_above == is_above { 0 } else if is_above { 1 } else { -1 }
 }

@@ -7,7 +7,7 @@ spec fn Rectangle.has(self, x: Int, y: Int, parts: Int) -> Bool {
 
 proof fn winding_is_same_throughout(path: [Segment], rectangle: Rectangle) {
   require path.size > 0, is_joined(path), path[path.size - 1].to == path[0].from
-  require every segment in path { rectangle.place_of(segment) != :through }
+  require every segment in path { rectangle.course_of(segment) != :through }
   claim every x: Int, y: Int, parts: Int {
     if rectangle.has(x, y, parts) {
       winding(path, x, y, parts) == path.sum(segment => rectangle.passes(segment))
@@ -29,7 +29,7 @@ spec fn pending(spot: Spot, rectangle: Rectangle, y: Int, parts: Int) -> Int {
 
 proof fn count_along(path: [Segment], rectangle: Rectangle, x: Int, y: Int, parts: Int) {
   require path.size > 0, is_joined(path), rectangle.has(x, y, parts)
-  require every segment in path { rectangle.place_of(segment) != :through }
+  require every segment in path { rectangle.course_of(segment) != :through }
   claim winding(path, x, y, parts) + pending(path[path.size - 1].to, rectangle, y, parts)
     == path.sum(segment => rectangle.passes(segment)) + pending(path[0].from, rectangle, y, parts)
 
@@ -39,13 +39,13 @@ proof fn count_along(path: [Segment], rectangle: Rectangle, x: Int, y: Int, part
 }
 
 proof fn count_one(segment: Segment, rectangle: Rectangle, x: Int, y: Int, parts: Int) {
-  require rectangle.has(x, y, parts), rectangle.place_of(segment) != :through
+  require rectangle.has(x, y, parts), rectangle.course_of(segment) != :through
   claim ray_crossing(segment, x, y, parts) + pending(segment.to, rectangle, y, parts)
     == rectangle.passes(segment) + pending(segment.from, rectangle, y, parts)
 
   (from, to) = (segment.from, segment.to)
   (low, high) = if from.y <= to.y { (from, to) } else { (to, from) }
-  if rectangle.place_of(segment) == :absent { return }
+  if rectangle.course_of(segment) == :absent { return }
 
   // The segment is on its own side of the rectangle at the ray's height, and at each end's.
   if low.y * parts <= y < high.y * parts {
@@ -65,17 +65,17 @@ proof fn keeps_to_its_side(
   y: Int,
   parts: Int,
 ) {
-  require rectangle.has(x, y, parts), rectangle.place_of(segment) is :left | :right
+  require rectangle.has(x, y, parts), rectangle.course_of(segment) is :left | :right
   require (low, high) == (segment.from, segment.to) or (high, low) == (segment.from, segment.to)
   require low.y * parts <= y < high.y * parts
   claim ray_crossing(segment, x, y, parts)
-    == if rectangle.place_of(segment) == :left { 0 } else if low == segment.from { 1 } else { -1 }
+    == if rectangle.course_of(segment) == :left { 0 } else if low == segment.from { 1 } else { -1 }
 
   (dx, dy) = (high.x - low.x, high.y - low.y)
   prove dy > 0
   rise = y - low.y * parts
   (bottom, top) = (rectangle.bottom - low.y, rectangle.top - low.y)
-  if rectangle.place_of(segment) == :left {
+  if rectangle.course_of(segment) == :left {
     most = dy * (rectangle.left - low.x)
     if max(low.x, high.x) > rectangle.left { bounded_between(dx, most, bottom, top, rise, parts) }
 
@@ -91,9 +91,9 @@ proof fn keeps_to_its_side(
 }
 
 proof fn ends_on_its_side(segment: Segment, rectangle: Rectangle, end: Spot) {
-  require rectangle.place_of(segment) is :left | :right, end == segment.from or end == segment.to
+  require rectangle.course_of(segment) is :left | :right, end == segment.from or end == segment.to
   claim if rectangle.bottom < end.y < rectangle.top {
-    (end.x >= rectangle.right) == (rectangle.place_of(segment) == :right)
+    (end.x >= rectangle.right) == (rectangle.course_of(segment) == :right)
   }
 }
 

@@ -1,6 +1,6 @@
 // A measured log, and the file that describes it.
 import ./outlines { Outline, Point }
-import ./units { Coordinate, Position, may_have_thousands_mark, mm, parse_mm }
+import ./units { Coordinate, Position, find_thousands_mark, mm, parse_mm, thousands_mark_message }
 
 pub data Section { position: Position, outline: Outline }
 
@@ -78,10 +78,8 @@ fn parse_section(line: Str) -> Section {
 
 // The word is a position or a corner.
 fn refuse_thousands_mark(word: Str) {
-  if word.split(',').first_where(number => may_have_thousands_mark(number)) is some(number) {
-    fail LogError {
-      message: "{number} has three decimal places, so the point may be a thousands mark",
-    }
+  if find_thousands_mark(word) is some(number) {
+    fail LogError { message: "{number} {thousands_mark_message}" }
   }
 }
 

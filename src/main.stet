@@ -5,21 +5,20 @@ import system
 import ./crosscuts { Place }
 import ./directions
 import ./drawing
+import ./edging { Kerf }
 import ./logs { MeasuredLog }
 import ./pieces { Mill }
 import ./plans
 import ./prices
 import ./report
 import ./runs { Stock }
-import ./units { Millimeters, max_position, may_have_thousands_mark, mm, parse_mm, tenths }
+import ./units { Millimeters, Numerals, mm, tenths }
 
-type BladeWidth = Millimeters where 0 <= tenths(it) <= 1000, "must be 0 to 100 mm"
+type BladeWidth = Millimeters where Kerf.of(tenths(it)) is not none, "must be 0 to 100 mm"
 type Trim = Millimeters where 0 <= tenths(it) <= 10_000, "must be 0 to 1000 mm"
 
-type StockLengths = Text
-  where not it.split(',').any(entry => may_have_thousands_mark(entry)),
-    "has three decimal places, so the point may be a thousands mark",
-    it.split(',').all(entry => parse_mm(entry) is some(length) and 1000 <= length <= max_position),
+type StockLengths = Numerals
+  where it.split(',').all(entry => prices.is_board_length(entry)),
     "must be lengths with commas between them, each 100 to 100000 mm, to one decimal place"
 
 // Plans the saw cuts that get the most valuable boards from a crooked log.

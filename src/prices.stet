@@ -2,6 +2,7 @@
 import csv
 import ./units {
   Millimeters, Money, Numeral, cents, max_position, parse_mm, tenths, tenths_per_meter,
+  tenths_per_mm,
 }
 
 // A board's thickness or width, which is at least a millimeter.
@@ -9,6 +10,14 @@ pub type Dimension = Int where 10 <= it <= 100_000
 
 // A distance along the log, between two of its positions.
 pub type Length = Int where 0 <= it <= max_position
+
+// No shorter board is sold. The claims about this write out their own 1000, so that they check it.
+const min_board_length = 100 * tenths_per_mm
+
+// Whether the text will do as a stock length, or as a price's minimum length.
+pub fn is_board_length(text: Str) -> Bool {
+  parse_mm(text) is some(length) and min_board_length <= length <= max_position
+}
 
 pub type CentsPerMeter = Int where 1 <= it <= 100_000_000
 
@@ -73,7 +82,7 @@ type RowPrice = Money where 0 < cents(it) <= 100_000_000, "must be 0.01 to 10000
 // One that's under 100 mm was probably written in meters. Those may have two decimal places, as in
 // 2.44, so there's one message for both mistakes.
 type RowLength = Numeral
-  where parse_mm(it) is some(length) and 1000 <= length <= max_position,
+  where is_board_length(it),
     "must be in millimeters, 100 to 100000 mm, with at most 1 decimal place"
 
 data Row {

@@ -18,12 +18,17 @@ type OnePlace = Decimal(1)
 type TwoPlaces = Decimal(2)
 
 // Whether this is a number with exactly three decimal places. 4.200 may mean 4200.
-pub fn may_have_thousands_mark(text: Str) -> Bool {
+fn may_have_thousands_mark(text: Str) -> Bool {
   (whole, some(fraction)) = text.cut('.') else return false
   fraction.size == 3 and "{whole.trim_chars(signs)}{fraction}".bytes.all(byte => byte.is_digit())
 }
 
 const signs = ascii_set("+-")
+
+// The first such number, among some with commas between them.
+pub fn find_thousands_mark(numbers: Str) -> Str? {
+  numbers.split(',').first_where(number => may_have_thousands_mark(number))
+}
 
 // Returns a number's count of tenths or hundredths. A Decimal alone would allow an exponent, and
 // would take 4.200 for 4.2.
@@ -41,10 +46,19 @@ pub fn mm(tenths: Int) -> Text { OnePlace.units(tenths).text().without_trailing_
 
 pub fn money(cents: Int) -> Text { TwoPlaces.units(cents).text() }
 
+// What a user is told of a number with three places. A `where` can't name a constant as its
+// message, so the two types below spell it out, and command/numbers.tests holds them to this one.
+pub const thousands_mark_message = "has three decimal places, so the point may be a thousands mark"
+
 // A number in an option or a cell of the price list. It's kept as it was written, since FromText
 // has only one message for all that it refuses.
 pub type Numeral = Text
   where not may_have_thousands_mark(it),
+    "has three decimal places, so the point may be a thousands mark"
+
+// Numbers with commas between them, in an option.
+pub type Numerals = Text
+  where find_thousands_mark(it) is none,
     "has three decimal places, so the point may be a thousands mark"
 
 pub type Millimeters = Numeral

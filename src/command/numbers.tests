@@ -1,6 +1,7 @@
 // How numbers may be written, in the log, the price list and the options.
 import server/scenarios { CommandResult, run_command, write_file }
-import ./tool { price_list, refusal, saw, usual, with_tool }
+import ../units { thousands_mark_message }
+import ./tool { posts, price_list, refusal, saw, square_log, usual, with_tool }
 
 test "a length with a point between its thousands isn't taken for a few millimeters"
     with scenarios {
@@ -8,6 +9,17 @@ test "a length with a point between its thousands isn't taken for a few millimet
     write_file("prices", "{price_list}50,100,4.200,9\n")
     expect refusal(run_command(usual))
       == "prices: min_length: has three decimal places, so the point may be a thousands mark, on line 4"
+  })
+}
+
+test "a log, an option and a list of lengths all get one message for a thousands mark"
+    with scenarios {
+  with_tool(() => {
+    expect refusal(saw("4.200: 0,0 9,0 0,9", posts))
+      == "log: line 1: 4.200 {thousands_mark_message}"
+    option = each("--cut-at", "--lengths")
+    expect refusal(saw(square_log, posts, "{option} 4.200"))
+      == "{option}: {thousands_mark_message} (see --help)"
   })
 }
 

@@ -1,6 +1,7 @@
 import ./directions
+import ./models { outlines_along }
 import ./prices { Price }
-import ./samples { Gap, Shape, common_wood, outlines_along, short_log }
+import ./samples { Gap, Shape, common_wood, short_log }
 
 type Small = Int where 0 <= it <= 7
 

@@ -1,9 +1,8 @@
 import ./directions { Degrees }
+import ./models { is_wood, model_edging, outlines_along }
 import ./prices { Length, Offer }
 import ./profiles { Span }
-import ./samples {
-  Gap, Shape, common_wood, is_wood, log_of, model_edging, outlines_along, rectangle, short_log,
-}
+import ./samples { Gap, Shape, common_wood, log_of, rectangle, short_log }
 
 // The run and the boards of the one slab in a 2 m log that's twice as wide in its second half.
 fn docked_from_step(lengths: List<Length>, narrow_price: Int, wide_price: Int) -> (Run, List<Int>) {

@@ -1,5 +1,6 @@
 import ./directions { Degrees }
-import ./samples { Shape, common_wood, is_wood, polygon, rectangle }
+import ./models { is_wood }
+import ./samples { Shape, common_wood, polygon, rectangle }
 
 test "a rectangle keeps its exact size when it's sawn along either side" {
   wood = common_wood([rectangle(10, 20, 110, 70)])

@@ -1,6 +1,7 @@
 import ./directions { Degrees, Direction }
+import ./models { outlines_along }
 import ./profiles { Profile }
-import ./samples { Gap, Shape, common_wood, log_of, outlines_along, rectangle, short_log }
+import ./samples { Gap, Shape, common_wood, log_of, rectangle, short_log }
 
 test "runs begin at the piece's start or at a section, and the longest come first" {
   log = log_of([0, 100, 250, 400].map(position => (position, rectangle(0, 0, 9, 9))))

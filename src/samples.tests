@@ -1,8 +1,7 @@
-// Outlines for the tests of several modules. Distances are in tenths of a millimeter.
-import ./directions { Direction }
+// Makes outlines and logs for the tests of several modules. Distances are in tenths of a
+// millimeter.
 import ./logs { MeasuredLog }
 import ./outlines { Outline, Point }
-import ./prices { Offer }
 import ./units { mm }
 import ./wood { Wood }
 
@@ -28,17 +27,6 @@ pub fn log_of(sections: [(Int, Outline)]) -> MeasuredLog {
   })
 
   logs.parse(lines.join("\n")) catch _ { panic("a sample must be accepted") }
-}
-
-// The outlines at both ends of each gap between sections that the two positions take in any of.
-pub fn outlines_along(log: MeasuredLog, from: Int, to: Int) -> List<Outline> {
-  var outlines = List<Outline>()
-  for i in 1..log.sections.size {
-    (near, far) = (log.sections[i - 1], log.sections[i])
-    if near.position < to and from < far.position { outlines.extend([near.outline, far.outline]) }
-  }
-
-  outlines
 }
 
 pub type Gap = Int where 0 <= it <= 7
@@ -76,32 +64,4 @@ pub fn Shape.outline(self, step: Int) -> Outline {
   ]
 
   polygon(corners.map(((x, y)) => (x * step, y * step)))
-}
-
-// Whether the point (x / scale, y / scale) is in the outline or on its edge.
-pub fn encloses(outline: Outline, x: i128, y: i128, scale: i128) -> Bool {
-  outline.edges.all(edge => {
-    (y - scale * edge.from.y) * (edge.to.x - edge.from.x)
-      >= (x - scale * edge.from.x) * (edge.to.y - edge.from.y)
-  })
-}
-
-// Whether a point of the turned log is in every outline.
-pub fn is_wood(outlines: [Outline], direction: Direction, across: i128, height: i128) -> Bool {
-  x = across * direction.cos - height * direction.sin
-  y = across * direction.sin + height * direction.cos
-  outlines.all(outline => encloses(outline, x, y, direction.scale))
-}
-
-// The greatest value that fits in a room, and the widest boards that give it.
-pub fn model_edging(offers: [Offer], room: Int, kerf: Int) -> (Int, List<Int>) {
-  var best: (Int, List<Int>) = (0, [])
-  for offer in offers {
-    if offer.width > room { continue }
-    (value, widths) = model_edging(offers, room - offer.width - kerf, kerf)
-    option = (offer.value + value, [Int(offer.width)] + widths)
-    if option > best { best = option }
-  }
-
-  best
 }

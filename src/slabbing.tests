@@ -1,9 +1,10 @@
+import ./blades
 import ./directions { Degrees }
 import ./edging { Board }
+import ./models { is_wood, model_edging }
 import ./outlines { Outline }
 import ./runs { Run }
-import ./samples { Shape, common_wood, is_wood, model_edging, polygon, rectangle }
-import ./blades
+import ./samples { Shape, common_wood, polygon, rectangle }
 
 const meter = Run.whole(0, 10_000)
 

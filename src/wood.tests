@@ -1,4 +1,5 @@
-import ./samples { Shape, common_wood, encloses, polygon, rectangle }
+import ./models { encloses }
+import ./samples { Shape, common_wood, polygon, rectangle }
 
 test "overlapping rectangles share a rectangle" {
   wood = common_wood([rectangle(0, 0, 100, 50), rectangle(40, 20, 200, 200)])

@@ -1,9 +1,7 @@
 import ./directions
 import ./models { outlines_along }
 import ./prices { Price }
-import ./samples { Gap, Shape, common_wood, short_log }
-
-type Small = Int where 0 <= it <= 7
+import ./samples { Shape, UpTo, common_wood, short_log }
 
 // The value of the boards between two positions, from the wood of each stretch that they touch.
 fn model_value(log: MeasuredLog, mill: Mill, from: Int, to: Int) -> Int {
@@ -12,9 +10,9 @@ fn model_value(log: MeasuredLog, mill: Mill, from: Int, to: Int) -> Int {
 }
 
 test "no other place to cut is worth more" (
-  stretches: [(Gap, Shape); 4],
-  sizes: [(Small, Small, Small); 2],
-  kerf: Small,
+  stretches: [(UpTo<7>, Shape); 4],
+  sizes: [(UpTo<7>, UpTo<7>, UpTo<7>); 2],
+  kerf: UpTo<7>,
 ) {
   log = short_log(stretches, 2)
 
@@ -38,11 +36,11 @@ test "no other place to cut is worth more" (
 }
 
 test "with stock lengths, the cut is at the earliest of the best places, to the cent" (
-  stretches: [(Gap, Shape); 5],
-  sizes: [(Small, Small, Small); 2],
-  extra_lengths: [Small; 2],
-  trim: Small,
-  kerf: Small,
+  stretches: [(UpTo<7>, Shape); 5],
+  sizes: [(UpTo<7>, UpTo<7>, UpTo<7>); 2],
+  extra_lengths: [UpTo<7>; 2],
+  trim: UpTo<7>,
+  kerf: UpTo<7>,
 ) {
   log = short_log(stretches, 2)
   price_list = sizes.map(((size, length, price)) => Price {
@@ -64,10 +62,10 @@ test "with stock lengths, the cut is at the earliest of the best places, to the 
 }
 
 test "each piece of a given cut is worth what it would be by itself, wherever the cut falls" (
-  stretches: [(Gap, Shape); 4],
-  sizes: [(Small, Small, Small); 2],
-  extra_length: Small?,
-  kerf: Small,
+  stretches: [(UpTo<7>, Shape); 4],
+  sizes: [(UpTo<7>, UpTo<7>, UpTo<7>); 2],
+  extra_length: UpTo<7>?,
+  kerf: UpTo<7>,
 ) {
   log = short_log(stretches, 2)
   price_list = sizes.map(((size, length, price)) => Price {

@@ -1,3 +1,5 @@
+import ./samples { UpTo }
+
 fn offer(width: Int, value: Int) -> Offer { Offer { thickness: 10, width, value } }
 
 fn widths(offers: [Offer], kerf: Kerf, room: Size) -> List<Int> {
@@ -25,9 +27,10 @@ test "boards are centered in their room" {
   expect boards.map(board => (board.left, board.right())) == [(-90, 10), (13, 63)]
 }
 
-type Small = Int where 0 <= it <= 20
-
-test "matches trying every count of every width" (sizes: [(Small, Small); 3], kerf: Small) {
+test "matches trying every count of every width" (
+  sizes: [(UpTo<20>, UpTo<20>); 3],
+  kerf: UpTo<20>,
+) {
   offers = sizes.map(((width, value)) => offer(10 + width, 1 + value))
   edger = Edger(10, offers, kerf, 60)
   for room in -1..=60 {

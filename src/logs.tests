@@ -54,15 +54,15 @@ test "a damaged log is read or refused, and never crashes the program" (at: u8, 
   expect message == "accepted" or message.starts_with("line ") or message.starts_with("a log needs")
 }
 
-type Gap = Int where 1 <= it <= 300_000
+type Spacing = Int where 1 <= it <= 300_000
 type Growth = Int where 1 <= it <= 4000
 
 test "every position and corner that's written is read back" (
-  written: [(Gap, Shape, Growth, Bool); 3],
+  written: [(Spacing, Shape, Growth, Bool); 3],
 ) {
   var text = "", sections = List<Section>(), position = -1
-  for (gap, shape, growth, is_clockwise) in written {
-    position += gap
+  for (spacing, shape, growth, is_clockwise) in written {
+    position += spacing
     outline = shape.outline(growth)
     var corners = outline.edges.map(edge => "{mm(edge.from.x)},{mm(edge.from.y)}")
     if is_clockwise { corners.reverse() }

@@ -2,7 +2,7 @@ import ./directions { Degrees }
 import ./models { is_wood, model_edging, outlines_along }
 import ./prices { Length, Offer }
 import ./profiles { Span }
-import ./samples { Gap, Shape, common_wood, log_of, rectangle, short_log }
+import ./samples { Shape, UpTo, common_wood, log_of, rectangle, short_log }
 
 // The run and the boards of the one slab in a 2 m log that's twice as wide in its second half.
 fn docked_from_step(lengths: List<Length>, narrow_price: Int, wide_price: Int) -> (Run, List<Int>) {
@@ -106,17 +106,15 @@ fn Model.spare(self, slab: Slab, lift: Int) -> (Int, Int)? {
   (slab.boards[0].left - room.left, room.right - slab.boards[slab.boards.size - 1].right())
 }
 
-type Few = Int where 0 <= it <= 3
-
 test "slabs are docked for the most value, with ties and spare wood as the rules say" (
-  sections: [(Gap, Shape); 5],
+  sections: [(UpTo<7>, Shape); 5],
   degrees: Degrees,
-  sizes: [(Few, Few, Few, Few); 3],
-  extra_lengths: [Gap; 3],
-  trim: Few,
-  kerf: Few,
-  start: Few,
-  shortfall: Few,
+  sizes: [(UpTo<3>, UpTo<3>, UpTo<3>, UpTo<3>); 3],
+  extra_lengths: [UpTo<7>; 3],
+  trim: UpTo<3>,
+  kerf: UpTo<3>,
+  start: UpTo<3>,
+  shortfall: UpTo<3>,
 ) {
   log = short_log(sections, 2)
   from = log.start() + start

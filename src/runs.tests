@@ -1,7 +1,7 @@
 import ./directions { Degrees, Direction }
 import ./models { outlines_along }
 import ./profiles { Profile }
-import ./samples { Gap, Shape, common_wood, log_of, rectangle, short_log }
+import ./samples { Shape, UpTo, common_wood, log_of, rectangle, short_log }
 
 test "runs begin at the piece's start or at a section, and the longest come first" {
   log = log_of([0, 100, 250, 400].map(position => (position, rectangle(0, 0, 9, 9))))
@@ -18,7 +18,7 @@ test "a run has no wood if any two of its sections share none" {
 }
 
 test "a run's wood is what its sections share, with the one beyond each end" (
-  sections: [(Gap, Shape); 9],
+  sections: [(UpTo<7>, Shape); 9],
   degrees: Degrees,
 ) {
   (log, direction) = (short_log(sections, 1), Direction(degrees))

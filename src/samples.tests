@@ -5,6 +5,9 @@ import ./outlines { Outline, Point }
 import ./units { mm }
 import ./wood { Wood }
 
+// A small number for a test to generate.
+pub type UpTo<limit> = Int where 0 <= it <= limit
+
 pub fn polygon(corners: [(Int, Int)]) -> Outline {
   Outline(corners.map(((x, y)) => Point { x, y })) catch _ { panic("a sample must be accepted") }
 }
@@ -29,10 +32,8 @@ pub fn log_of(sections: [(Int, Outline)]) -> MeasuredLog {
   logs.parse(lines.join("\n")) catch _ { panic("a sample must be accepted") }
 }
 
-pub type Gap = Int where 0 <= it <= 7
-
 // A log whose sections are each 1 more than their gap beyond the one before.
-pub fn short_log(sections: [(Gap, Shape)], step: Int) -> MeasuredLog {
+pub fn short_log(sections: [(UpTo<7>, Shape)], step: Int) -> MeasuredLog {
   var placed = List<(Int, Outline)>(), position = 0
   for (gap, shape) in sections {
     position += 1 + gap
@@ -42,11 +43,9 @@ pub fn short_log(sections: [(Gap, Shape)], step: Int) -> MeasuredLog {
   log_of(placed)
 }
 
-pub type Dent = Int where 0 <= it <= 4
-
 // A square around the origin, with each side moved in and each corner cut off by some steps. Few
 // values are used, so that generated shapes often share corners and sides.
-pub data Shape { insets: [Dent; 4], cuts: [Dent; 8] }
+pub data Shape { insets: [UpTo<4>; 4], cuts: [UpTo<4>; 8] }
 
 // The outline is at most 24 steps across.
 pub fn Shape.outline(self, step: Int) -> Outline {

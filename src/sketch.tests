@@ -3,7 +3,7 @@ import ./outlines { Outline }
 import ./pieces { Mill }
 import ./prices { Price }
 import ./runs { Stock }
-import ./samples { Shape, common_wood, log_of, polygon, rectangle }
+import ./samples { Shape, UpTo, common_wood, log_of, polygon, rectangle }
 
 fn piece_of(outline: Outline, thickness: Int, width: Int, kerf: Kerf, degrees: Degrees) -> Piece {
   price = Price { thickness, width, min_length: 1, cents_per_meter: 100 }
@@ -28,12 +28,10 @@ test "boards are numbered boxes in the dotted wood" {
     """
 }
 
-type Small = Int where 0 <= it <= 30
-
 test "any piece with a board can be drawn, within a terminal" (
   shape: Shape,
   degrees: Degrees,
-  size: (Small, Small),
+  size: (UpTo<30>, UpTo<30>),
   kerf: Kerf,
 ) {
   piece = piece_of(shape.outline(10), 10 + size.0, 10 + size.1, kerf, degrees)
@@ -70,7 +68,7 @@ test "a short board may reach outside the dotted wood" {
 
 test "boards are drawn within a terminal, however little wood the sections share" (
   shape: Shape,
-  corner: (Small, Small),
+  corner: (UpTo<30>, UpTo<30>),
   degrees: Degrees,
   kerf: Kerf,
 ) {

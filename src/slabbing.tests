@@ -4,7 +4,7 @@ import ./edging { Board }
 import ./models { is_wood, model_edging }
 import ./outlines { Outline }
 import ./runs { Run }
-import ./samples { Shape, common_wood, polygon, rectangle }
+import ./samples { Shape, UpTo, common_wood, polygon, rectangle }
 
 const meter = Run.whole(0, 10_000)
 
@@ -90,13 +90,11 @@ fn model_value(outlines: [Outline], direction: Direction, offers: [Offer], kerf:
   above[0]
 }
 
-type Small = Int where 0 <= it <= 7
-
 test "no placing of boards is worth more, and each board is in the wood" (
   shapes: [Shape; 2],
   degrees: Degrees,
-  sizes: [(Small, Small, Small); 3],
-  kerf: Small,
+  sizes: [(UpTo<7>, UpTo<7>, UpTo<7>); 3],
+  kerf: UpTo<7>,
 ) {
   outlines = shapes.map(shape => shape.outline(2))
   direction = Direction(degrees)
@@ -138,13 +136,11 @@ fn model_room(outline: Outline, direction: Direction, bottom: Int, top: Int) -> 
   })
 }
 
-type Few = Int where 0 <= it <= 2
-
 test "each slab has the widest boards of its value, and spare wood is shared evenly" (
   shape: Shape,
   degrees: Degrees,
-  sizes: [(Few, Small, Few); 4],
-  kerf: Small,
+  sizes: [(UpTo<2>, UpTo<7>, UpTo<2>); 4],
+  kerf: UpTo<7>,
 ) {
   (outline, direction) = (shape.outline(2), Direction(degrees))
   offers = sizes.map(((t, w, value)) => Offer {

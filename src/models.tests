@@ -31,6 +31,25 @@ pub fn is_wood(outlines: [Outline], direction: Direction, across: i128, height: 
   outlines.all(outline => encloses(outline, x, y, direction.scale))
 }
 
+// No Shape reaches this far from the axis at a step of 2, however it's turned.
+pub const reach = 36
+
+// The points at one height of the turned log that are in every outline, from left to right.
+pub fn wood_across(outlines: [Outline], direction: Direction, height: Int) -> List<Int> {
+  List
+    .filled_by(2 * reach + 1, i => i - reach)
+    .filter(across => is_wood(outlines, direction, across, height))
+}
+
+// Expects slabs to have as much spare wood above as below, with any odd tenth above. `still_fit`
+// says whether they'd all fit if they were lifted by some tenths.
+pub fn expect_centered(still_fit: fn(Int) -> Bool) {
+  var above = 0, below = 0
+  while still_fit(above + 1) { above += 1 }
+  while still_fit(-below - 1) { below += 1 }
+  expect 0 <= above - below <= 1
+}
+
 // The greatest value that fits in a room, and the widest boards that give it.
 pub fn model_edging(offers: [Offer], room: Int, kerf: Int) -> (Int, List<Int>) {
   var best: (Int, List<Int>) = (0, [])

@@ -1,5 +1,5 @@
 import ./directions { Degrees }
-import ./models { is_wood, model_edging, outlines_along }
+import ./models { expect_centered, model_edging, outlines_along, reach, wood_across }
 import ./prices { Length, Offer }
 import ./profiles { Span }
 import ./samples { Shape, UpTo, common_wood, log_of, rectangle, short_log }
@@ -24,16 +24,12 @@ test "a slab's tie goes to the longest length or the earliest start before the w
   expect docked_from_step([10_000], 100, 100) == (Run.whole(0, 10_000), [50])
 }
 
-// No sample reaches this far from the axis.
-const reach = 36
-
 // A slow model of docking, which tries a run at every tenth of the piece. It only asks the outlines
 // what's wood. For each run, it has the points that are wood at each height.
 data Model { mill: Mill, runs: List<(Run, List<List<Int>>)> }
 
 // The runs are in order of preference.
 fn Model.new(log: MeasuredLog, mill: Mill, lengths: [Int], trim: Int, from: Int, to: Int) -> Model {
-  grid = List.filled_by(2 * reach, i => i - reach)
   var runs = List<(Run, List<List<Int>>)>()
   for length in lengths.sorted().reversed() {
     for start in from..=to - length - trim {
@@ -44,10 +40,7 @@ fn Model.new(log: MeasuredLog, mill: Mill, lengths: [Int], trim: Int, from: Int,
         continue
       }
 
-      rows = grid.map(height => {
-        grid.filter(across => is_wood(outlines, mill.directions[0], across, height))
-      })
-
+      rows = List.filled_by(2 * reach, i => wood_across(outlines, mill.directions[0], i - reach))
       runs.push((run, rows))
     }
   }
@@ -143,16 +136,7 @@ test "slabs are docked for the most value, with ties and spare wood as the rules
   }
 
   if slabs.is_empty() { return }
-  leeways = [1, -1].map(sign => {
-    var steps = 0
-    while slabs.all(slab => {
-      model.spare(slab, sign * (steps + 1)) is some((left, right)) and left + right >= 0
-    }) {
-      steps += 1
-    }
-
-    steps
+  expect_centered(lift => {
+    slabs.all(slab => model.spare(slab, lift) is some((left, right)) and left + right >= 0)
   })
-
-  expect 0 <= leeways[0] - leeways[1] <= 1
 }

@@ -1,7 +1,7 @@
 import ./blades
 import ./directions { Degrees }
 import ./edging { Board }
-import ./models { is_wood, model_edging }
+import ./models { expect_centered, is_wood, model_edging, reach, wood_across }
 import ./outlines { Outline }
 import ./runs { Run }
 import ./samples { Shape, UpTo, common_wood, polygon, rectangle }
@@ -57,7 +57,6 @@ test "a tie goes to fewer cuts" {
 // The most that boards can be worth, found by trying one at every point of the grid. It only asks
 // the outlines what's wood.
 fn model_value(outlines: [Outline], direction: Direction, offers: [Offer], kerf: Int) -> Int {
-  reach = 36
   size = 2 * reach
   wood = List.filled_by(
     size,
@@ -131,9 +130,8 @@ test "a slab that's centered gets the widest boards that then fit, if they're wo
 
 // The points across the log that are in the wood at both faces of a slab, from left to right.
 fn model_room(outline: Outline, direction: Direction, bottom: Int, top: Int) -> List<Int> {
-  List.filled_by(73, i => i - 36).filter(across => {
-    [bottom, top].all(height => is_wood([outline], direction, across, height))
-  })
+  wood_across([outline], direction, bottom)
+    .filter(across => is_wood([outline], direction, across, top))
 }
 
 test "each slab has the widest boards of its value, and spare wood is shared evenly" (
@@ -161,20 +159,10 @@ test "each slab has the widest boards of its value, and spare wood is shared eve
   }
 
   if slabs.is_empty() { return }
-  spare = [1, -1].map(sign => {
-    var steps = 0
-    while slabs.all(slab => {
-      shift = sign * (steps + 1)
-      model_room(outline, direction, slab.bottom + shift, slab.top() + shift).size
-        > slab.boards[slab.boards.size - 1].right() - slab.boards[0].left
-    }) {
-      steps += 1
-    }
-
-    steps
-  })
-
-  expect 0 <= spare[0] - spare[1] <= 1
+  expect_centered(lift => slabs.all(slab => {
+    model_room(outline, direction, slab.bottom + lift, slab.top() + lift).size
+      > slab.boards[slab.boards.size - 1].right() - slab.boards[0].left
+  }))
 }
 
 // Saws planks from stretches that each have one outline. Their runs start 100 tenths apart, and

@@ -2,8 +2,8 @@
 import ./directions { Degrees }
 import ./edging { Board }
 import ./models { expect_centered, is_wood, model_edging, wood_across }
-import ./samples { Shape, UpTo, polygon, rectangle }
 import ./outlines { Outline }
+import ./samples { Shape, UpTo, polygon, rectangle }
 
 test "a slab that's centered gets the widest boards that then fit, if they're worth the same" {
   diamond = polygon([(-100, 0), (0, -100), (100, 0), (0, 100)])

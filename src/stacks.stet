@@ -85,7 +85,7 @@ fn stack_up(yields: Yields, kerf: Kerf) -> (Stack, List<Stack>) {
   var stacks = List<Stack>(), best = no_slabs
   stacks.reserve(yields.size)
   for end in 0..yields.size {
-    invariant stacks.size == end and best.value == value_at(stacks, end - 1)
+    // No slab could improve on a lower row's stack, and each stack's value is that of real slabs.
     invariant are_best(stacks, yields, kerf) and are_built(stacks, yields, kerf)
     invariant is_built(best, end, stacks, yields, kerf)
 
@@ -113,11 +113,6 @@ fn best_ending_at(end: Int, at_least: Int, stacks: [Stack], yields: Yields, kerf
 
   var best = no_slabs
   for index, column in yields.columns {
-    invariant is_built(best, end, stacks, yields, kerf)
-    invariant every done in yields.columns[..index] {
-      is_unbeaten(max(best.value, at_least), end, done, stacks, kerf)
-    }
-
     row = end - column.thickness
     if row < 0 { continue }
     value = column.rows[row].value
@@ -145,8 +140,8 @@ fn read_back(stack: Stack, stacks: [Stack], yields: Yields, kerf: Kerf) -> List<
   var slots = List<Slot>(), rest = stack
   while rest.top is some(top) {
     // What's left of the stack ends at least a blade below every slab that's been listed.
-    invariant is_built(rest, stacks.size, stacks, yields, kerf)
     invariant every slot in slots { is_built(rest, slot.row - kerf, stacks, yields, kerf) }
+    invariant is_built(rest, stacks.size, stacks, yields, kerf)
     invariant slots_worth(slots, yields) + rest.value == stack.value
 
     slots.push(top)

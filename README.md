@@ -263,3 +263,14 @@ The rest is **only tested:**
 On four cores, a log of 20 sections takes about 0.1 s, and one of 600 detailed sections about 3 s.
 With eight stock lengths, 50 sections take under a second, 300 detailed ones 2 to 8 s, and 3,000
 about a minute. The time grows with the number of lengths. `--step 1` takes about 15 times as long.
+
+## Working on the program
+The program is written in Stet. `stet prove --thorough` proves its claims, and
+`stet test --thorough --scripts` runs its tests. NOTES.md has the rules that it has to keep.
+
+- src/main.stet reads the files and the options, and src/plans.stet makes the plan. Start with the
+  claims of `plans.make`, which follow the numbered rules in NOTES.md.
+- Each module's tests are beside it, and share src/samples.tests and src/models.tests.
+- src/main.tests and src/command/ test the whole command, with a file for each option or input. The
+  reports that they expect are in src/command/reports/.
+- The scripts in test/ share the code in test/support/.
